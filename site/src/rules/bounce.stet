@@ -9,15 +9,15 @@ pub type Percent = Int where 0 <= it <= 100
 // skid is fully reversed, as a perfect rubber ball's would be. `drag` slows a marble that's
 // rolling.
 pub table Material | spring: Percent | grip: Percent | drag: Percent {
-  wood             | 92              | 72            | 9
-  stone            | 86              | 72            | 9
-  tile             | 97              | 30            | 6
-  rug              | 66              | 92            | 40
-  wall             | 82              | 95            | 9
-  veneer           | 86              | 92            | 9
-  metal            | 95              | 80            | 6
-  springs          | 99              | 60            | 30
-  cushion          | 55              | 85            | 50
+  wood             | 92              | 72            | 24
+  stone            | 86              | 72            | 24
+  tile             | 97              | 30            | 16
+  rug              | 66              | 92            | 65
+  wall             | 88              | 95            | 24
+  veneer           | 86              | 92            | 24
+  metal            | 95              | 80            | 16
+  springs          | 99              | 60            | 50
+  cushion          | 55              | 85            | 80
 }
 
 // `spin` is the speed of the marble's rim, and is positive when it turns clockwise.
@@ -42,6 +42,13 @@ pub fn Motion.off_moving(self, normal: Direction, material: Material, surface: V
 
   seen = Motion { ..self, velocity: @velocity.minus(surface) }.off_still(normal, material)
   Motion { ..seen, velocity: seen.velocity.plus(surface) }
+}
+
+// Keeps only the motion along a surface, with the spin that matches it, less `drag`.
+pub fn Motion.rolling_on(self, normal: Direction, drag: Int) -> Motion {
+  (speed, _) = trade(@velocity.split(normal).along, @spin, 50)
+  slowed = speed.sign() * max(speed.abs() - drag, 0)
+  Motion { velocity: Parts { along: slowed, away: 0 }.join(normal), spin: slowed }
 }
 
 fn rebound(speed: Int, spring: Percent) -> Int {

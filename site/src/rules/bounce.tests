@@ -13,8 +13,8 @@ test "backspin makes the marble hop backward" {
 }
 
 test "spinning toward a wall climbs it" {
-  expect moving(1000, 0, 700).off_still(vector.left, :wall) == moving(-820, -380, -250)
-  expect moving(-1000, 0, -700).off_still(vector.right, :wall) == moving(820, -380, 250)
+  expect moving(1000, 0, 700).off_still(vector.left, :wall) == moving(-880, -380, -250)
+  expect moving(-1000, 0, -700).off_still(vector.right, :wall) == moving(880, -380, 250)
 }
 
 test "a marble thrown under a table comes back" {

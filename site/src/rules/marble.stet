@@ -1,0 +1,154 @@
+// How the marble flies, bounces, rolls and stops among things that are still.
+import ./bounce { Material, Motion }
+import ./solid { Solid }
+import ./units { cm, cm_per_second, ticks_per_second }
+import ./vector { Direction, Vector }
+
+pub const radius = cm(11)
+pub const top_spin = cm_per_second(700)
+
+// These two are added to a speed on each tick. Gravity is two thirds of the real thing, which
+// leaves time to think.
+const gravity = 55
+const winding = 150
+
+// A landing that's softer than this doesn't bounce.
+const softest_bounce = cm_per_second(50)
+
+// The marble feels a surface a hair before it touches, so rounding can't jam it against a corner.
+const skin = 200
+
+const ticks_to_stop = ticks_per_second / 2
+
+pub table Turn     | sign: Int {
+  counterclockwise | -1
+  neither          | 0
+  clockwise        | 1
+}
+
+pub data Marble {
+  position: Vector,
+  motion: Motion = Motion {},
+  is_rolling: Bool = false,
+  // How many ticks in a row have left it exactly where it was.
+  still_ticks: Int = 0,
+}
+
+pub data Impact { solid: Solid, normal: Direction, speed: Int }
+
+// The energy of its speed, its spin and its height together.
+pub fn Marble.energy(self) -> Int { @motion.energy() - 10 * gravity * @position.y }
+
+// Being slow isn't enough, since it's slow at the top of every hop.
+pub fn Marble.has_stopped(self) -> Bool { @still_ticks >= ticks_to_stop }
+
+pub fn Marble.is_clear_of(self, solid: Solid) -> Bool {
+  solid.distance_squared(@position) >= radius * radius
+}
+
+// One tick of holding a key.
+pub fn Marble.wind(edit self, turn: Turn) {
+  claim self == Marble { ..old self, motion: Motion { ..old @motion, spin: @motion.spin } }
+  claim if @is_rolling or turn == :neither { self == old self }
+  claim if not @is_rolling and turn != :neither and old @motion.spin * turn.sign < top_spin {
+    @motion.spin * turn.sign > old @motion.spin * turn.sign
+  }
+
+  if @is_rolling { return }
+  room_left = top_spin - @motion.spin * turn.sign
+  @motion.spin += turn.sign * room_left.clamp(0, winding)
+}
+
+// One tick of motion. A bounce takes a whole tick, in which the marble stays where it is, so it
+// never has to be pushed out of a floor and can't gain height for nothing.
+pub fn Marble.advance(edit self, solids: [Solid]) -> Impact? {
+  claim @energy() <= (old self).energy()
+  claim every solid in solids {
+    if (old self).is_clear_of(solid) { @is_clear_of(solid) }
+  }
+
+  claim @still_ticks == if @position == old @position { old @still_ticks + 1 } else { 0 }
+
+  start = @position
+  impact = @move_among(solids).map(solid => @bounce_off(solid))
+  @still_ticks = if @position == start { @still_ticks + 1 } else { 0 }
+  impact
+}
+
+// Flies or rolls, or else returns what's in the way.
+fn Marble.move_among(edit self, solids: [Solid]) -> Solid? {
+  flown = @flown()
+  solid = obstacle(@position, flown.position, radius + skin, solids) else {
+    self = flown
+    return none
+  }
+
+  normal = solid.offset_to(@position).direction()
+  if normal.y >= 0 or @motion.velocity.split(normal).away < -softest_bounce { return solid }
+
+  rolled = @rolled(normal, solid.material)
+  blocker = obstacle(@position, rolled.position, radius, solids)
+  if blocker is none { self = rolled }
+  blocker
+}
+
+// The nearest solid that a move closes in on, and ends within `reach` of.
+fn obstacle(from: Vector, to: Vector, reach: Int, solids: [Solid]) -> Solid? {
+  claim if result is none {
+    every solid in solids {
+      solid.distance_squared(to) >= min(reach * reach, solid.distance_squared(from))
+    }
+  }
+
+  var nearest: Solid? = none, least = reach * reach
+  for at, solid in solids {
+    invariant if nearest is none {
+      least == reach * reach and every passed in solids[..at] {
+        passed.distance_squared(to) >= min(least, passed.distance_squared(from))
+      }
+    }
+
+    distance = solid.distance_squared(to)
+    if distance < least and distance < solid.distance_squared(from) {
+      nearest = solid
+      least = distance
+    }
+  }
+
+  nearest
+}
+
+fn Marble.flown(self) -> Marble {
+  claim result.energy() <= @energy()
+
+  // The air takes a little of its sideways speed.
+  velocity = Vector { x: @motion.velocity.x * 699 / 700, y: @motion.velocity.y + gravity }
+  motion = Motion { ..@motion, velocity }
+  Marble { ..self, position: @position.plus(velocity), motion, is_rolling: false }
+}
+
+fn Marble.rolled(self, normal: Direction, material: Material) -> Marble {
+  claim result.energy() <= @energy()
+
+  // An edge has no drag, so the marble tips off it.
+  drag = if normal.x == 0 { gravity * material.drag / 100 } else { 0 }
+  pulled = Motion { ..@motion, velocity: @motion.velocity.plus(Vector { y: gravity }) }
+  motion = pulled.rolling_on(normal, drag)
+  moved = Marble { ..self, position: @position.plus(motion.velocity), motion, is_rolling: true }
+
+  // On a very slight slope, rounding could pay for a roll that the marble can't afford.
+  if moved.energy() > @energy() {
+    return Marble { ..self, motion: Motion {}, is_rolling: true }
+  }
+
+  moved
+}
+
+fn Marble.bounce_off(edit self, solid: Solid) -> Impact {
+  claim @position == old @position and @energy() <= (old self).energy()
+
+  normal = solid.offset_to(@position).direction()
+  speed = @motion.velocity.split(normal).away.abs()
+  @motion = @motion.off_still(normal, solid.material)
+  Impact { solid, normal, speed }
+}
