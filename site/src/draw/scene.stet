@@ -1,0 +1,48 @@
+// Paints a frame, from the back to the front.
+import browser
+import ../rules/game { Game }
+import ../rules/marble { top_spin }
+import ../rules/plan
+import ./ball
+import ./camera { Camera }
+import ./outdoors
+import ./pen { Pen, Point, point }
+import ./rooms
+import ./structure
+
+// What the picture remembers between frames. None of it affects the game.
+pub type Scene { camera: Camera, marble_angle: F64 = 0.0 }
+
+pub fn Scene.new(game: Game) -> Scene { Scene { camera: Camera { center: focus(game) } } }
+
+pub fn Scene.advance(edit self, game: Game, seconds: F64) {
+  @camera.follow(focus(game), seconds)
+
+  // At its true rate the swirl would strobe, and could seem to turn the wrong way.
+  @marble_angle += F64(game.marble.motion.spin) / F64(top_spin) * 30.0 * seconds
+}
+
+pub fn Scene.resize(edit self, width: Int, height: Int) {
+  @camera.width = F64(max(width, 1))
+  @camera.height = F64(max(height, 1))
+}
+
+// The camera mostly keeps to the marble's level, so that it doesn't bob with each bounce.
+fn focus(game: Game) -> Point {
+  marble = point(game.marble.position)
+  Point { x: marble.x, y: 0.15 * marble.y + 0.85 * F64(plan.floor_y(game.level) - 100) }
+}
+
+pub fn Scene.draw(self, pen: Pen, game: Game) {
+  zoom = @camera.zoom() * F64(pen.context.canvas.width) / @camera.width
+  middle = Point { x: F64(pen.context.canvas.width), y: F64(pen.context.canvas.height) } / 2.0
+  origin = middle - @camera.center * zoom
+  pen.context.set_transform(zoom, 0, 0, zoom, origin.x, origin.y)
+
+  seen = @camera.seen()
+  outdoors.draw(pen, @camera)
+  rooms.draw(pen, seen)
+  structure.draw_stairs(pen, game.level)
+  structure.draw_shell(pen, seen)
+  ball.draw(pen, game.marble, @marble_angle)
+}

@@ -1,0 +1,66 @@
+// The trip that's under way, and the loop that runs and paints it.
+import browser
+import ./controls
+import ./draw/pen { Pen }
+import ./draw/scene { Scene }
+import ./rules/game { Game }
+import ./rules/units { ticks_per_second }
+
+pub type Phase = ready | playing
+
+pub var phase = Phase.ready
+pub var trip = Game()
+var picture = Scene(Game())
+
+// The part of a tick that the last frame left over.
+var ticks_owed = 0.0
+
+pub fn start() {
+  @trip = Game()
+  @picture = Scene(@trip)
+  @phase = :playing
+}
+
+// A key that's let go in another window is never reported.
+task watch_focus {
+  loop {
+    await Window.wait_for(["blur"])
+    controls.release_all()
+  }
+}
+
+pub fn animate(canvas: HTMLCanvasElement) {
+  context = canvas.get_context("2d") else return
+  var last_frame = await Window.next_frame()
+  loop {
+    now = await Window.next_frame()
+
+    // A hidden tab gets no frames, so a long gap counts as a short one.
+    seconds = min(now - last_frame, 100.0) / 1000.0
+    last_frame = now
+    if @phase == :playing { advance(seconds) }
+    fit_to_window(canvas)
+    @picture.draw(Pen { context }, @trip)
+  }
+}
+
+fn advance(seconds: F64) {
+  @ticks_owed += seconds * F64(ticks_per_second)
+  while @ticks_owed >= 1.0 {
+    @ticks_owed -= 1.0
+    @trip.wind(controls.turn)
+    @trip.tick()
+  }
+
+  @picture.advance(@trip, seconds)
+}
+
+fn fit_to_window(canvas: HTMLCanvasElement) {
+  (width, height) = Window.size()
+  @picture.resize(width, height)
+  density = min(window.device_pixel_ratio, 2.0)
+  across = (F64(width) * density).to_int_clamped(1, 8192)
+  down = (F64(height) * density).to_int_clamped(1, 8192)
+  if canvas.width != across { canvas.width = across }
+  if canvas.height != down { canvas.height = down }
+}
