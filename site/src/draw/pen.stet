@@ -25,6 +25,9 @@ pub fn Pen.box(self, color: Str, x: F64, y: F64, width: F64, height: F64, round:
   @context.fill()
 }
 
+// Traces the shape that was just filled. An outline tells the player that a thing can be hit.
+pub fn Pen.outline(self) { @stroke(ink, 2.5) }
+
 pub fn Pen.area(self, color: Str, area: Area, round: F64 = 0.0) {
   (width, height) = (F64(area.right - area.left), F64(area.bottom - area.top))
   @box(color, F64(area.left), F64(area.top), width, height, round: round)

@@ -5,6 +5,7 @@ import ../rules/marble { top_spin }
 import ../rules/plan
 import ./ball
 import ./camera { Camera }
+import ./furnishings
 import ./outdoors
 import ./pen { Pen, Point, point }
 import ./rooms
@@ -44,5 +45,6 @@ pub fn Scene.draw(self, pen: Pen, game: Game) {
   rooms.draw(pen, seen)
   structure.draw_stairs(pen, game.level)
   structure.draw_shell(pen, seen)
+  furnishings.draw(pen, seen)
   ball.draw(pen, game.marble, @marble_angle)
 }

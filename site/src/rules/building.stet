@@ -1,5 +1,6 @@
-// Turns the plan into floors, walls and steps.
+// Turns the plan into floors, walls, steps and furniture.
 import ./bounce { Material }
+import ./furniture
 import ./homes
 import ./plan {
   Level, Part, Room, area_on, basement, ceiling_height, flight_drop, flight_width, slab_thickness,
@@ -15,8 +16,10 @@ const sill_height = 24
 const storey = 2 * flight_drop
 
 // Real switchback flights lie one behind the other. So of all the flights, the marble can only hit
-// the one that leads down from the level where it last was.
-const within_reach = List.filled_by(basement + 1, level => flight(level) + fixed_near(level))
+// the one that leads down from the level where it last was. Furniture is listed first, so that a
+// rug wins its tie with the floor.
+const within_reach =
+  List.filled_by(basement + 1, level => furnishings(level) + flight(level) + fixed_near(level))
 
 // Everything that a marble on this level, or on the flight below it, could hit next.
 pub fn solids(level: Level) -> [Solid] { within_reach[level] }
@@ -31,6 +34,22 @@ pub fn flight(level: Level) -> List<Solid> {
       material: :stone,
     }
   })
+}
+
+fn furnishings(level: Level) -> List<Solid> {
+  var found = List<Solid>()
+  for room in plan.rooms_on(level) {
+    interior = homes.interior(room) else continue
+    for piece in interior.furniture {
+      middle = room.part.starts + piece.at
+      for block in furniture.blocks(piece.kind) {
+        area = area_on(level, middle + block.from, middle + block.to, block.low, block.high)
+        found.push(Solid { area, material: block.material, is_table: piece.kind == :dining_table })
+      }
+    }
+  }
+
+  found
 }
 
 fn fixed_near(level: Level) -> List<Solid> {

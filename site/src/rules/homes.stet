@@ -1,25 +1,68 @@
 // The ten apartments, from the top of the block to the bottom.
 import ./bounce { Material }
+import ./furniture { Kind, Piece }
 import ./plan { Room }
 
-pub data Interior { name: Text, floor: Material }
+pub data Interior { name: Text, floor: Material, furniture: List<Piece> }
 
 pub data Home { number: Text, front: Interior, back: Interior }
 
 pub const homes: List<Home> = [
-  Home { number: "5A", front: room("Playroom", :wood), back: room("Juno's room", :wood) },
-  Home { number: "4B", front: room("Dining room", :wood), back: room("Kitchen", :tile) },
-  Home { number: "4A", front: room("Parlor", :wood), back: room("Sewing room", :wood) },
-  Home { number: "3B", front: room("Record room", :wood), back: room("Music room", :wood) },
-  Home { number: "3A", front: room("Bedroom", :wood), back: room("Bathroom", :tile) },
-  Home { number: "2B", front: room("Trophy room", :wood), back: room("Gym", :wood) },
-  Home { number: "2A", front: room("Potting room", :tile), back: room("Jungle", :tile) },
-  Home { number: "1B", front: room("Library", :wood), back: room("Study", :wood) },
-  Home { number: "1A", front: room("Workshop", :stone), back: room("Laundry", :tile) },
-  Home { number: "B", front: room("Boiler room", :stone), back: room("Milo's den", :wood) },
+  Home {
+    number: "5A",
+    front: room("Playroom", :wood, [(:rug, 110)]),
+    back: room("Juno's room", :wood, [(:chest, 150), (:bed, 325)]),
+  },
+  Home {
+    number: "4B",
+    front: room("Dining room", :wood, [(:dining_table, 250)]),
+    back: room("Kitchen", :tile, [(:stove, 300)]),
+  },
+  Home {
+    number: "4A",
+    front: room("Parlor", :wood, [(:rug, 130), (:sofa, 290)]),
+    back: room("Sewing room", :wood, [(:rug, 240), (:dining_table, 240)]),
+  },
+  Home {
+    number: "3B",
+    front: room("Record room", :wood, [(:speaker, 160), (:speaker, 330)]),
+    back: room("Music room", :wood, [(:piano, 240)]),
+  },
+  Home {
+    number: "3A",
+    front: room("Bedroom", :wood, [(:bed, 250)]),
+    back: room("Bathroom", :tile, [(:bath, 230)]),
+  },
+  Home {
+    number: "2B",
+    front: room("Trophy room", :wood, [(:rug, 200), (:shelf, 270)]),
+    back: room("Gym", :wood, [(:trampoline, 250)]),
+  },
+  Home {
+    number: "2A",
+    front: room("Potting room", :tile, [(:dining_table, 240)]),
+    back: room("Jungle", :tile, [(:planter, 165), (:planter, 320)]),
+  },
+  Home {
+    number: "1B",
+    front: room("Library", :wood, [(:books, 170), (:rug, 300)]),
+    back: room("Study", :wood, [(:books, 150), (:shelf, 290)]),
+  },
+  Home {
+    number: "1A",
+    front: room("Workshop", :stone, [(:dining_table, 200), (:chest, 340)]),
+    back: room("Laundry", :tile, [(:washer, 170), (:washer, 305)]),
+  },
+  Home {
+    number: "B",
+    front: room("Boiler room", :stone, [(:boiler, 200), (:chest, 345)]),
+    back: room("Milo's den", :wood, [(:rug, 170), (:sofa, 335)]),
+  },
 ]
 
-fn room(name: Str, floor: Material) -> Interior { Interior { name, floor } }
+fn room(name: Str, floor: Material, pieces: [(Kind, Int)]) -> Interior {
+  Interior { name, floor, furniture: pieces.map(((kind, at)) => Piece { kind, at }) }
+}
 
 pub fn interior(place: Room) -> read Interior? {
   match place.part {
