@@ -2,12 +2,15 @@
 import ./bounce { Motion }
 import ./building
 import ./marble { Marble, Turn }
+import ./people { Person }
 import ./plan { Level, Room }
+import ./resident { Resident }
 import ./units { cm, cm_per_second, units_per_cm }
 import ./vector { Vector }
 
 pub type Game {
   pub readonly marble: Marble,
+  pub readonly residents: List<Resident> = Person.all.map(person => Resident(person)),
   pub readonly level: Level = 0,
   pub readonly ticks: Int = 0,
 }
@@ -30,7 +33,19 @@ pub fn Game.wind(edit self, turn: Turn) {
 
 pub fn Game.tick(edit self) {
   @ticks += 1
+  for edit resident in @residents { resident.go_about_day(@ticks) }
+  _ = @meet_residents()
   _ = @marble.advance(building.solids(@level))
   @level =
     plan.level_at(@marble.position.x / units_per_cm, @marble.position.y / units_per_cm) else @level
+}
+
+fn Game.meet_residents(edit self) -> Person? {
+  for edit resident in @residents {
+    @marble.motion = resident.answer(@marble) else continue
+    resident.ticks_since_touch = 0
+    return resident.person
+  }
+
+  none
 }

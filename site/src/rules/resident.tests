@@ -1,0 +1,37 @@
+fn falling_on(resident: Resident) -> Marble {
+  motion = Motion { velocity: Vector { y: cm_per_second(300) }, spin: cm_per_second(200) }
+  Marble { position: resident.prop_position(), motion }
+}
+
+fn answer_of(person: Person) -> Motion {
+  resident = Resident { ..Resident(person), facing: 1 }
+  resident.answer(falling_on(resident)) else panic("the marble was ignored")
+}
+
+test "no two residents answer alike" {
+  expect Set.of(Person.all.map(answer_of)).size == Person.all.size
+}
+
+test "the chef flips the marble, and the knitting swallows it" {
+  // The pan rises at 190, so they meet at 490, and 95% of that is kept.
+  expect answer_of(:bruno).velocity.y == -(cm_per_second(490) * 95 / 100 + cm_per_second(190))
+  expect answer_of(:pereira).velocity.y == cm_per_second(-165)
+}
+
+test "a marble that's out of reach, or has just been touched, is left alone" {
+  chef = Resident(:bruno)
+  overhead = chef.prop_position().minus(Vector { y: cm(35) })
+  expect chef.answer(Marble { ..falling_on(chef), position: overhead }) is none
+  expect Resident { ..chef, ticks_since_touch: 0 }.answer(falling_on(chef)) is none
+}
+
+test "everyone strolls to their far spot and back" (person: Person) {
+  var resident = Resident(person), has_been_far = false
+  for tick in 0..60 * ticks_per_second {
+    resident.go_about_day(tick)
+    if resident.spot == person.far { has_been_far = true }
+    if has_been_far and resident.spot == person.near { return }
+  }
+
+  panic("they never came back")
+}
