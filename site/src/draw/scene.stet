@@ -5,6 +5,7 @@ import ../rules/marble { top_spin }
 import ../rules/plan
 import ./ball
 import ./camera { Camera }
+import ./figures
 import ./furnishings
 import ./outdoors
 import ./pen { Pen, Point, point }
@@ -12,11 +13,12 @@ import ./rooms
 import ./structure
 
 // What the picture remembers between frames. None of it affects the game.
-pub type Scene { camera: Camera, marble_angle: F64 = 0.0 }
+pub type Scene { camera: Camera, marble_angle: F64 = 0.0, seconds: F64 = 0.0 }
 
 pub fn Scene.new(game: Game) -> Scene { Scene { camera: Camera { center: focus(game) } } }
 
 pub fn Scene.advance(edit self, game: Game, seconds: F64) {
+  @seconds += seconds
   @camera.follow(focus(game), seconds)
 
   // At its true rate the swirl would strobe, and could seem to turn the wrong way.
@@ -45,6 +47,7 @@ pub fn Scene.draw(self, pen: Pen, game: Game) {
   rooms.draw(pen, seen)
   structure.draw_stairs(pen, game.level)
   structure.draw_shell(pen, seen)
+  for resident in game.residents { figures.draw(pen, resident, @seconds) }
   furnishings.draw(pen, seen)
   ball.draw(pen, game.marble, @marble_angle)
 }

@@ -1,0 +1,112 @@
+// The residents. Each is drawn facing right, with the origin between their feet.
+import math { pi }
+import ../rules/people { Person }
+import ../rules/resident { Resident, arm_length }
+import ./pen { Pen, ink }
+import ./props
+
+type Hairdo = plain | pigtails | bun | curls | cap | chef_hat | nightcap
+
+data Look { skin: Text, hair: Text, top: Text, legs: Text, hairdo: Hairdo }
+
+fn Look.new(skin: Str, hair: Str, top: Str, legs: Str, hairdo: Hairdo) -> Look {
+  Look { skin, hair, top, legs, hairdo }
+}
+
+table look_of(person: Person) -> Look {
+  :juno    => Look("#c98a5e", "#3a2430", "#2f9c95", "#47407a", :pigtails)
+  :bruno   => Look("#f0b48f", "#4a3340", "#fffdf5", "#4a4a5e", :chef_hat)
+  :pereira => Look("#e2aa82", "#f1eef4", "#a34f8c", "#6b4a7a", :bun)
+  :dev     => Look("#b57548", "#231a2b", "#f08a3c", "#33466e", :plain)
+  :lund    => Look("#f6c9ac", "#d9b36a", "#5b7fd1", "#5b7fd1", :nightcap)
+  :amara   => Look("#8a5436", "#231a2b", "#e8506a", "#fffdf5", :curls)
+  :tanaka  => Look("#f0c8a0", "#2b2233", "#e9a63a", "#3f6b55", :bun)
+  :okafor  => Look("#7a4a30", "#d8d3dc", "#8c4a45", "#4a3f52", :plain)
+  :rosa    => Look("#d89b6e", "#9c3f2c", "#5b9c5f", "#47407a", :curls)
+  :priya   => Look("#b9784c", "#231a2b", "#d9434f", "#33466e", :cap)
+  :otto    => Look("#efb99a", "#a9a2ad", "#3f6f9b", "#3f6f9b", :cap)
+  :milo    => Look("#f6c9ac", "#d9662c", "#7a62b3", "#33466e", :curls)
+}
+
+pub fn draw(pen: Pen, resident: Resident, seconds: F64) {
+  look = look_of(resident.person)
+  size = if resident.person.is_child() { 0.7 } else { 1.0 }
+  walked = F64(resident.spot.down + resident.spot.inward)
+  stride = if resident.ticks_standing == 0 { (walked / 11.0).sin() } else { 0.0 }
+  breath = (seconds * 2.2 + F64(Int(resident.person))).sin()
+  pen.at(F64(resident.spot.x()), F64(resident.spot.y()), () => {
+    pen.at(0, 0, () => body(pen, look, stride), size: size)
+    pen.at(2, breath - 126.0 * size - 17.0, () => head(pen, look, resident.ticks_since_touch < 160))
+    arm(pen, resident, look, -112.0 * size)
+  }, facing: F64(resident.facing))
+}
+
+fn body(pen: Pen, look: Look, stride: F64) {
+  for side in [-1.0, 1.0] {
+    foot = side * (6.0 + stride * 15.0)
+    pen.line(look.legs, 14, [(side * 7.0, -66), (foot, -10)])
+    pen.box("#54405c", foot - 8.0, -8, 22, 8, round: 4)
+  }
+
+  pen.box(look.top, -20, -128, 40, 70, round: 15)
+}
+
+fn head(pen: Pen, look: Look, is_surprised: Bool) {
+  hair_behind(pen, look)
+  pen.disc(look.skin, 1, 1, 19)
+  pen.oval(look.hair, -3, -12, 18, 9, tilt: -0.25)
+  hat(pen, look)
+
+  // The man in the nightcap is sleepwalking.
+  eye = if look.hairdo == :nightcap and not is_surprised { 0.7 } else { 2.6 }
+  for x in [4.0, 14.0] { pen.oval(ink, x, 1, 2, eye) }
+  pen.disc("#e8506a44", -3, 8, 4)
+  if is_surprised {
+    pen.oval(ink, 9, 11, 3, 4)
+  } else {
+    pen.arc(ink, 1.6, 9, 7, 5, from: 0.5, to: pi - 0.5)
+  }
+}
+
+fn hair_behind(pen: Pen, look: Look) {
+  pen.disc(look.hair, -3, -2, 20)
+  match look.hairdo {
+    :pigtails => for x in [-22.0, 19.0] { pen.disc(look.hair, x, -17, 10) }
+    :bun => pen.disc(look.hair, -14, -22, 10)
+    :curls => for curl in 0..6 {
+      pen.at(-1, -2, () => pen.disc(look.hair, 0, -19, 9), tilt: F64(curl) * 0.5 - 1.9)
+    }
+    else => return
+  }
+}
+
+fn hat(pen: Pen, look: Look) {
+  match look.hairdo {
+    :cap => {
+      pen.box(look.top, -20, -25, 38, 16, round: 8)
+      pen.box(look.top, 0, -13, 30, 5, round: 2)
+    }
+    :chef_hat => {
+      pen.box(look.top, -16, -34, 32, 22)
+      for x in [-14.0, 0.0, 14.0] { pen.disc(look.top, x, -38, 11) }
+    }
+    :nightcap => {
+      pen.shape(look.top, [(19, -10), (2, -32), (-36, -22), (-22, -4)])
+      pen.disc("#ffffff", -37, -21, 5)
+    }
+    else => return
+  }
+}
+
+// Whatever gives the marble energy is seen to move.
+fn arm(pen: Pen, resident: Resident, look: Look, shoulder: F64) {
+  prop = resident.person.prop
+  swung = (min(F64(resident.ticks_since_touch) / 80.0, 1.0) * pi).sin() * F64(prop.swing) / 8.0
+  lean = (F64(prop.lean) / 100.0).atan()
+  (x, y) = (F64(arm_length) + swung * lean.sin(), F64(-resident.prop_height()) - swung * lean.cos())
+  limb = [(0.0, shoulder), (4.0, y + 4.0), (x - 22.0, y + 2.0)]
+  pen.line("#33243a22", 13, limb)
+  pen.line(look.top, 10, limb)
+  pen.at(x, y, () => props.draw(pen, prop), tilt: lean * 0.6)
+  pen.disc(look.skin, x - 22.0, y + 1.0, 6)
+}
