@@ -50,6 +50,9 @@ canvas { display: block; width: 100%; height: 100% }
 .whereabouts { display: flex; align-items: center; gap: .5rem; padding: .4rem .8rem; font-size: 1.15rem; font-weight: 700 }
 .door { padding: 0 .4em; border-radius: 6px; background: #476875; color: var(--paper); font-size: .85em }
 
+.notice { position: absolute; inset: auto 12px 116px; margin: 0; text-align: center; pointer-events: none }
+.notice span { display: inline-block; padding: .5rem 1rem; border-radius: 14px; background: #33243aee; color: var(--paper); font-size: 1rem }
+
 .spin-controls {
   position: absolute;
   inset: auto 16px 16px;

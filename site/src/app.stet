@@ -18,6 +18,9 @@ view Page() {
       <Welcome/>
     } else {
       <div class="top-left"><hud.Whereabouts/></div>
+      <p class="notice" role="status">
+        if not play.notice.is_empty() { <span>{play.notice}</span> }
+      </p>
       <hud.SpinControls/>
     }
   </main>

@@ -1,4 +1,4 @@
-import test_tabs { BrowserTab, css, open_tab, wait }
+import test_tabs { BrowserTab, becomes_true, css, open_tab, wait }
 
 with test_tabs
 
@@ -6,6 +6,9 @@ fn started() -> BrowserTab {
   tab = open_tab("/")
   tab.set_frame_rate(10)
   tab.click("Send the marble")
+
+  // Juno takes aim before she throws.
+  wait(600ms)
   tab
 }
 
@@ -44,4 +47,13 @@ test "a button winds until the pointer lets go, even somewhere else" {
   tab.point_at(css("canvas"), 300, 300)
   tab.pointer_up()
   expect held(tab) == []
+}
+
+test "a marble that's left alone is rescued, and the page says by whom" {
+  tab = started()
+  expect becomes_true(20s, () => tab.has_text(css(".notice"), "Juno has the shortest walk"))
+  expect becomes_true(10s, () => not tab.has_text(css(".notice"), "shortest walk"))
+  tab.key_down("right")
+  wait(500ms)
+  expect spin(tab) == 100
 }

@@ -3,13 +3,15 @@ import browser
 import ./controls
 import ./draw/pen { Pen }
 import ./draw/scene { Scene }
-import ./rules/game { Game }
+import ./rules/game { Event, Game }
 import ./rules/units { ticks_per_second }
+import ./words
 
 pub type Phase = ready | playing
 
 pub var phase = Phase.ready
 pub var trip = Game()
+pub var notice = ""
 var picture = Scene(Game())
 
 // The part of a tick that the last frame left over.
@@ -49,10 +51,18 @@ fn advance(seconds: F64) {
   while @ticks_owed >= 1.0 {
     @ticks_owed -= 1.0
     @trip.wind(controls.turn)
-    @trip.tick()
+    for event in @trip.tick() { react_to(event) }
   }
 
   @picture.advance(@trip, seconds)
+}
+
+fn react_to(event: Event) {
+  match event {
+    :stopped(rescuer, walk) => @notice = words.rescue_notice(rescuer, walk)
+    :thrown => @notice = ""
+    else => return
+  }
 }
 
 fn fit_to_window(canvas: HTMLCanvasElement) {

@@ -2,7 +2,7 @@
 import math { pi }
 import ../rules/people { Person }
 import ../rules/resident { Resident, arm_length }
-import ./pen { Pen, ink }
+import ./pen { Pen, Point, ink }
 import ./props
 
 type Hairdo = plain | pigtails | bun | curls | cap | chef_hat | nightcap
@@ -39,6 +39,14 @@ pub fn draw(pen: Pen, resident: Resident, seconds: F64) {
     pen.at(2, breath - 126.0 * size - 17.0, () => head(pen, look, resident.ticks_since_touch < 160))
     arm(pen, resident, look, -112.0 * size)
   }, facing: F64(resident.facing))
+}
+
+// The free arm, stretched out to the marble.
+pub fn draw_reach(pen: Pen, resident: Resident, marble: Point) {
+  look = look_of(resident.person)
+  shoulder = (F64(resident.spot.x()), F64(resident.spot.y() - resident.prop_height() - 20))
+  pen.line(look.top, 9, [shoulder, (marble.x, marble.y + 12.0)])
+  pen.disc(look.skin, marble.x, marble.y + 12.0, 7)
 }
 
 fn body(pen: Pen, look: Look, stride: F64) {

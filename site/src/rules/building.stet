@@ -6,6 +6,8 @@ import ./plan {
   Level, Part, Room, area_on, basement, ceiling_height, flight_drop, flight_width, slab_thickness,
 }
 import ./solid { Solid }
+import ./units { units_per_cm }
+import ./vector { Vector }
 
 pub const door_height = 215
 pub const half_wall = 8
@@ -23,6 +25,11 @@ const within_reach =
 
 // Everything that a marble on this level, or on the flight below it, could hit next.
 pub fn solids(level: Level) -> [Solid] { within_reach[level] }
+
+// The level that the marble is on, or none while it's over the stairs.
+pub fn level_of(position: Vector) -> Level? {
+  plan.level_at(position.x / units_per_cm, position.y / units_per_cm)
+}
 
 pub fn flight(level: Level) -> List<Solid> {
   if level == basement { return [] }

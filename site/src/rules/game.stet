@@ -1,26 +1,37 @@
 // One trip from the top floor to the basement.
 import ./bounce { Motion }
 import ./building
-import ./marble { Marble, Turn }
+import ./marble { Impact, Marble, Turn }
 import ./people { Person }
 import ./plan { Level, Room }
+import ./rescue { Rescue }
 import ./resident { Resident }
-import ./units { cm, cm_per_second, units_per_cm }
-import ./vector { Vector }
+import ./units { units_per_cm }
+import ./walk { Spot }
+
+pub type Status = loose | helped(Rescue)
+
+pub type Event = bounced(Impact) | answered(Person) | stopped(rescuer: Person, walk: Int) | thrown
 
 pub type Game {
   pub readonly marble: Marble,
-  pub readonly residents: List<Resident> = Person.all.map(person => Resident(person)),
+  pub readonly residents: List<Resident>,
+  pub readonly status: Status,
   pub readonly level: Level = 0,
   pub readonly ticks: Int = 0,
 }
 
+// A trip begins as a rescue ends, with Juno about to throw.
 pub fn Game.new() -> Game {
-  motion = Motion { velocity: Vector { y: cm_per_second(-250) } }
-  Game { marble: Marble { position: Vector { x: cm(-560), y: cm(-100) }, motion } }
+  residents = Person.all.map(person => Resident(person))
+  juno = Int(Person.juno)
+  marble = Marble { position: rescue.hand(residents[juno]) }
+  Game { marble, residents, status: :helped(Rescue { rescuer: juno }) }
 }
 
 pub fn Game.room(self) -> Room { plan.room_at(@level, @marble.position.x / units_per_cm) }
+
+fn Game.marble_spot(self) -> Spot { Spot.beside(@level, @marble.position.x / units_per_cm) }
 
 // This is the only way in for the player's keys.
 pub fn Game.wind(edit self, turn: Turn) {
@@ -28,16 +39,44 @@ pub fn Game.wind(edit self, turn: Turn) {
   claim @marble == Marble { ..old @marble, motion: @marble.motion }
   claim @marble.motion == Motion { ..old @marble.motion, spin: @marble.motion.spin }
 
-  @marble.wind(turn)
+  if @status == :loose { @marble.wind(turn) }
 }
 
-pub fn Game.tick(edit self) {
+pub fn Game.tick(edit self) -> List<Event> {
+  // Help comes exactly when a loose marble has stopped, and nobody has a shorter walk than the
+  // helper.
+  claim if old @status == :loose { (@status is :helped(_)) == @marble.has_stopped() }
+  claim if old @status == :loose and @status is :helped(help) {
+    help.stage == :fetching(@marble_spot()) and every other in @residents {
+      @residents[help.rescuer].spot.walk_to(@marble_spot()) <= other.spot.walk_to(@marble_spot())
+    }
+  }
+
+  var events = List<Event>()
   @ticks += 1
-  for edit resident in @residents { resident.go_about_day(@ticks) }
-  _ = @meet_residents()
-  _ = @marble.advance(building.solids(@level))
-  @level =
-    plan.level_at(@marble.position.x / units_per_cm, @marble.position.y / units_per_cm) else @level
+  @move_residents()
+  match @status {
+    :loose => {
+      @move_marble(edit events)
+      if @marble.has_stopped() { events.push(@call_for_help()) }
+    }
+    :helped(help) => @go_on_helping(help, edit events)
+  }
+
+  events
+}
+
+fn Game.move_residents(edit self) {
+  busy = if @status is :helped(help) { some(help.rescuer) } else { none }
+  for index in 0..@residents.size {
+    if index != busy { @residents[index].go_about_day(@ticks) }
+  }
+}
+
+fn Game.move_marble(edit self, edit events: List<Event>) {
+  if @meet_residents() is some(person) { events.push(:answered(person)) }
+  if @marble.advance(building.solids(@level)) is some(impact) { events.push(:bounced(impact)) }
+  @level = building.level_of(@marble.position) else @level
 }
 
 fn Game.meet_residents(edit self) -> Person? {
@@ -48,4 +87,20 @@ fn Game.meet_residents(edit self) -> Person? {
   }
 
   none
+}
+
+fn Game.call_for_help(edit self) -> Event {
+  goal = @marble_spot()
+  rescuer = rescue.nearest(@residents, goal)
+  @status = :helped(Rescue { rescuer, stage: :fetching(goal) })
+  :stopped(@residents[rescuer].person, @residents[rescuer].spot.walk_to(goal))
+}
+
+fn Game.go_on_helping(edit self, help: Rescue, edit events: List<Event>) {
+  if help.stage.advance(edit @residents[help.rescuer], edit @marble, @level) is some(stage) {
+    @status = :helped(Rescue { ..help, stage })
+  } else {
+    @status = :loose
+    events.push(:thrown)
+  }
 }

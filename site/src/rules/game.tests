@@ -1,11 +1,12 @@
 import random
 import ./bounce
-import ./units
+import ./units { cm, cm_per_second }
+import ./vector { Vector }
 
 // A trip that's been picked up in the middle, with the marble in midair.
 pub fn dropped(level: Level, inward: Int, height: Int) -> Game {
   position = Vector { x: cm(plan.x_at(level, inward)), y: cm(plan.floor_y(level) - height) }
-  Game { ..Game(), level, marble: Marble { position } }
+  Game { ..Game(), level, status: :loose, marble: Marble { position } }
 }
 
 // Plays like someone mashing the keys, and stops early if `is_done` says so.
@@ -14,7 +15,7 @@ pub fn mash(edit game: Game, seed: Int, seconds: Int, is_done: fn(Game) -> Bool)
   for _ in 0..seconds * units.ticks_per_second {
     if rng.below(150) == 0 { turn = Turn.all[rng.below(3)] }
     game.wind(turn)
-    game.tick()
+    _ = game.tick()
     if is_done(game) { return true }
   }
 
@@ -38,7 +39,7 @@ test "the marble never leaves the building, or sinks into any floor or wall" {
   var game = dropped(level, inward, 200)
   _ = mash(edit game, level + inward, 30, now => {
     expect is_indoors(now)
-    if now.ticks % 8 == 0 {
+    if now.status == :loose and now.ticks % 8 == 0 {
       expect shells.all(shell => shell.all(it => now.marble.is_clear_of(it)))
     }
 
@@ -51,4 +52,53 @@ test "a rug is hit instead of the floor beneath it" {
   var ball = dropped(0, inward, 12).marble
   ball.motion.velocity.y = cm_per_second(400)
   expect ball.advance(building.solids(0))?.solid.material == material
+}
+
+// The marble is lying on the floor, and is a tick away from counting as stopped.
+fn lying_at(level: Level, inward: Int) -> Game {
+  var game = dropped(level, inward, 11)
+  game.marble.still_ticks = 119
+  game
+}
+
+test "the shortest walk wins, and not the shortest straight line" {
+  // With Dev sent upstairs, the chef is 3 m overhead, but Mr. Lund is one flight away.
+  var game = lying_at(3, 720)
+  game.residents[Int(Person.dev)].spot = Spot.on(0, 900)
+  expect game.tick() == [:stopped(:lund, 310 + 335 + 720)]
+}
+
+test "a tie sends just one resident" {
+  var game = lying_at(1, 620)
+  game.residents[Int(Person.priya)].spot = Spot.on(1, 520)
+  expect game.tick() == [:stopped(:bruno, 100)]
+}
+
+test "keys do nothing while someone has the marble" {
+  var game = Game()
+  game.wind(:clockwise)
+  expect game == Game()
+}
+
+test "a marble that's left anywhere is fetched on foot, and thrown from a clear place" {
+  set_time_limit(2m)
+  (level, inward) = (each(0..=plan.basement), each(-270, -130, -5, 185, 440, 630, 850, 1010, 1100))
+  if inward > 1030 and plan.well_end(level) is none { return }
+  var game = dropped(level, inward, 104)
+  for _ in 0..180 * units.ticks_per_second {
+    // Left to himself, the chef would flip it forever, and it would never need fetching.
+    game.residents[Int(Person.bruno)].ticks_since_touch = 0
+    events = game.tick()
+    if game.status is :helped(Rescue { rescuer, stage: :lifting(90) }) {
+      expect (game.residents[rescuer].spot.x() - game.marble.position.x / units_per_cm).abs() <= 1
+    }
+
+    if events.has(:thrown) {
+      expect building.solids(game.level).all(it => game.marble.is_clear_of(it))
+      expect game.marble.motion.velocity.y < 0 and not game.marble.has_stopped()
+      return
+    }
+  }
+
+  panic("nobody came")
 }

@@ -28,6 +28,11 @@ pub fn side(level: Int) -> Int {
   if level % 2 == 0 { -1 } else { 1 }
 }
 
+// The direction that leads toward Milo: out to the stairs, except on his own level.
+pub fn way_on(level: Level) -> Int {
+  if level == basement { side(level) } else { -side(level) }
+}
+
 pub fn floor_y(level: Int) -> Int { level * flight_drop }
 
 pub fn x_at(level: Int, inward: Int) -> Int { side(level) * (flight_width / 2 + inward) }

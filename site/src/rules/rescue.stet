@@ -1,0 +1,90 @@
+// A resident fetches a marble that has stopped, and sends it on its way again.
+import ./bounce { Motion }
+import ./marble { Marble }
+import ./plan { Level, Part }
+import ./resident { Resident }
+import ./units { cm, cm_per_second }
+import ./vector { Vector }
+import ./walk { Spot }
+
+const ticks_to_lift = 90
+const ticks_to_aim = 110
+
+pub type Stage =
+  | fetching(Spot)
+  | lifting(ticks_left: Int)
+  | carrying(Spot)
+  | aiming(ticks_left: Int)
+
+// `rescuer` is a position in the list of residents.
+pub data Rescue { rescuer: Int, stage: Stage = :aiming(ticks_to_aim) }
+
+// Who has the shortest walk to `goal`. A tie goes to whoever is listed first.
+pub fn nearest(residents: [Resident], goal: Spot) -> Int {
+  require residents.size > 0
+  claim 0 <= result < residents.size
+  claim every other in residents {
+    residents[result].spot.walk_to(goal) <= other.spot.walk_to(goal)
+  }
+
+  var best = 0
+  for index, resident in residents {
+    if resident.spot.walk_to(goal) < residents[best].spot.walk_to(goal) { best = index }
+  }
+
+  best
+}
+
+// One tick of a rescue. It returns the stage that comes next, or none once the marble is thrown.
+pub fn Stage.advance(self, edit rescuer: Resident, edit marble: Marble, level: Level) -> Stage? {
+  match self {
+    :fetching(goal) => {
+      rescuer.step_toward(goal)
+      if rescuer.spot == goal { :lifting(ticks_to_lift) } else { self }
+    }
+    :lifting(0) => :carrying(open_floor_near(rescuer.spot))
+    :lifting(ticks_left) => {
+      rescuer.ticks_standing += 1
+      gap = hand(rescuer).minus(marble.position)
+      marble = Marble {
+        position: marble.position.plus(Vector { x: gap.x / ticks_left, y: gap.y / ticks_left }),
+      }
+
+      :lifting(ticks_left - 1)
+    }
+    :carrying(goal) => {
+      rescuer.step_toward(goal)
+      marble.position = hand(rescuer)
+      if rescuer.spot == goal { :aiming(ticks_to_aim) } else { self }
+    }
+    :aiming(0) => {
+      throw(edit rescuer, edit marble)
+      none
+    }
+    :aiming(ticks_left) => {
+      rescuer.ticks_standing += 1
+      rescuer.facing = plan.way_on(level)
+      marble.position = hand(rescuer)
+      :aiming(ticks_left - 1)
+    }
+  }
+}
+
+pub fn hand(resident: Resident) -> Vector {
+  Vector {
+    x: cm(resident.spot.x() + resident.facing * 38),
+    y: cm(resident.spot.y() - resident.prop_height() - 48),
+  }
+}
+
+// There's never any furniture just inside a door.
+fn open_floor_near(spot: Spot) -> Spot {
+  door = [Part.back.starts, Part.front.starts].first_where(it => spot.inward >= it)
+  Spot { ..spot, inward: door.map(it => it + 55) else max(spot.inward, 0) }
+}
+
+fn throw(edit rescuer: Resident, edit marble: Marble) {
+  velocity = Vector { x: cm_per_second(60 * rescuer.facing), y: cm_per_second(-280) }
+  marble = Marble { position: hand(rescuer), motion: Motion { velocity } }
+  rescuer.ticks_since_touch = 0
+}
