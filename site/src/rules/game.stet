@@ -1,17 +1,27 @@
 // One trip from the top floor to the basement.
 import ./bounce { Motion }
 import ./building
+import ./journal { Journal }
 import ./marble { Impact, Marble, Turn }
 import ./people { Person }
 import ./plan { Level, Room }
 import ./rescue { Rescue }
 import ./resident { Resident }
-import ./units { units_per_cm }
+import ./trail { Trail }
+import ./units { cm, units_per_cm }
+import ./vector { Vector }
 import ./walk { Spot }
 
-pub type Status = loose | helped(Rescue)
+const catching_distance = cm(62)
 
-pub type Event = bounced(Impact) | answered(Person) | stopped(rescuer: Person, walk: Int) | thrown
+pub type Status = loose | helped(Rescue) | delivered
+
+pub type Event =
+  | bounced(Impact)
+  | answered(Person)
+  | stopped(rescuer: Person, walk: Int)
+  | thrown
+  | caught
 
 pub type Game {
   pub readonly marble: Marble,
@@ -19,6 +29,9 @@ pub type Game {
   pub readonly status: Status,
   pub readonly level: Level = 0,
   pub readonly ticks: Int = 0,
+  pub readonly journal: Journal = Journal(),
+  pub readonly trail: Trail = Trail(),
+  pub readonly rescuers: List<Person> = [],
 }
 
 // A trip begins as a rescue ends, with Juno about to throw.
@@ -45,24 +58,37 @@ pub fn Game.wind(edit self, turn: Turn) {
 pub fn Game.tick(edit self) -> List<Event> {
   // Help comes exactly when a loose marble has stopped, and nobody has a shorter walk than the
   // helper.
-  claim if old @status == :loose { (@status is :helped(_)) == @marble.has_stopped() }
+  claim if old @status == :loose and @status != :delivered {
+    (@status is :helped(_)) == @marble.has_stopped()
+  }
+
   claim if old @status == :loose and @status is :helped(help) {
     help.stage == :fetching(@marble_spot()) and every other in @residents {
       @residents[help.rescuer].spot.walk_to(@marble_spot()) <= other.spot.walk_to(@marble_spot())
     }
   }
 
+  // The journal is told of the room that the marble is in, and of no other.
+  claim if old @status != :delivered { journal.follows(@journal, old @journal, @room()) }
+  claim if old @status == :delivered { identical(self, old self) }
+
+  if @status == :delivered { return [] }
   var events = List<Event>()
   @ticks += 1
   @move_residents()
-  match @status {
-    :loose => {
-      @move_marble(edit events)
-      if @marble.has_stopped() { events.push(@call_for_help()) }
+  if @status is :helped(help) {
+    @go_on_helping(help, edit events)
+  } else {
+    @move_marble(edit events)
+    if @can_be_caught() {
+      events.push(@deliver())
+    } else if @marble.has_stopped() {
+      events.push(@call_for_help())
     }
-    :helped(help) => @go_on_helping(help, edit events)
   }
 
+  @journal.enter(@room())
+  @trail.extend(@marble.position)
   events
 }
 
@@ -93,14 +119,30 @@ fn Game.call_for_help(edit self) -> Event {
   goal = @marble_spot()
   rescuer = rescue.nearest(@residents, goal)
   @status = :helped(Rescue { rescuer, stage: :fetching(goal) })
+  @rescuers.push(@residents[rescuer].person)
   :stopped(@residents[rescuer].person, @residents[rescuer].spot.walk_to(goal))
 }
 
 fn Game.go_on_helping(edit self, help: Rescue, edit events: List<Event>) {
-  if help.stage.advance(edit @residents[help.rescuer], edit @marble, @level) is some(stage) {
+  // If Milo picks the marble up, he keeps it.
+  if @residents[help.rescuer].person == :milo and help.stage is :carrying(_) {
+    events.push(@deliver())
+  } else if help.stage.advance(edit @residents[help.rescuer], edit @marble, @level) is some(stage) {
     @status = :helped(Rescue { ..help, stage })
   } else {
     @status = :loose
     events.push(:thrown)
   }
+}
+
+fn Game.jar(self) -> Vector { @residents[Int(Person.milo)].prop_position() }
+
+fn Game.can_be_caught(self) -> Bool {
+  @marble.position.minus(@jar()).length_squared() <= catching_distance * catching_distance
+}
+
+fn Game.deliver(edit self) -> Event {
+  @status = :delivered
+  @marble = Marble { position: @jar() }
+  :caught
 }

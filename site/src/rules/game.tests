@@ -1,7 +1,6 @@
 import random
 import ./bounce
-import ./units { cm, cm_per_second }
-import ./vector { Vector }
+import ./units { cm_per_second }
 
 // A trip that's been picked up in the middle, with the marble in midair.
 pub fn dropped(level: Level, inward: Int, height: Int) -> Game {
@@ -93,6 +92,11 @@ test "a marble that's left anywhere is fetched on foot, and thrown from a clear 
       expect (game.residents[rescuer].spot.x() - game.marble.position.x / units_per_cm).abs() <= 1
     }
 
+    if events.has(:caught) {
+      expect game.level == plan.basement
+      return
+    }
+
     if events.has(:thrown) {
       expect building.solids(game.level).all(it => game.marble.is_clear_of(it))
       expect game.marble.motion.velocity.y < 0 and not game.marble.has_stopped()
@@ -101,4 +105,40 @@ test "a marble that's left anywhere is fetched on foot, and thrown from a clear 
   }
 
   panic("nobody came")
+}
+
+// Plays like someone who only ever winds toward Milo, and looks up every `glance` ticks.
+pub fn head_for_milo(edit game: Game, glance: Int) {
+  var turn = Turn.neither
+  for tick in 0..600 * units.ticks_per_second {
+    if game.status == :delivered { return }
+    if tick % glance == 0 {
+      turn = if plan.way_on(game.level) > 0 { :clockwise } else { :counterclockwise }
+    }
+
+    game.wind(turn)
+    _ = game.tick()
+  }
+}
+
+test "winding toward the way on delivers the marble, however slow the player" {
+  set_time_limit(2m)
+  var game = Game()
+  head_for_milo(edit game, each(30, 90, 200, 500))
+  expect game.status == :delivered
+  expect game.journal.apartments.first() == 0 and game.journal.apartments.last() == plan.basement
+}
+
+test "a fall down a light well skips the apartment in between" {
+  var game = dropped(1, 1000, 150)
+  game.marble.motion.velocity.x = cm_per_second(200)
+  _ = mash(edit game, 1, 120, now => now.journal.apartments.size == 2)
+  expect game.journal.apartments == [1, 3]
+  expect game.journal.rooms.map(room => room.part) == [:back, :well, :back]
+}
+
+test "Milo keeps a marble that he has rescued" {
+  var game = lying_at(plan.basement, 660)
+  _ = mash(edit game, 1, 5, now => now.status == :delivered)
+  expect game.status == :delivered and game.rescuers == [:milo]
 }
