@@ -39,6 +39,8 @@ canvas { display: block; width: 100%; height: 100% }
   gap: 1rem;
   font-size: 1rem;
 }
+.welcome > * { margin: 0 }
+.welcome kbd { border-color: var(--ink); color: var(--ink); font-weight: 700 }
 .welcome h1 { font-size: 3.25rem; line-height: 1; font-style: italic; font-weight: 700; color: #d42a45 }
 .welcome h1 small { display: block; margin-top: .3rem; font-size: .55em; color: var(--ink) }
 .welcome ul { display: grid; gap: .35rem; margin: 0; padding-left: 1.2rem }
@@ -49,6 +51,11 @@ canvas { display: block; width: 100%; height: 100% }
 .top-left { position: absolute; top: 12px; left: 12px; display: grid; gap: 8px; justify-items: start }
 .whereabouts { display: flex; align-items: center; gap: .5rem; padding: .4rem .8rem; font-size: 1.15rem; font-weight: 700 }
 .door { padding: 0 .4em; border-radius: 6px; background: #476875; color: var(--paper); font-size: .85em }
+
+.way-on { padding: .15rem .7rem; font-size: .9rem; font-weight: 700 }
+.progress { position: absolute; top: 12px; right: 12px; width: clamp(132px, 16vw, 230px); padding: 6px 6px 2px }
+.toolbar { display: flex; align-items: center }
+.toolbar [role=timer] { flex: 1; padding-left: 4px; font-weight: 700; font-variant-numeric: tabular-nums }
 
 .notice { position: absolute; inset: auto 12px 116px; margin: 0; text-align: center; pointer-events: none }
 .notice span { display: inline-block; padding: .5rem 1rem; border-radius: 14px; background: #33243aee; color: var(--paper); font-size: 1rem }
@@ -95,6 +102,42 @@ canvas { display: block; width: 100%; height: 100% }
 .gauge .clockwise { left: 50% }
 .gauge .counterclockwise { right: 50% }
 
+/* The map, and the sheets that show it */
+
+.map { display: block; width: 100% }
+.map polyline { fill: none; stroke-linejoin: round; stroke-linecap: round }
+.map .stairs { stroke: #8a7480; stroke-width: 12 }
+.map .trail { stroke: #d42a45; stroke-width: 5; opacity: .6 }
+.map .visited { stroke: var(--ink); stroke-width: 8 }
+.map .unvisited { stroke: #33243a40; stroke-width: 7; stroke-dasharray: 16 20 }
+.map .marble { fill: #e8384f; stroke: var(--ink); stroke-width: 9 }
+.map text { text-anchor: middle; dominant-baseline: central; font-size: 50px; font-weight: 700 }
+.map .room-name { font-family: var(--font-heading); font-style: italic; fill: var(--ink); stroke: #fff8e8cc; stroke-width: 10; paint-order: stroke }
+.map .order circle { fill: var(--ink) }
+.map .order text { fill: var(--paper) }
+
+.letter {
+  width: min(68rem, 96vw, max(138dvh, 44rem));
+  max-width: none;
+  max-height: 96dvh;
+  border: 2px solid var(--ink);
+  background: var(--paper);
+  color: var(--ink);
+}
+.letter header { display: flex; flex-wrap: wrap; align-items: center; gap: .6rem }
+.letter h2 { flex: 1 1 15rem; margin: 0; font-family: var(--font-heading); font-size: 1.9rem; font-style: italic; color: #d42a45 }
+.report { display: grid; grid-template-columns: minmax(0, 1fr) 12.5rem; gap: 1rem; align-items: start }
+.report .zoomable-frame { background: none }
+/* This leaves room for the zoom buttons. */
+.report .map { padding-bottom: 2.6rem }
+.itinerary { margin: 0; padding-left: 2rem; line-height: 2.1 }
+.itinerary li { margin: 0; white-space: nowrap }
+.itinerary .door { display: inline-block; width: 2.4em; line-height: 1.6; text-align: center }
+.figures { grid-column: 1 / -1; display: flex; flex-wrap: wrap; gap: .6rem 2.2rem; margin: 0; padding-top: .8rem; border-top: 2px dashed #33243a33 }
+.figures div { display: block }
+.figures dt { font-size: .8rem; color: #6b5870 }
+.figures dd { margin: 0; font-size: 1.1rem; font-weight: 700 }
+
 @media (pointer: coarse) {
   .spin-controls { justify-content: space-between }
   .wind { width: 92px; height: 92px }
@@ -103,6 +146,8 @@ canvas { display: block; width: 100%; height: 100% }
 
 @media (max-width: 640px) {
   .welcome { inset: auto 12px 12px; translate: none; width: auto; padding: 1.1rem; gap: .6rem; font-size: .9rem }
+  .report { grid-template-columns: minmax(0, 1fr) }
+  .itinerary { columns: 2; column-gap: 2rem; font-size: .8rem }
   .welcome h1 { font-size: 2.2rem }
   .welcome h1 small { display: inline }
 }

@@ -1,14 +1,22 @@
 import browser
+import widgets/shortcuts
+import widgets/tooltips
 import ./controls
 import ./hud
 import ./play
+import ./sheets
+
+const commands = [shortcuts.Command { id: 0, label: "Pause", keys: "p" }]
+
+var listener = shortcuts.Listener()
+
+fn press_key(event: KeyEvent) {
+  if play.phase != :playing { return }
+  if @listener.press(event, commands) is none { controls.press_key(event) } else { play.pause() }
+}
 
 view Page() {
-  <main
-    class="light"
-    on.keydown={if play.phase == :playing { controls.press_key(event) }}
-    on.keyup={controls.release_key(event)}
-  >
+  <main class="light" on.keydown={press_key(event)} on.keyup={controls.release_key(event)}>
     <canvas
       role="img"
       aria-label="An apartment block, cut open to show its rooms and the marble"
@@ -21,8 +29,12 @@ view Page() {
       <p class="notice" role="status">
         if not play.notice.is_empty() { <span>{play.notice}</span> }
       </p>
+      <hud.Progress/>
       <hud.SpinControls/>
     }
+    if play.phase == :paused { <sheets.Paused/> }
+    if play.phase == :finished { <sheets.Delivered/> }
+    <tooltips.Tooltips/>
   </main>
 }
 

@@ -1,10 +1,14 @@
-import test_tabs { BrowserTab, becomes_true, css, open_tab, wait }
+import test_tabs { BrowserTab, becomes_true, css, open_tab, role, wait }
+import ./rules/game { Game }
+import ./rules/homes
 
 with test_tabs
 
 fn started() -> BrowserTab {
   tab = open_tab("/")
+  tab.resize(390, 700)
   tab.set_frame_rate(10)
+  wait(300ms)
   tab.click("Send the marble")
 
   // Juno takes aim before she throws.
@@ -56,4 +60,82 @@ test "a marble that's left alone is rescued, and the page says by whom" {
   tab.key_down("right")
   wait(500ms)
   expect spin(tab) == 100
+}
+
+test "a pause stops the clock, and forgets a key that was held" {
+  tab = started()
+  tab.key_down("right")
+  tab.press("p")
+  wait(5s)
+  expect tab.texts(css(".figures dd")) == ["0:00", "1 of 20", "Nobody"]
+  expect tab.texts(css(".itinerary li")) == ["5A Juno"]
+  tab.click("Keep going")
+  expect held(tab) == []
+  wait(2s)
+  expect tab.texts(role(:timer)) == ["0:02"]
+}
+
+test "the keys still work after the pause button and Escape" {
+  tab = started()
+  tab.click("Pause")
+  tab.press("escape")
+  tab.key_down("left")
+  wait(700ms)
+  expect spin(tab) == -100
+}
+
+test "starting over in the middle of a rescue leaves nothing behind" {
+  tab = started()
+  expect becomes_true(20s, () => tab.has_text(css(".notice"), "shortest walk"))
+  tab.click("Pause")
+  expect tab.texts(css(".figures dd")).has("Juno")
+  tab.click("Start over")
+  expect not tab.has_text(css(".notice"), "shortest walk")
+  tab.click("Pause")
+  expect tab.texts(css(".figures dd")) == ["0:00", "1 of 20", "Nobody"]
+}
+
+// Follows the arrow to the end, and returns each door and room in the order that they were entered.
+// The marble can dip into a room between two frames, so a twin of the trip is watched on every
+// tick.
+fn follow_the_arrow(tab: BrowserTab) -> (List<Text>, List<Text>) {
+  var twin = Game(), doors = Set<Text>(), rooms = Set<Text>()
+  for _ in 0..144 { _ = twin.tick() }
+  while twin.status != :delivered {
+    expect twin.ticks < 240 * 300
+    is_right = tab.has_text(css(".way-on"), "→")
+    key = if is_right { "right" } else { "left" }
+    tab.key_down(key)
+    wait(500ms)
+    tab.key_up(key)
+    for _ in 0..120 {
+      twin.wind(if is_right { :clockwise } else { :counterclockwise })
+      _ = twin.tick()
+      rooms.add(homes.interior(twin.room())?.name else continue)
+      doors.add(homes.homes[twin.level].number)
+    }
+  }
+
+  wait(2s)
+  (doors.keys(), rooms.keys())
+}
+
+test "Milo gets the marble with a map of just the places that it went, in order" {
+  set_time_limit(5m)
+  tab = started()
+  (doors, rooms) = follow_the_arrow(tab)
+  expect tab.is_visible("For Milo, with love from Juno")
+  expect tab.texts(css(".itinerary .door")) == doors
+  expect tab.texts(css(".room-name")) == rooms
+  expect tab.texts(css(".order")) == List.filled_by(doors.size, index => "{index + 1}")
+  expect tab.texts(css(".figures dd"))[1] == "{rooms.size} of 20"
+  expect not tab.overflows_horizontally(css("dialog"))
+
+  // The line runs from Juno's hand to Milo's jar.
+  route = tab.attribute(css(".trail"), "points") else ""
+  expect route.starts_with("-592,-110 ") and route.ends_with(" 940,1288")
+
+  tab.click("Send another")
+  tab.click("Pause")
+  expect tab.texts(css(".itinerary li")) == ["5A Juno"]
 }

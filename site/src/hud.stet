@@ -1,8 +1,13 @@
 // What's laid over the picture during a trip.
+import icons { Icon }
 import ./controls { WindButton }
+import ./draw/pen { point }
 import ./play
+import ./route_map
 import ./rules/homes
 import ./rules/marble { top_spin }
+import ./rules/plan
+import ./words
 
 pub view Whereabouts() {
   live room = play.trip.room()
@@ -10,6 +15,9 @@ pub view Whereabouts() {
   <p class="panel whereabouts">
     if @room.is_in_apartment() { <b class="door">{homes.homes[@room.level].number}</b> }
     <span>{homes.room_name(@room)}</span>
+  </p>
+  <p class="panel way-on">
+    if plan.way_on(play.trip.level) > 0 { "To Milo →" } else { "← To Milo" }
   </p>
 }
 
@@ -30,5 +38,28 @@ pub view SpinControls() {
       <i class="clockwise" style.width="{max(@percent, 0) / 2}%"></i>
     </div>
     <WindButton way={:clockwise}/>
+  </div>
+}
+
+pub view Progress() {
+  live journal = play.trip.journal
+  live here = point(play.trip.marble.position)
+
+  <div class="panel progress">
+    <route_map.Outline journal={@journal} label="Where the marble is in the block">
+      <circle class="marble" cx={@here.x} cy={@here.y} r="55"/>
+    </route_map.Outline>
+    <div class="toolbar">
+      <span role="timer">{words.clock(play.trip.ticks)}</span>
+      <button
+        class="ghost icon"
+        aria-label="Pause"
+        data-tip="Pause and see the map"
+        data-tip-keys="P"
+        on.click={play.pause()}
+      >
+        <Icon name={icons.pause}/>
+      </button>
+    </div>
   </div>
 }

@@ -7,7 +7,7 @@ import ./rules/game { Event, Game }
 import ./rules/units { ticks_per_second }
 import ./words
 
-pub type Phase = ready | playing
+pub type Phase = ready | playing | paused | finished
 
 pub var phase = Phase.ready
 pub var trip = Game()
@@ -20,14 +20,34 @@ var ticks_owed = 0.0
 pub fn start() {
   @trip = Game()
   @picture = Scene(@trip)
+  @notice = ""
+  resume()
+}
+
+pub fn pause() {
+  if @phase == :playing and @trip.status != :delivered { @phase = :paused }
+}
+
+// Keys may have been let go while a sheet, or another window, had the focus.
+pub fn resume() {
+  controls.release_all()
   @phase = :playing
 }
 
-// A key that's let go in another window is never reported.
-task watch_focus {
+pub fn put_away() { @phase = :ready }
+
+// The catch stays on the screen for a moment before the map covers it.
+task finish {
+  run while @phase == :playing and @trip.status == :delivered
+
+  await sleep(1.8s)
+  @phase = :finished
+}
+
+task pause_when_away {
   loop {
     await Window.wait_for(["blur"])
-    controls.release_all()
+    pause()
   }
 }
 

@@ -1,8 +1,27 @@
 // The page's wording.
 import ./rules/people { Person }
+import ./rules/units { ticks_per_second }
 
 pub fn rescue_notice(rescuer: Person, walk: Int) -> Text {
   "The marble has stopped. {rescuer.title} has the shortest walk: {(F64(walk) / 100.0).to_fixed(1)} m."
 }
 
 expect rescue_notice(:otto, 1234) == "The marble has stopped. Otto has the shortest walk: 12.3 m."
+
+pub fn clock(ticks: Int) -> Text {
+  seconds = ticks / ticks_per_second
+  "{seconds / 60}:{(seconds % 60).zero_pad(2)}"
+}
+
+expect clock(239) == "0:00" and clock(65 * 240) == "1:05"
+
+pub fn rescuers(people: [Person]) -> Text {
+  if people.is_empty() { return "Nobody" }
+  var times = Map<Person, Int>()
+  for person in people { times.get_or_insert(person, 0) += 1 }
+  times
+    .map((person, count) => if count == 1 { "{person.title}" } else { "{person.title} ×{count}" })
+    .join(", ")
+}
+
+expect rescuers([:otto, :juno, :otto]) == "Otto ×2, Juno"

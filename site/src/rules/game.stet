@@ -39,7 +39,9 @@ pub fn Game.new() -> Game {
   residents = Person.all.map(person => Resident(person))
   juno = Int(Person.juno)
   marble = Marble { position: rescue.hand(residents[juno]) }
-  Game { marble, residents, status: :helped(Rescue { rescuer: juno }) }
+  var game = Game { marble, residents, status: :helped(Rescue { rescuer: juno }) }
+  game.journal.enter(game.room())
+  game
 }
 
 pub fn Game.room(self) -> Room { plan.room_at(@level, @marble.position.x / units_per_cm) }

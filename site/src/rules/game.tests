@@ -5,7 +5,7 @@ import ./units { cm_per_second }
 // A trip that's been picked up in the middle, with the marble in midair.
 pub fn dropped(level: Level, inward: Int, height: Int) -> Game {
   position = Vector { x: cm(plan.x_at(level, inward)), y: cm(plan.floor_y(level) - height) }
-  Game { ..Game(), level, status: :loose, marble: Marble { position } }
+  Game { ..Game(), level, status: :loose, journal: Journal(), marble: Marble { position } }
 }
 
 // Plays like someone mashing the keys, and stops early if `is_done` says so.

@@ -1,0 +1,69 @@
+// The map of the rooms that the marble has visited.
+import ./draw/pen { point }
+import ./draw/rooms
+import ./rules/homes
+import ./rules/journal { Journal }
+import ./rules/plan { Room }
+import ./rules/trail { Trail }
+
+const every_room =
+  List.filled_by(plan.basement + 1, level => plan.rooms_on(level)).flat_map(it => it)
+
+const stairs = List
+  .filled_by(plan.basement + 1, level => "{plan.x_at(level, 0)},{plan.floor_y(level)}")
+  .join(" ")
+
+// The rooms alone, with whatever else is to be drawn over them. Its units are centimeters.
+pub view Outline(journal: Journal, label: Str, children: view()) {
+  <svg class="map" viewBox="-1380 -320 2760 1710" role="img" aria-label={label}>
+    <polyline class="stairs" points={stairs}/>
+    for index, room in every_room key index {
+      area = room.area()
+      is_visited = journal.rooms.has(room)
+      <rect
+        class={if is_visited { "visited" } else { "unvisited" }}
+        x={area.left + 5}
+        y={area.top}
+        width={area.right - area.left - 10}
+        height={area.bottom - area.top}
+        rx="18"
+        fill={if is_visited { rooms.color_of(room) } else { "none" }}
+      />
+    }
+    children()
+  </svg>
+}
+
+pub view RouteMap(journal: Journal, trail: Trail) {
+  live route = trail.points.map(point).map(it => "{it.x.to_fixed(0)},{it.y.to_fixed(0)}").join(" ")
+
+  <Outline journal={journal} label="A map of every room that the marble visited">
+    <polyline class="trail" points={@route}/>
+    for index, room in journal.rooms key index {
+      if room.is_in_apartment() {
+        area = room.area()
+        <text class="room-name" x={(area.left + area.right) / 2} y={area.top + 62}>
+          {homes.room_name(room)}
+        </text>
+      }
+    }
+    for index, level in journal.apartments key level {
+      <g class="order" transform="translate({plan.x_at(level, 120)} {plan.floor_y(level) - 218})">
+        <circle r="46"/>
+        <text>{index + 1}</text>
+      </g>
+    }
+    if trail.points.last() is some(last) {
+      <circle class="marble" cx={point(last).x} cy={point(last).y} r="24"/>
+    }
+  </Outline>
+}
+
+pub view Itinerary(journal: Journal) {
+  <ol class="itinerary" aria-label="Apartments, in order of entry">
+    for level in journal.apartments key level {
+      home = homes.homes[level]
+      <li><b class="door">{home.number}</b> " {home.tenant.title}"</li>
+    }
+  </ol>
+}

@@ -1,0 +1,42 @@
+// The two sheets of paper that cover the game: one for a pause, and one for the delivery.
+import extra/zoomable { Zoomable }
+import widgets/dialog
+import ./play
+import ./route_map { Itinerary, RouteMap }
+import ./rules/homes { homes }
+import ./words
+
+pub view Paused() {
+  <dialog.Dialog class="letter light" aria-label="Paused" on.close={play.resume()}>
+    <header>
+      <h2>"The trip so far"</h2>
+      <button on.click={play.start()}>"Start over"</button>
+      <button class="primary" autofocus on.click={play.resume()}>"Keep going"</button>
+    </header>
+    <Report/>
+  </dialog.Dialog>
+}
+
+pub view Delivered() {
+  <dialog.AlertDialog class="letter light" aria-label="Delivered" on.close={play.put_away()}>
+    <header>
+      <h2>"For Milo, with love from Juno"</h2>
+      <button class="primary" autofocus on.click={play.start()}>"Send another"</button>
+    </header>
+    <Report/>
+  </dialog.AlertDialog>
+}
+
+view Report() {
+  live rooms = play.trip.journal.rooms.count(room => room.is_in_apartment())
+
+  <div class="report">
+    <Zoomable label="Map"><RouteMap journal={play.trip.journal} trail={play.trip.trail}/></Zoomable>
+    <Itinerary journal={play.trip.journal}/>
+    <dl class="figures">
+      <div><dt>"Time"</dt><dd>{words.clock(play.trip.ticks)}</dd></div>
+      <div><dt>"Rooms"</dt><dd>"{@rooms} of {2 * homes.size}"</dd></div>
+      <div><dt>"Rescued by"</dt><dd>{words.rescuers(play.trip.rescuers)}</dd></div>
+    </dl>
+  </div>
+}
