@@ -48,7 +48,7 @@ view Welcome() {
       <li>
         "Hold " <kbd>"←"</kbd> " or " <kbd>"→"</kbd> ", or a round button, to wind it in midair."
       </li>
-      <li>"The next bounce turns that spin into direction."</li>
+      <li>"The next bounce turns that spin into direction. The dots show where."</li>
       <li>"Spin toward a wall to kick up it."</li>
     </ul>
     <button class="primary" autofocus on.click={play.start()}>"Send the marble"</button>

@@ -1,6 +1,7 @@
 // The marble itself.
 import math { pi }
 import ../rules/marble { Marble, top_spin }
+import ../rules/vector { Vector }
 import ./pen { Pen, ink, paper, point }
 
 pub const red = "#e8384f"
@@ -15,6 +16,16 @@ pub fn draw(pen: Pen, marble: Marble, angle: F64) {
   amount = F64(marble.motion.spin) / F64(top_spin)
   if amount.abs() > 0.06 {
     pen.at(center.x, center.y, () => spin_arrow(pen, amount), facing: amount.sign())
+  }
+}
+
+pub fn draw_forecast(pen: Pen, dots: [Vector]) {
+  for index, dot in dots {
+    center = point(dot)
+    pen.faded(F64(dots.size - index) / 7.0, () => {
+      pen.disc(paper, center.x, center.y, 3.6)
+      pen.disc(red, center.x, center.y, 2.3)
+    })
   }
 }
 

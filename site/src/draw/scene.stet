@@ -1,5 +1,6 @@
 // Paints a frame, from the back to the front.
 import browser
+import ../rules/forecast
 import ../rules/game { Game }
 import ../rules/marble { top_spin }
 import ../rules/plan
@@ -53,5 +54,6 @@ pub fn Scene.draw(self, pen: Pen, game: Game) {
   }
 
   furnishings.draw(pen, seen)
+  if game.status == :loose { ball.draw_forecast(pen, forecast.dots(game.marble, game.level, game.ticks)) }
   ball.draw(pen, game.marble, @marble_angle)
 }
