@@ -28,10 +28,10 @@ canvas { display: block; width: 100%; height: 100% }
 
 .welcome {
   position: absolute;
-  right: 4vw;
+  right: 1.25rem;
   top: 50%;
   translate: 0 -50%;
-  width: min(25rem, 44vw);
+  width: min(24rem, 41vw);
   max-height: 96%;
   overflow: auto;
   padding: 1.75rem;

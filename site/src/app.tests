@@ -12,7 +12,7 @@ fn started() -> BrowserTab {
   tab.click("Send the marble")
 
   // Juno takes aim before she throws.
-  wait(600ms)
+  wait(1600ms)
   tab
 }
 
@@ -67,12 +67,12 @@ test "a pause stops the clock, and forgets a key that was held" {
   tab.key_down("right")
   tab.press("p")
   wait(5s)
-  expect tab.texts(css(".figures dd")) == ["0:00", "1 of 20", "Nobody"]
+  expect tab.texts(css(".figures dd")) == ["0:01", "1 of 20", "Nobody"]
   expect tab.texts(css(".itinerary li")) == ["5A Juno"]
   tab.click("Keep going")
   expect held(tab) == []
   wait(2s)
-  expect tab.texts(role(:timer)) == ["0:02"]
+  expect tab.texts(role(:timer)) == ["0:03"]
 }
 
 test "the keys still work after the pause button and Escape" {
@@ -100,7 +100,7 @@ test "starting over in the middle of a rescue leaves nothing behind" {
 // tick.
 fn follow_the_arrow(tab: BrowserTab) -> (List<Text>, List<Text>) {
   var twin = Game(), doors = Set<Text>(), rooms = Set<Text>()
-  for _ in 0..144 { _ = twin.tick() }
+  for _ in 0..384 { _ = twin.tick() }
   while twin.status != :delivered {
     expect twin.ticks < 240 * 300
     is_right = tab.has_text(css(".way-on"), "→")

@@ -12,14 +12,13 @@ pub type Phase = ready | playing | paused | finished
 pub var phase = Phase.ready
 pub var trip = Game()
 pub var notice = ""
-var picture = Scene(Game())
+var picture = Scene()
 
 // The part of a tick that the last frame left over.
 var ticks_owed = 0.0
 
 pub fn start() {
   @trip = Game()
-  @picture = Scene(@trip)
   @notice = ""
   resume()
 }
@@ -62,6 +61,7 @@ pub fn animate(canvas: HTMLCanvasElement) {
     last_frame = now
     if @phase == :playing { advance(seconds) }
     fit_to_window(canvas)
+    if @phase == :ready { @picture.show_all() }
     @picture.draw(Pen { context }, @trip)
   }
 }

@@ -1,13 +1,36 @@
 import ../rules/solid { Area }
 import ./pen { Point }
 
-// The window's size is in CSS pixels.
-pub data Camera { center: Point, width: F64 = 1.0, height: F64 = 1.0 }
+// The window's size is in CSS pixels. `closeness` runs from 0, for the whole block, to 1 for play.
+pub data Camera {
+  center: Point = Point {},
+  closeness: F64 = 0.0,
+  width: F64 = 1.0,
+  height: F64 = 1.0,
+}
 
-// Pixels to the centimeter. Any window shows at least two storeys, and a room and a half.
-pub fn Camera.zoom(self) -> F64 { min(@width / 620.0, @height / 620.0) }
+// Pixels to the centimeter. Up close, any window shows at least two storeys, and a room and a half.
+pub fn Camera.zoom(self) -> F64 {
+  close = min(@width / 640.0, @height / 660.0)
+  1.0 / (@closeness / close + (1.0 - @closeness) / @far_zoom())
+}
+
+// The welcome card is beside the block in a wide window, and below it in a narrow one.
+fn Camera.card(self) -> Point {
+  if @width > 640.0 { Point { x: min(400.0, @width * 0.44) } } else { Point { y: @height * 0.5 } }
+}
+
+fn Camera.far_zoom(self) -> F64 {
+  min((@width - @card().x) / 2900.0, (@height - @card().y) / 2000.0)
+}
+
+pub fn Camera.show_all(edit self) {
+  @closeness = 0.0
+  @center = Point { y: 480 } + @card() / (2.0 * @far_zoom())
+}
 
 pub fn Camera.follow(edit self, target: Point, seconds: F64) {
+  @closeness += (1.0 - @closeness) * (1.0 - (-3.0 * seconds).exp())
   @center.x += (target.x - @center.x) * (1.0 - (-5.0 * seconds).exp())
   @center.y += (target.y - @center.y) * (1.0 - (-3.0 * seconds).exp())
 }

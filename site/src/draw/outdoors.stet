@@ -16,7 +16,7 @@ pub fn draw(pen: Pen, camera: Camera) {
 }
 
 fn sky(pen: Pen, seen: Area) {
-  dusk = pen.context.create_linear_gradient(0, -800, 0, 500)
+  dusk = pen.context.create_linear_gradient(0, -1000, 0, 500)
   dusk.add_color_stop(0, "#23244f")
   dusk.add_color_stop(0.45, "#7a5590")
   dusk.add_color_stop(1, "#f5a37f")
@@ -25,9 +25,9 @@ fn sky(pen: Pen, seen: Area) {
 }
 
 fn moon_and_stars(pen: Pen) {
-  for star in 0..70 {
-    (x, y) = (F64(star * 487 % 2300 - 1150), F64(-240 - star * star * 37 % 520))
-    pen.disc("#fff8e8bb", x, y, 0.8 + F64(star % 3) * 0.5)
+  for star in 0..160 {
+    (x, y) = (F64(star * 487 % 5200 - 2600), F64(-240 - star * star * 37 % 900))
+    pen.disc("#fff8e8bb", x, y, 1.2 + F64(star % 3) * 0.7)
   }
 
   pen.glow("255 240 200", 0.35, 130, -330, 110)
@@ -35,8 +35,8 @@ fn moon_and_stars(pen: Pen) {
 }
 
 fn town(pen: Pen) {
-  for block in 0..24 {
-    (left, top) = (F64(block * 135 - 1620), F64(block * block * 53 % 190 - 270))
+  for block in 0..48 {
+    (left, top) = (F64(block * 135 - 3240), F64(block * block * 53 % 190 - 270))
     pen.box(if block % 2 == 0 { "#57436f" } else { "#644c7a" }, left, top, 136, 1600)
     for light in 0..12 {
       (column, row) = ((light * 7 + block) % 4, (light * 5 + block * 3) % 19)
@@ -47,8 +47,8 @@ fn town(pen: Pen) {
 
 fn hill(pen: Pen) {
   for level in [plan.basement - 2, plan.basement - 1] {
-    pen.area("#4a3340", plan.area_on(level, -160, 3000, -1500, 0))
-    pen.area("#5c8a5a", plan.area_on(level, 1190, 3000, -16, 2))
+    pen.area("#4a3340", plan.area_on(level, -160, 9000, -6000, 0))
+    pen.area("#5c8a5a", plan.area_on(level, 1190, 9000, -16, 2))
     pen.at(F64(plan.x_at(level, 1400)), F64(plan.floor_y(level)), () => tree(pen))
   }
 

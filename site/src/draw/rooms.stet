@@ -2,6 +2,7 @@
 import ../rules/homes { homes }
 import ../rules/plan { Level, Room, basement }
 import ../rules/solid { Area }
+import ./decor
 import ./pen { Pen, paper }
 
 const wallpapers: List<(Literal, Literal)> = [
@@ -40,10 +41,18 @@ fn draw_room(pen: Pen, room: Room) {
   area = room.area()
   pen.area(color_of(room), area)
   match room.part {
-    :landing => door_sign(pen, room.level)
+    :landing => {
+      pen.area("#a9bfae", Area { ..area, top: area.bottom - 90 })
+      decor.draw(pen, room)
+      door_sign(pen, room.level)
+    }
     :well => bricks(pen, area)
     :front | :back => {
       wallpaper(pen, room)
+      decor.draw(pen, room)
+
+      // A wash of the wall's color keeps the ornaments from looking solid.
+      pen.faded(0.3, () => pen.area(color_of(room), area))
       pen.area("#fff8e8aa", Area { ..area, top: area.bottom - 14 })
       pen.area("#33243a18", Area { ..area, bottom: area.top + 10 })
       pen.area(

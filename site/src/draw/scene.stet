@@ -3,7 +3,6 @@ import browser
 import ../rules/forecast
 import ../rules/game { Game }
 import ../rules/marble { top_spin }
-import ../rules/plan
 import ./ball
 import ./camera { Camera }
 import ./figures
@@ -14,9 +13,11 @@ import ./rooms
 import ./structure
 
 // What the picture remembers between frames. None of it affects the game.
-pub type Scene { camera: Camera, marble_angle: F64 = 0.0, seconds: F64 = 0.0 }
+pub type Scene { camera: Camera = Camera {}, marble_angle: F64 = 0.0, seconds: F64 = 0.0 }
 
-pub fn Scene.new(game: Game) -> Scene { Scene { camera: Camera { center: focus(game) } } }
+pub fn Scene.new() -> Scene { Scene {} }
+
+pub fn Scene.show_all(edit self) { @camera.show_all() }
 
 pub fn Scene.advance(edit self, game: Game, seconds: F64) {
   @seconds += seconds
@@ -31,10 +32,10 @@ pub fn Scene.resize(edit self, width: Int, height: Int) {
   @camera.height = F64(max(height, 1))
 }
 
-// The camera mostly keeps to the marble's level, so that it doesn't bob with each bounce.
+// The camera mostly keeps to the ground under the marble, so that it doesn't bob with each bounce.
 fn focus(game: Game) -> Point {
   marble = point(game.marble.position)
-  Point { x: marble.x, y: 0.15 * marble.y + 0.85 * F64(plan.floor_y(game.level) - 100) }
+  Point { x: marble.x, y: 0.15 * marble.y + 0.85 * F64(game.marble_spot().y() - 70) }
 }
 
 pub fn Scene.draw(self, pen: Pen, game: Game) {
@@ -54,6 +55,9 @@ pub fn Scene.draw(self, pen: Pen, game: Game) {
   }
 
   furnishings.draw(pen, seen)
-  if game.status == :loose { ball.draw_forecast(pen, forecast.dots(game.marble, game.level, game.ticks)) }
+  if game.status == :loose {
+    ball.draw_forecast(pen, forecast.dots(game.marble, game.level, game.ticks))
+  }
+
   ball.draw(pen, game.marble, @marble_angle)
 }

@@ -3,7 +3,7 @@ import ./marble { Turn }
 
 test "the marble runs through every dot, before its bounce and after it" (turn: Turn) {
   var game = Game()
-  for _ in 0..247 {
+  for _ in 0..487 {
     game.wind(turn)
     _ = game.tick()
   }

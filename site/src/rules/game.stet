@@ -12,6 +12,8 @@ import ./units { cm, units_per_cm }
 import ./vector { Vector }
 import ./walk { Spot }
 
+// Juno takes her time, so that the player can find the marble first.
+const first_aim = 350
 const catching_distance = cm(62)
 
 pub type Status = loose | helped(Rescue) | delivered
@@ -39,14 +41,19 @@ pub fn Game.new() -> Game {
   residents = Person.all.map(person => Resident(person))
   juno = Int(Person.juno)
   marble = Marble { position: rescue.hand(residents[juno]) }
-  var game = Game { marble, residents, status: :helped(Rescue { rescuer: juno }) }
+  var game = Game {
+    marble,
+    residents,
+    status: :helped(Rescue { rescuer: juno, stage: :aiming(first_aim) }),
+  }
+
   game.journal.enter(game.room())
   game
 }
 
 pub fn Game.room(self) -> Room { plan.room_at(@level, @marble.position.x / units_per_cm) }
 
-fn Game.marble_spot(self) -> Spot { Spot.beside(@level, @marble.position.x / units_per_cm) }
+pub fn Game.marble_spot(self) -> Spot { Spot.beside(@level, @marble.position.x / units_per_cm) }
 
 // This is the only way in for the player's keys.
 pub fn Game.wind(edit self, turn: Turn) {

@@ -66,7 +66,7 @@ pub const homes: List<Home> = [
   Home {
     number: "B",
     tenant: :milo,
-    front: room("Boiler room", :stone, [(:boiler, 200), (:chest, 345)]),
+    front: room("Boiler room", :stone, [(:boiler, 230)]),
     back: room("Milo's den", :wood, [(:rug, 170), (:sofa, 335)]),
   },
 ]

@@ -17,7 +17,7 @@ pub type Stage =
   | aiming(ticks_left: Int)
 
 // `rescuer` is a position in the list of residents.
-pub data Rescue { rescuer: Int, stage: Stage = :aiming(ticks_to_aim) }
+pub data Rescue { rescuer: Int, stage: Stage }
 
 // Who has the shortest walk to `goal`. A tie goes to whoever is listed first.
 pub fn nearest(residents: [Resident], goal: Spot) -> Int {

@@ -21,7 +21,13 @@ pub fn Spot.x(self) -> Int {
   plan.x_at(@down / flight_length, @inward - @down % flight_length * flight_width / flight_length)
 }
 
-pub fn Spot.y(self) -> Int { @down * flight_drop / flight_length }
+// On a flight this runs through the middle of the treads, after a short step down onto the first.
+pub fn Spot.y(self) -> Int {
+  along = @down % flight_length
+  on_treads = 12 + along * (flight_drop - 24) / flight_length
+  drop = max(min(on_treads, along), flight_drop - (flight_length - along))
+  plan.floor_y(@down / flight_length) + drop
+}
 
 // Nobody walks through a floor, so the way to another level is out to the stairs and in again.
 pub fn Spot.walk_to(self, goal: Spot) -> Int {
