@@ -52,7 +52,9 @@ canvas { display: block; width: 100%; height: 100% }
 .whereabouts { display: flex; align-items: center; gap: .5rem; padding: .4rem .8rem; font-size: 1.15rem; font-weight: 700 }
 .door { padding: 0 .4em; border-radius: 6px; background: #476875; color: var(--paper); font-size: .85em }
 
-.way-on { padding: .15rem .7rem; font-size: .9rem; font-weight: 700 }
+.stickers { display: flex; align-items: center; gap: .3rem }
+.stickers svg { fill: #ffd23f }
+.way-on, .stickers { padding: .15rem .7rem; font-size: .9rem; font-weight: 700 }
 .progress { position: absolute; top: 12px; right: 12px; width: clamp(132px, 16vw, 230px); padding: 6px 6px 2px }
 .toolbar { display: flex; align-items: center }
 .toolbar [role=timer] { flex: 1; padding-left: 4px; font-weight: 700; font-variant-numeric: tabular-nums }

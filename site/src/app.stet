@@ -50,6 +50,7 @@ view Welcome() {
       </li>
       <li>"The next bounce turns that spin into direction. The dots show where."</li>
       <li>"Spin toward a wall to kick up it."</li>
+      <li>"Hurry down, or call on the neighbors and bring him their star stickers."</li>
     </ul>
     <button class="primary" autofocus on.click={play.start()}>"Send the marble"</button>
   </section>

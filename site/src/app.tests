@@ -67,7 +67,7 @@ test "a pause stops the clock, and forgets a key that was held" {
   tab.key_down("right")
   tab.press("p")
   wait(5s)
-  expect tab.texts(css(".figures dd")) == ["0:01", "1 of 20", "Nobody"]
+  expect tab.texts(css(".figures dd")) == ["0:01", "1 of 20", "0 of 12", "Nobody"]
   expect tab.texts(css(".itinerary li")) == ["5A Juno"]
   tab.click("Keep going")
   expect held(tab) == []
@@ -92,7 +92,7 @@ test "starting over in the middle of a rescue leaves nothing behind" {
   tab.click("Start over")
   expect not tab.has_text(css(".notice"), "shortest walk")
   tab.click("Pause")
-  expect tab.texts(css(".figures dd")) == ["0:00", "1 of 20", "Nobody"]
+  expect tab.texts(css(".figures dd")) == ["0:00", "1 of 20", "0 of 12", "Nobody"]
 }
 
 // Follows the arrow to the end, and returns each door and room in the order that they were entered.
@@ -138,4 +138,16 @@ test "Milo gets the marble with a map of just the places that it went, in order"
   tab.click("Send another")
   tab.click("Pause")
   expect tab.texts(css(".itinerary li")) == ["5A Juno"]
+}
+
+test "a sticker is counted, and marked on the map where it was found" {
+  set_time_limit(3m)
+  tab = started()
+  tab.key_down("left")
+  expect becomes_true(40s, () => tab.texts(css(".stickers")) == ["1 of 12"])
+  tab.click("Pause")
+  expect tab.texts(css(".figures dd"))[1..3] == ["2 of 20", "1 of 12"]
+  expect tab.texts(css(".room-name")) == ["Playroom", "Juno's room"]
+  expect tab.count(css("dialog .visited")) == 2
+  expect tab.attribute(css(".star"), "transform") == "translate(-1080 -110) scale(2.2)"
 }

@@ -7,6 +7,7 @@ import ./route_map
 import ./rules/homes
 import ./rules/marble { top_spin }
 import ./rules/plan
+import ./rules/stickers { Sticker }
 import ./words
 
 pub view Whereabouts() {
@@ -18,6 +19,9 @@ pub view Whereabouts() {
   </p>
   <p class="panel way-on">
     if plan.way_on(play.trip.level) > 0 { "To Milo →" } else { "← To Milo" }
+  </p>
+  <p class="panel stickers">
+    <Icon name={icons.star}/> "{play.trip.stickers.size} of {Sticker.all.size}"
   </p>
 }
 

@@ -1,9 +1,11 @@
 // The map of the rooms that the marble has visited.
 import ./draw/pen { point }
 import ./draw/rooms
+import ./draw/stars
 import ./rules/homes
 import ./rules/journal { Journal }
 import ./rules/plan { Room }
+import ./rules/stickers { Sticker }
 import ./rules/trail { Trail }
 
 const every_room =
@@ -12,6 +14,8 @@ const every_room =
 const stairs = List
   .filled_by(plan.basement + 1, level => "{plan.x_at(level, 0)},{plan.floor_y(level)}")
   .join(" ")
+
+const star = stars.corners.map(((x, y)) => "{x.to_fixed(1)},{y.to_fixed(1)}").join(" ")
 
 // The rooms alone, with whatever else is to be drawn over them. Its units are centimeters.
 pub view Outline(journal: Journal, label: Str, children: view()) {
@@ -34,11 +38,19 @@ pub view Outline(journal: Journal, label: Str, children: view()) {
   </svg>
 }
 
-pub view RouteMap(journal: Journal, trail: Trail) {
+pub view RouteMap(journal: Journal, trail: Trail, stickers: [Sticker]) {
   live route = trail.points.map(point).map(it => "{it.x.to_fixed(0)},{it.y.to_fixed(0)}").join(" ")
 
   <Outline journal={journal} label="A map of every room that the marble visited">
     <polyline class="trail" points={@route}/>
+    for sticker in stickers {
+      center = point(sticker.position())
+      <polygon
+        class="star"
+        points={star}
+        transform="translate({center.x.to_fixed(0)} {center.y.to_fixed(0)}) scale(2.2)"
+      />
+    }
     for index, room in journal.rooms key index {
       if room.is_in_apartment() {
         area = room.area()

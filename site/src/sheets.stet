@@ -4,6 +4,7 @@ import widgets/dialog
 import ./play
 import ./route_map { Itinerary, RouteMap }
 import ./rules/homes { homes }
+import ./rules/stickers { Sticker }
 import ./words
 
 pub view Paused() {
@@ -31,11 +32,14 @@ view Report() {
   live rooms = play.trip.journal.rooms.count(room => room.is_in_apartment())
 
   <div class="report">
-    <Zoomable label="Map"><RouteMap journal={play.trip.journal} trail={play.trip.trail}/></Zoomable>
+    <Zoomable label="Map">
+      <RouteMap journal={play.trip.journal} trail={play.trip.trail} stickers={play.trip.stickers}/>
+    </Zoomable>
     <Itinerary journal={play.trip.journal}/>
     <dl class="figures">
       <div><dt>"Time"</dt><dd>{words.clock(play.trip.ticks)}</dd></div>
       <div><dt>"Rooms"</dt><dd>"{@rooms} of {2 * homes.size}"</dd></div>
+      <div><dt>"Stickers"</dt><dd>"{play.trip.stickers.size} of {Sticker.all.size}"</dd></div>
       <div><dt>"Rescued by"</dt><dd>{words.rescuers(play.trip.rescuers)}</dd></div>
     </dl>
   </div>

@@ -10,6 +10,7 @@ import ./furnishings
 import ./outdoors
 import ./pen { Pen, Point, point }
 import ./rooms
+import ./stars
 import ./structure
 
 // What the picture remembers between frames. None of it affects the game.
@@ -55,6 +56,7 @@ pub fn Scene.draw(self, pen: Pen, game: Game) {
   }
 
   furnishings.draw(pen, seen)
+  stars.draw(pen, game.stickers, @seconds)
   if game.status == :loose {
     ball.draw_forecast(pen, forecast.dots(game.marble, game.level, game.ticks))
   }

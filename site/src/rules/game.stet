@@ -7,6 +7,7 @@ import ./people { Person }
 import ./plan { Level, Room }
 import ./rescue { Rescue }
 import ./resident { Resident }
+import ./stickers { Sticker }
 import ./trail { Trail }
 import ./units { cm, units_per_cm }
 import ./vector { Vector }
@@ -24,6 +25,7 @@ pub type Event =
   | stopped(rescuer: Person, walk: Int)
   | thrown
   | caught
+  | collected(Sticker)
 
 pub type Game {
   pub readonly marble: Marble,
@@ -34,6 +36,7 @@ pub type Game {
   pub readonly journal: Journal = Journal(),
   pub readonly trail: Trail = Trail(),
   pub readonly rescuers: List<Person> = [],
+  pub readonly stickers: List<Sticker> = [],
 }
 
 // A trip begins as a rescue ends, with Juno about to throw.
@@ -112,6 +115,10 @@ fn Game.move_marble(edit self, edit events: List<Event>) {
   if @meet_residents() is some(person) { events.push(:answered(person)) }
   if @marble.advance(building.solids(@level)) is some(impact) { events.push(:bounced(impact)) }
   @level = building.level_of(@marble.position) else @level
+  if stickers.touched_at(@marble.position) is some(sticker) and not @stickers.has(sticker) {
+    @stickers.push(sticker)
+    events.push(:collected(sticker))
+  }
 }
 
 fn Game.meet_residents(edit self) -> Person? {

@@ -142,3 +142,26 @@ test "Milo keeps a marble that he has rescued" {
   _ = mash(edit game, 1, 5, now => now.status == :delivered)
   expect game.status == :delivered and game.rescuers == [:milo]
 }
+
+test "a sticker is collected once, however often the marble passes it" {
+  var game = dropped(0, 930, 200), times = 0
+  for _ in 0..5 * units.ticks_per_second { times += game.tick().count(it => it is :collected(_)) }
+  expect game.stickers == [:over_the_bed] and times == 1
+}
+
+test "every sticker can be reached from its landing by spin alone" {
+  set_time_limit(2m)
+  sticker = Sticker.all[each(0..Sticker.all.size)]
+  for seed in 0..60 {
+    var game = dropped(sticker.level, 100, 150)
+    _ = mash(
+      edit game,
+      seed,
+      40,
+      now => now.stickers.has(sticker) or now.room().level != sticker.level,
+    )
+    if game.stickers.has(sticker) { return }
+  }
+
+  panic("it was never reached")
+}
