@@ -135,6 +135,9 @@ canvas { display: block; width: 100%; height: 100% }
 .itinerary { margin: 0; padding-left: 2rem; line-height: 2.1 }
 .itinerary li { margin: 0; white-space: nowrap }
 .itinerary .door { display: inline-block; width: 2.4em; line-height: 1.6; text-align: center }
+.tricks { display: flex; flex-wrap: wrap; gap: .35rem; margin: .8rem 0 0; padding: 0; list-style: none }
+.tricks li { margin: 0; padding: .1rem .7rem; border: 2px dashed #33243a44; border-radius: 1rem; color: #6b5870 }
+.tricks .done { border: 2px solid var(--ink); background: #ffd23f; color: var(--ink); font-weight: 700 }
 .figures { grid-column: 1 / -1; display: flex; flex-wrap: wrap; gap: .6rem 2.2rem; margin: 0; padding-top: .8rem; border-top: 2px dashed #33243a33 }
 .figures div { display: block }
 .figures dt { font-size: .8rem; color: #6b5870 }

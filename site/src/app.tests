@@ -151,3 +151,13 @@ test "a sticker is counted, and marked on the map where it was found" {
   expect tab.count(css("dialog .visited")) == 2
   expect tab.attribute(css(".star"), "transform") == "translate(-1080 -110) scale(2.2)"
 }
+
+test "a trick is ticked once it's been done" {
+  tab = started()
+  tab.key_down("right")
+  wait(1500ms)
+  tab.key_down("left")
+  wait(2s)
+  tab.click("Pause")
+  expect tab.texts(css(".tricks li")) == ["✓ Back hop", "Try a wall climb", "Try a table return"]
+}

@@ -5,6 +5,7 @@ import ./play
 import ./route_map { Itinerary, RouteMap }
 import ./rules/homes { homes }
 import ./rules/stickers { Sticker }
+import ./rules/tricks { Trick }
 import ./words
 
 pub view Paused() {
@@ -35,7 +36,10 @@ view Report() {
     <Zoomable label="Map">
       <RouteMap journal={play.trip.journal} trail={play.trip.trail} stickers={play.trip.stickers}/>
     </Zoomable>
-    <Itinerary journal={play.trip.journal}/>
+    <div>
+      <Itinerary journal={play.trip.journal}/>
+      <Tricks/>
+    </div>
     <dl class="figures">
       <div><dt>"Time"</dt><dd>{words.clock(play.trip.ticks)}</dd></div>
       <div><dt>"Rooms"</dt><dd>"{@rooms} of {2 * homes.size}"</dd></div>
@@ -43,4 +47,16 @@ view Report() {
       <div><dt>"Rescued by"</dt><dd>{words.rescuers(play.trip.rescuers)}</dd></div>
     </dl>
   </div>
+}
+
+view Tricks() {
+  <ul class="tricks" aria-label="Tricks">
+    for trick in Trick.all {
+      if play.trip.tricks.has(trick) {
+        <li class="done">"✓ {trick.title}"</li>
+      } else {
+        <li>"Try a {trick.title.lower_ascii()}"</li>
+      }
+    }
+  </ul>
 }

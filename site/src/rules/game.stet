@@ -9,6 +9,7 @@ import ./rescue { Rescue }
 import ./resident { Resident }
 import ./stickers { Sticker }
 import ./trail { Trail }
+import ./tricks { Judge, Trick }
 import ./units { cm, units_per_cm }
 import ./vector { Vector }
 import ./walk { Spot }
@@ -26,6 +27,7 @@ pub type Event =
   | thrown
   | caught
   | collected(Sticker)
+  | performed(Trick)
 
 pub type Game {
   pub readonly marble: Marble,
@@ -37,6 +39,8 @@ pub type Game {
   pub readonly trail: Trail = Trail(),
   pub readonly rescuers: List<Person> = [],
   pub readonly stickers: List<Sticker> = [],
+  pub readonly tricks: List<Trick> = [],
+  judge: Judge = Judge(),
 }
 
 // A trip begins as a rescue ends, with Juno about to throw.
@@ -113,7 +117,15 @@ fn Game.move_residents(edit self) {
 
 fn Game.move_marble(edit self, edit events: List<Event>) {
   if @meet_residents() is some(person) { events.push(:answered(person)) }
-  if @marble.advance(building.solids(@level)) is some(impact) { events.push(:bounced(impact)) }
+  before = @marble
+  if @marble.advance(building.solids(@level)) is some(impact) {
+    events.push(:bounced(impact))
+    if @judge.watch(impact, before, @marble) is some(trick) and not @tricks.has(trick) {
+      @tricks.push(trick)
+      events.push(:performed(trick))
+    }
+  }
+
   @level = building.level_of(@marble.position) else @level
   if stickers.touched_at(@marble.position) is some(sticker) and not @stickers.has(sticker) {
     @stickers.push(sticker)

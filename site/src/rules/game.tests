@@ -149,19 +149,43 @@ test "a sticker is collected once, however often the marble passes it" {
   expect game.stickers == [:over_the_bed] and times == 1
 }
 
+fn is_found_by_mashing(sticker: Sticker, seed: Int) -> Bool {
+  var game = dropped(sticker.level, 100, 150)
+  _ = mash(edit game, seed, 40, it => it.stickers.has(sticker) or it.room().level != sticker.level)
+  game.stickers.has(sticker)
+}
+
 test "every sticker can be reached from its landing by spin alone" {
   set_time_limit(2m)
   sticker = Sticker.all[each(0..Sticker.all.size)]
-  for seed in 0..60 {
-    var game = dropped(sticker.level, 100, 150)
-    _ = mash(
-      edit game,
-      seed,
-      40,
-      now => now.stickers.has(sticker) or now.room().level != sticker.level,
-    )
-    if game.stickers.has(sticker) { return }
+  expect (60).any_below(seed => is_found_by_mashing(sticker, seed))
+}
+
+// The tricks in the first `ticks` after a launch. The player winds toward or against its travel.
+fn tricks_after(start: Game, x: Int, y: Int, ticks: Int, toward: Int) -> List<Trick> {
+  var game = copy start
+  game.marble.motion.velocity = Vector { x: cm_per_second(x), y: cm_per_second(y) }
+  for _ in 0..ticks {
+    game.wind(Turn.all[1 + toward * game.marble.motion.velocity.x.sign()])
+    _ = game.tick()
   }
 
-  panic("it was never reached")
+  game.tricks
+}
+
+test "a back hop takes backspin" {
+  expect tricks_after(dropped(0, 150, 100), 150, 0, 150, -1) == [:back_hop]
+  expect tricks_after(dropped(0, 150, 100), 150, 0, 150, 0) == []
+}
+
+test "a hard throw under the dining table comes back by itself" {
+  expect tricks_after(dropped(1, 360, 40), 300, 500, 80, 0) == [:table_return]
+}
+
+test "a light well is climbed by spinning toward each wall, and a fall down it is no climb" {
+  // It comes in through the hatch already spinning, as it would after a run across the room.
+  var arriving = dropped(3, 1100, 100)
+  arriving.marble.motion.spin = cm_per_second(450)
+  expect tricks_after(arriving, 450, 0, 300, 1) == [:wall_climb]
+  expect tricks_after(dropped(3, 1100, 290), 600, 0, 170, 0) == []
 }
