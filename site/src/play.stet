@@ -78,6 +78,7 @@ fn advance(seconds: F64) {
 }
 
 fn react_to(event: Event) {
+  @picture.react_to(event, @trip)
   match event {
     :stopped(rescuer, walk) => @notice = words.rescue_notice(rescuer, walk)
     :thrown => @notice = ""

@@ -25,3 +25,22 @@ pub fn rescuers(people: [Person]) -> Text {
 }
 
 expect rescuers([:otto, :juno, :otto]) == "Otto ×2, Juno"
+
+pub data Remarks { on_touch: Text, on_rescue: Text }
+
+fn Remarks.new(on_touch: Str, on_rescue: Str) -> Remarks { Remarks { on_touch, on_rescue } }
+
+pub table remarks(person: Person) -> Remarks {
+  :juno    => Remarks("Go and find Milo!", "One more try.")
+  :bruno   => Remarks("And… flip!", "That's no tomato.")
+  :pereira => Remarks("Mind my stitches!", "Coming, dear.")
+  :dev     => Remarks("Ba-dum!", "Lost the beat?")
+  :lund    => Remarks("Five more minutes…", "Am I dreaming?")
+  :amara   => Remarks("Fifteen–love!", "Ball, please!")
+  :tanaka  => Remarks("Not the ferns!", "What an odd seed.")
+  :okafor  => Remarks("Shh!", "A body at rest, I see.")
+  :rosa    => Remarks("Not with the whites!", "Always picking up…")
+  :priya   => Remarks("That's fragile!", "Special delivery!")
+  :otto    => Remarks("I just swept there!", "Somebody will trip.")
+  :milo    => Remarks("It came! Thanks, Juno!", "Is that for me?")
+}

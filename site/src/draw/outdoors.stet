@@ -30,8 +30,8 @@ fn moon_and_stars(pen: Pen) {
     pen.disc("#fff8e8bb", x, y, 1.2 + F64(star % 3) * 0.7)
   }
 
-  pen.glow("255 240 200", 0.35, 130, -330, 110)
-  pen.disc("#fff1c9", 130, -330, 26)
+  pen.glow("255 240 200", 0.35, 130, -620, 150)
+  pen.disc("#fff1c9", 130, -620, 38)
 }
 
 fn town(pen: Pen) {

@@ -85,6 +85,11 @@ pub fn Pen.write(self, color: Str, size: Int, x: F64, y: F64, words: Str) {
   @context.fill_text(words, x, y)
 }
 
+pub fn Pen.width_of(self, size: Int, words: Str) -> F64 {
+  @use_font(size)
+  @context.measure_text(words).width
+}
+
 // Draws with the origin moved to (x, y). A `facing` of -1 mirrors the drawing.
 pub fn Pen.at(
   self,

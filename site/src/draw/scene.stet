@@ -1,10 +1,11 @@
 // Paints a frame, from the back to the front.
 import browser
 import ../rules/forecast
-import ../rules/game { Game }
+import ../rules/game { Event, Game }
 import ../rules/marble { top_spin }
 import ./ball
 import ./camera { Camera }
+import ./effects { Effects }
 import ./figures
 import ./furnishings
 import ./outdoors
@@ -14,7 +15,12 @@ import ./stars
 import ./structure
 
 // What the picture remembers between frames. None of it affects the game.
-pub type Scene { camera: Camera = Camera {}, marble_angle: F64 = 0.0, seconds: F64 = 0.0 }
+pub type Scene {
+  camera: Camera = Camera {},
+  effects: Effects = Effects(),
+  marble_angle: F64 = 0.0,
+  seconds: F64 = 0.0,
+}
 
 pub fn Scene.new() -> Scene { Scene {} }
 
@@ -22,10 +28,15 @@ pub fn Scene.show_all(edit self) { @camera.show_all() }
 
 pub fn Scene.advance(edit self, game: Game, seconds: F64) {
   @seconds += seconds
+  @effects.advance(seconds)
   @camera.follow(focus(game), seconds)
 
   // At its true rate the swirl would strobe, and could seem to turn the wrong way.
   @marble_angle += F64(game.marble.motion.spin) / F64(top_spin) * 30.0 * seconds
+}
+
+pub fn Scene.react_to(edit self, event: Event, game: Game) {
+  @effects.react_to(event, point(game.marble.position))
 }
 
 pub fn Scene.resize(edit self, width: Int, height: Int) {
@@ -61,5 +72,6 @@ pub fn Scene.draw(self, pen: Pen, game: Game) {
     ball.draw_forecast(pen, forecast.dots(game.marble, game.level, game.ticks))
   }
 
+  @effects.draw(pen, game)
   ball.draw(pen, game.marble, @marble_angle)
 }

@@ -1,0 +1,88 @@
+// Things that show for a moment: ripples, cheers, and what the residents say.
+import math { tau }
+import ../rules/game { Event, Game }
+import ../rules/people { Person }
+import ../rules/units { cm_per_second }
+import ../words
+import ./pen { Pen, Point, ink, paper }
+import ./stars
+
+type Kind = ripple(size: F64) | burst | cheer(Text) | speech(Person, Text)
+
+data Effect { kind: Kind, at: Point, age: F64 = 0.0 }
+
+table seconds_for(kind: Kind) -> F64 {
+  :ripple(_)    => 0.3
+  :burst        => 0.8
+  :cheer(_)     => 1.6
+  :speech(_, _) => 2.0
+}
+
+pub type Effects { showing: List<Effect> = [] }
+
+pub fn Effects.new() -> Effects { Effects {} }
+
+pub fn Effects.react_to(edit self, event: Event, at: Point) {
+  for kind in kinds_for(event) {
+    // A new remark takes the place of the last, so that they never overlap.
+    if kind is :speech(_, _) { @showing.retain(effect => effect.kind is not :speech(_, _)) }
+    @showing.push(Effect { kind, at })
+  }
+}
+
+fn kinds_for(event: Event) -> List<Kind> {
+  match event {
+    :bounced(impact) => [:ripple(F64(impact.speed) / F64(cm_per_second(20)))]
+    :answered(person) => [:speech(person, words.remarks(person).on_touch)]
+    :stopped(rescuer, _) => [:speech(rescuer, words.remarks(rescuer).on_rescue)]
+    :caught => [:burst, :speech(:milo, words.remarks(:milo).on_touch)]
+    :collected(_) => [:burst]
+    :performed(trick) => [:cheer("{trick.title}!")]
+    :thrown => []
+  }
+}
+
+pub fn Effects.advance(edit self, seconds: F64) {
+  for edit effect in @showing { effect.age += seconds }
+  @showing.retain(effect => effect.age < seconds_for(effect.kind))
+}
+
+pub fn Effects.draw(self, pen: Pen, game: Game) {
+  for effect in @showing {
+    progress = effect.age / seconds_for(effect.kind)
+    pen.faded((1.0 - progress) * 4.0, () => draw_effect(pen, effect, progress, game))
+  }
+}
+
+fn draw_effect(pen: Pen, effect: Effect, progress: F64, game: Game) {
+  (x, y) = (effect.at.x, effect.at.y)
+  match effect.kind {
+    :ripple(size) => pen.arc("#ffffff", 3.0 - 2.5 * progress, x, y, 10.0 + size * progress)
+    :burst => for ray in 0..9 {
+      (angle, distance) = (F64(ray) * tau / 9.0, 85.0 * progress.sqrt())
+      pen.at(
+        x + distance * angle.cos(),
+        y + distance * angle.sin(),
+        () => pen.shape("#f5a818", stars.corners),
+        tilt: 4.0 * progress,
+        size: 0.55,
+      )
+    }
+    :cheer(text) => label(pen, "#ffd23f", x, y - 40.0 - 50.0 * progress, text)
+    :speech(person, text) => {
+      spot = game.residents[Int(person)].spot
+      height = if person.is_child() { 160 } else { 212 }
+      pen.at(F64(spot.x()), F64(spot.y() - height), () => {
+        pen.shape(ink, [(-8, 14), (8, 14), (0, 26)])
+        label(pen, paper, 0, 0, text)
+      })
+    }
+  }
+}
+
+fn label(pen: Pen, color: Str, x: F64, y: F64, text: Str) {
+  width = pen.width_of(16, text) + 24.0
+  pen.box(color, x - width / 2.0, y - 15.0, width, 30, round: 14)
+  pen.outline()
+  pen.write(ink, 16, x, y + 1.0, text)
+}
