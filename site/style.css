@@ -55,8 +55,9 @@ canvas { display: block; width: 100%; height: 100% }
 .stickers { display: flex; align-items: center; gap: .3rem }
 .stickers svg { fill: #ffd23f }
 .way-on, .stickers { padding: .15rem .7rem; font-size: .9rem; font-weight: 700 }
-.progress { position: absolute; top: 12px; right: 12px; width: clamp(132px, 16vw, 230px); padding: 6px 6px 2px }
-.toolbar { display: flex; align-items: center }
+.progress { position: absolute; top: 12px; right: 12px; width: clamp(176px, 16vw, 230px); padding: 6px }
+.toolbar button { width: 34px; min-width: 0; padding: 0 }
+.toolbar { display: flex; gap: 2px; align-items: center }
 .toolbar [role=timer] { flex: 1; padding-left: 4px; font-weight: 700; font-variant-numeric: tabular-nums }
 
 .notice { position: absolute; inset: auto 12px 116px; margin: 0; text-align: center; pointer-events: none }

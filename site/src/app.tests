@@ -161,3 +161,15 @@ test "a trick is ticked once it's been done" {
   tab.click("Pause")
   expect tab.texts(css(".tricks li")) == ["✓ Back hop", "Try a wall climb", "Try a table return"]
 }
+
+test "slow motion slows the trip, and both switches outlast a reload" {
+  tab = started()
+  tab.click("Slow motion")
+  tab.click("Sound")
+  wait(5s)
+  expect tab.texts(role(:timer)) == ["0:04"]
+  tab.reload()
+  tab.click("Send the marble")
+  expect tab.attribute("Slow motion", "aria-pressed") == "true"
+  expect tab.attribute("Sound", "aria-pressed") == "false"
+}

@@ -8,6 +8,7 @@ import ./rules/homes
 import ./rules/marble { top_spin }
 import ./rules/plan
 import ./rules/stickers { Sticker }
+import ./saved
 import ./words
 
 pub view Whereabouts() {
@@ -53,17 +54,27 @@ pub view Progress() {
     <route_map.Outline journal={@journal} label="Where the marble is in the block">
       <circle class="marble" cx={@here.x} cy={@here.y} r="55"/>
     </route_map.Outline>
-    <div class="toolbar">
-      <span role="timer">{words.clock(play.trip.ticks)}</span>
-      <button
-        class="ghost icon"
-        aria-label="Pause"
-        data-tip="Pause and see the map"
-        data-tip-keys="P"
-        on.click={play.pause()}
-      >
-        <Icon name={icons.pause}/>
-      </button>
-    </div>
+    <Toolbar/>
   </div>
+}
+
+view Toolbar() {
+  <div class="toolbar">
+    <span role="timer">{words.clock(play.trip.ticks)}</span>
+    <Tool
+      label="Slow motion"
+      aria-pressed={saved.settings.is_slow}
+      on.click={saved.toggle_slow_motion()}
+    >
+      <Icon name={icons.snail}/>
+    </Tool>
+    <Tool label="Sound" aria-pressed={saved.settings.has_sound} on.click={saved.toggle_sound()}>
+      <Icon name={if saved.settings.has_sound { icons.volume_2 } else { icons.volume_x }}/>
+    </Tool>
+    <Tool label="Pause" data-tip-keys="P" on.click={play.pause()}><Icon name={icons.pause}/></Tool>
+  </div>
+}
+
+view Tool(label: Str, children: view(), ...button) {
+  <button class="ghost icon" aria-label={label} data-tip={label} ...>children()</button>
 }

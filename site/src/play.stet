@@ -5,7 +5,11 @@ import ./draw/pen { Pen }
 import ./draw/scene { Scene }
 import ./rules/game { Event, Game }
 import ./rules/units { ticks_per_second }
+import ./saved
+import ./sound
 import ./words
+
+const slow_motion = 0.6
 
 pub type Phase = ready | playing | paused | finished
 
@@ -20,6 +24,7 @@ var ticks_owed = 0.0
 pub fn start() {
   @trip = Game()
   @notice = ""
+  sound.wake()
   resume()
 }
 
@@ -59,7 +64,10 @@ pub fn animate(canvas: HTMLCanvasElement) {
     // A hidden tab gets no frames, so a long gap counts as a short one.
     seconds = min(now - last_frame, 100.0) / 1000.0
     last_frame = now
-    if @phase == :playing { advance(seconds) }
+    if @phase == :playing {
+      advance(if saved.settings.is_slow { seconds * slow_motion } else { seconds })
+    }
+
     fit_to_window(canvas)
     if @phase == :ready { @picture.show_all() }
     @picture.draw(Pen { context }, @trip)
@@ -78,6 +86,7 @@ fn advance(seconds: F64) {
 }
 
 fn react_to(event: Event) {
+  if saved.settings.has_sound { sound.react_to(event) }
   @picture.react_to(event, @trip)
   match event {
     :stopped(rescuer, walk) => @notice = words.rescue_notice(rescuer, walk)
