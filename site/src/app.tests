@@ -173,3 +173,21 @@ test "slow motion slows the trip, and both switches outlast a reload" {
   expect tab.attribute("Slow motion", "aria-pressed") == "true"
   expect tab.attribute("Sound", "aria-pressed") == "false"
 }
+
+fn color(tab: BrowserTab, x: F64, y: F64) -> (Int, Int, Int) {
+  found = tab.color_at(css("canvas"), x, y)
+  (found.r, found.g, found.b)
+}
+
+test "the canvas shows a stopped marble resting on the floor, even after a resize in a pause" {
+  tab = started()
+  expect becomes_true(20s, () => tab.has_text(css(".notice"), "shortest walk"))
+  wait(1s)
+  tab.click("Pause")
+
+  // At this size a centimeter is a pixel, and the middle of the window is 61 above the floor.
+  tab.resize(640, 660)
+  wait(200ms)
+  expect color(tab, 20, 330 + 61 + 16) == (51, 36, 58)
+  expect color(tab, 324, 330 + 61 - 6) == (232, 56, 79)
+}

@@ -58,6 +58,7 @@ task pause_when_away {
 pub fn animate(canvas: HTMLCanvasElement) {
   context = canvas.get_context("2d") else return
   var last_frame = await Window.next_frame()
+  var painted: Phase? = none
   loop {
     now = await Window.next_frame()
 
@@ -68,7 +69,10 @@ pub fn animate(canvas: HTMLCanvasElement) {
       advance(if saved.settings.is_slow { seconds * slow_motion } else { seconds })
     }
 
-    fit_to_window(canvas)
+    // Outside of play the picture is still, so it's painted only once.
+    was_wiped = fit_to_window(canvas)
+    if @phase != :playing and painted == @phase and not was_wiped { continue }
+    painted = @phase
     if @phase == :ready { @picture.show_all() }
     @picture.draw(Pen { context }, @trip)
   }
@@ -95,12 +99,15 @@ fn react_to(event: Event) {
   }
 }
 
-fn fit_to_window(canvas: HTMLCanvasElement) {
+// Returns true if the canvas had to change its size, which wipes it.
+fn fit_to_window(canvas: HTMLCanvasElement) -> Bool {
   (width, height) = Window.size()
   @picture.resize(width, height)
   density = min(window.device_pixel_ratio, 2.0)
   across = (F64(width) * density).to_int_clamped(1, 8192)
   down = (F64(height) * density).to_int_clamped(1, 8192)
-  if canvas.width != across { canvas.width = across }
-  if canvas.height != down { canvas.height = down }
+  if canvas.width == across and canvas.height == down { return false }
+  canvas.width = across
+  canvas.height = down
+  true
 }

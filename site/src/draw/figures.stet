@@ -2,6 +2,7 @@
 import math { pi }
 import ../rules/people { Person }
 import ../rules/resident { Resident, arm_length }
+import ../rules/solid { Area }
 import ./pen { Pen, Point, ink }
 import ./props
 
@@ -26,6 +27,11 @@ table look_of(person: Person) -> Look {
   :priya   => Look("#b9784c", "#231a2b", "#d9434f", "#33466e", :cap)
   :otto    => Look("#efb99a", "#a9a2ad", "#3f6f9b", "#3f6f9b", :cap)
   :milo    => Look("#f6c9ac", "#d9662c", "#7a62b3", "#33466e", :curls)
+}
+
+pub fn bounds(resident: Resident) -> Area {
+  (x, y) = (resident.spot.x(), resident.spot.y())
+  Area(x - 100, x + 100, y - 200, y)
 }
 
 pub fn draw(pen: Pen, resident: Resident, seconds: F64) {

@@ -10,7 +10,7 @@ pub fn draw(pen: Pen, camera: Camera) {
 
   // Far things move with the camera, which makes them seem far.
   pen.at(camera.center.x * 0.8, camera.center.y * 0.5, () => moon_and_stars(pen))
-  pen.at(camera.center.x * 0.5, camera.center.y * 0.6, () => town(pen))
+  pen.at(camera.center.x * 0.5, camera.center.y * 0.6, () => town(pen, camera))
   hill(pen)
   rooftop(pen)
 }
@@ -34,9 +34,11 @@ fn moon_and_stars(pen: Pen) {
   pen.disc("#fff1c9", 130, -620, 38)
 }
 
-fn town(pen: Pen) {
+fn town(pen: Pen, camera: Camera) {
+  reach = camera.width / camera.zoom() / 2.0 + 136.0
   for block in 0..48 {
     (left, top) = (F64(block * 135 - 3240), F64(block * block * 53 % 190 - 270))
+    if (left - camera.center.x * 0.5).abs() > reach { continue }
     pen.box(if block % 2 == 0 { "#57436f" } else { "#644c7a" }, left, top, 136, 1600)
     for light in 0..12 {
       (column, row) = ((light * 7 + block) % 4, (light * 5 + block * 3) % 19)

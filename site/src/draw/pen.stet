@@ -20,12 +20,14 @@ pub data Pen { context: CanvasRenderingContext2D }
 
 pub fn Pen.box(self, color: Str, x: F64, y: F64, width: F64, height: F64, round: F64 = 0.0) {
   @context.fill_style = color
+  if round == 0.0 { return @context.fill_rect(x, y, width, height) }
   @context.begin_path()
   @context.round_rect(x, y, width, height, round)
   @context.fill()
 }
 
-// Traces the shape that was just filled. An outline tells the player that a thing can be hit.
+// Traces the curved shape that was just filled. An outline tells the player that a thing can be
+// hit.
 pub fn Pen.outline(self) { @stroke(ink, 2.5) }
 
 pub fn Pen.area(self, color: Str, area: Area, round: F64 = 0.0) {

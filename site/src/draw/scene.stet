@@ -61,7 +61,10 @@ pub fn Scene.draw(self, pen: Pen, game: Game) {
   rooms.draw(pen, seen)
   structure.draw_stairs(pen, game.level)
   structure.draw_shell(pen, seen)
-  for resident in game.residents { figures.draw(pen, resident, @seconds) }
+  for resident in game.residents {
+    if figures.bounds(resident).overlaps(seen) { figures.draw(pen, resident, @seconds) }
+  }
+
   if game.status is :helped(help) and help.stage is not :fetching(_) {
     figures.draw_reach(pen, game.residents[help.rescuer], point(game.marble.position))
   }
