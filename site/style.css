@@ -142,6 +142,7 @@ canvas { display: block; width: 100%; height: 100% }
 .tricks .done { border: 2px solid var(--ink); background: #ffd23f; color: var(--ink); font-weight: 700 }
 .figures { grid-column: 1 / -1; display: flex; flex-wrap: wrap; gap: .6rem 2.2rem; margin: 0; padding-top: .8rem; border-top: 2px dashed #33243a33 }
 .figures div { display: block }
+.figures .records { margin-left: auto }
 .figures dt { font-size: .8rem; color: #6b5870 }
 .figures dd { margin: 0; font-size: 1.1rem; font-weight: 700 }
 

@@ -123,6 +123,7 @@ fn follow_the_arrow(tab: BrowserTab) -> (List<Text>, List<Text>) {
 test "Milo gets the marble with a map of just the places that it went, in order" {
   set_time_limit(5m)
   tab = started()
+  tab.store(:local, "records", `{"fewest_ticks":144000,"most_stickers":11}`)
   (doors, rooms) = follow_the_arrow(tab)
   expect tab.is_visible("For Milo, with love from Juno")
   expect tab.texts(css(".itinerary .door")) == doors
@@ -134,6 +135,10 @@ test "Milo gets the marble with a map of just the places that it went, in order"
   // The line runs from Juno's hand to Milo's jar.
   route = tab.attribute(css(".trail"), "points") else ""
   expect route.starts_with("-592,-110 ") and route.ends_with(" 940,1288")
+
+  // The trip beats the old time of ten minutes, but not the old haul of stickers.
+  time = tab.texts(css(".figures dd"))[0]
+  expect tab.texts(css(".records dd")) == ["{time} · 11 stickers"]
 
   tab.click("Send another")
   tab.click("Pause")

@@ -95,6 +95,10 @@ fn react_to(event: Event) {
   match event {
     :stopped(rescuer, walk) => @notice = words.rescue_notice(rescuer, walk)
     :thrown => @notice = ""
+    :caught => {
+      @notice = "Milo has the marble."
+      saved.record_delivery(@trip.ticks, @trip.stickers.size)
+    }
     else => return
   }
 }

@@ -13,3 +13,17 @@ pub fn toggle_sound() {
 }
 
 pub fn toggle_slow_motion() { @stored_settings.change(it => it.is_slow = not it.is_slow) }
+
+// The two records may come from different trips.
+pub data Records { fewest_ticks: Size? = none, most_stickers: Size = 0 }
+Records is Json
+
+live stored_records = storage.slot("records", Records {})
+pub live records = @stored_records.value
+
+pub fn record_delivery(ticks: Size, stickers: Size) {
+  @stored_records.change(it => {
+    it.fewest_ticks = min(ticks, it.fewest_ticks else ticks)
+    it.most_stickers = max(stickers, it.most_stickers)
+  })
+}

@@ -6,6 +6,7 @@ import ./route_map { Itinerary, RouteMap }
 import ./rules/homes { homes }
 import ./rules/stickers { Sticker }
 import ./rules/tricks { Trick }
+import ./saved
 import ./words
 
 pub view Paused() {
@@ -45,6 +46,12 @@ view Report() {
       <div><dt>"Rooms"</dt><dd>"{@rooms} of {2 * homes.size}"</dd></div>
       <div><dt>"Stickers"</dt><dd>"{play.trip.stickers.size} of {Sticker.all.size}"</dd></div>
       <div><dt>"Rescued by"</dt><dd>{words.rescuers(play.trip.rescuers)}</dd></div>
+      if saved.records.fewest_ticks is some(ticks) {
+        <div class="records">
+          <dt>"Your records"</dt>
+          <dd>"{words.clock(ticks)} · {saved.records.most_stickers.with_noun("sticker")}"</dd>
+        </div>
+      }
     </dl>
   </div>
 }
