@@ -71,6 +71,8 @@ canvas { display: block; width: 100%; height: 100% }
   justify-content: center;
   gap: 14px;
 }
+.spin-controls > * { transition: opacity .2s }
+.spin-controls.idle > * { opacity: .5 }
 .wind {
   flex: none;
   display: grid;

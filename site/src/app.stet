@@ -12,7 +12,11 @@ var listener = shortcuts.Listener()
 
 fn press_key(event: KeyEvent) {
   if play.phase != :playing { return }
-  if @listener.press(event, commands) is none { controls.press_key(event) } else { play.pause() }
+  if @listener.press(event, commands) is none {
+    controls.press_key(event)
+  } else if not event.repeat {
+    play.pause()
+  }
 }
 
 view Page() {

@@ -196,3 +196,49 @@ test "the canvas shows a stopped marble resting on the floor, even after a resiz
   expect color(tab, 20, 330 + 61 + 16) == (51, 36, 58)
   expect color(tab, 324, 330 + 61 - 6) == (232, 56, 79)
 }
+
+test "the controls are dimmed whenever the marble can't be wound" {
+  tab = started()
+  expect tab.count(css(".idle")) == 0
+  expect becomes_true(20s, () => tab.count(css(".idle")) == 1)
+  tab.key_down("left")
+  wait(500ms)
+  expect spin(tab) == 0
+}
+
+test "P pauses and goes on, and holding it down does neither twice" {
+  tab = started()
+  for sheets_open in [1, 0] {
+    tab.key_down("p")
+    tab.key_repeat("p")
+    tab.key_up("p")
+    expect tab.count(css("dialog")) == sheets_open
+  }
+}
+
+test "two thumbs take turns, and an interrupted touch lets go" {
+  tab = started()
+  tab.finger_down("Wind clockwise", 30, 30)
+  tab.finger_down("Wind counterclockwise", 30, 30, finger: 2)
+  wait(600ms)
+  expect spin(tab) == -100
+  tab.finger_up(finger: 2)
+  expect tab.count(css(".clockwise.held")) == 1
+  tab.cancel_touch()
+  expect held(tab) == []
+}
+
+test "leaving the tab pauses the trip" {
+  tab = started()
+  tab.hide()
+  wait(10s)
+  tab.show()
+  expect tab.is_visible("The trip so far")
+  expect tab.texts(css(".figures dd"))[0] == "0:01"
+}
+
+test "random clicks and keys break nothing" {
+  set_time_limit(3m)
+  tab = started()
+  expect tab.run_random_steps(30) succeeds
+}

@@ -29,7 +29,7 @@ pub view Whereabouts() {
 pub view SpinControls() {
   live percent = (play.trip.marble.motion.spin * 100 / top_spin).clamp(-100, 100)
 
-  <div class="spin-controls">
+  <div class="spin-controls" class.idle={not play.trip.is_in_midair()}>
     <WindButton way={:counterclockwise}/>
     <div
       class="gauge"

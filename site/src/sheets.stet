@@ -10,7 +10,12 @@ import ./saved
 import ./words
 
 pub view Paused() {
-  <dialog.Dialog class="letter light" aria-label="Paused" on.close={play.resume()}>
+  <dialog.Dialog
+    class="letter light"
+    aria-label="Paused"
+    on.close={play.resume()}
+    on.keydown={if event.key == "p" and not event.repeat { play.resume() }}
+  >
     <header>
       <h2>"The trip so far"</h2>
       <button on.click={play.start()}>"Start over"</button>

@@ -62,13 +62,15 @@ pub fn Game.room(self) -> Room { plan.room_at(@level, @marble.position.x / units
 
 pub fn Game.marble_spot(self) -> Spot { Spot.beside(@level, @marble.position.x / units_per_cm) }
 
+pub fn Game.is_in_midair(self) -> Bool { @status == :loose and not @marble.is_rolling }
+
 // This is the only way in for the player's keys.
 pub fn Game.wind(edit self, turn: Turn) {
   claim identical(self, Game { ..old self, marble: @marble })
   claim @marble == Marble { ..old @marble, motion: @marble.motion }
   claim @marble.motion == Motion { ..old @marble.motion, spin: @marble.motion.spin }
 
-  if @status == :loose { @marble.wind(turn) }
+  if @is_in_midair() { @marble.wind(turn) }
 }
 
 pub fn Game.tick(edit self) -> List<Event> {
