@@ -189,3 +189,10 @@ test "a light well is climbed by spinning toward each wall, and a fall down it i
   expect tricks_after(arriving, 450, 0, 300, 1) == [:wall_climb]
   expect tricks_after(dropped(3, 1100, 290), 600, 0, 170, 0) == []
 }
+
+test "picking up a marble beside a wall or a door doesn't visit what's beyond it" {
+  (level, inward) = (each(0..plan.basement), each(185, 605, 615, 1010))
+  var game = lying_at(level, inward)
+  while not game.tick().has(:thrown) { expect game.ticks < 30 * units.ticks_per_second }
+  expect game.journal.rooms == [lying_at(level, inward).room()]
+}

@@ -45,6 +45,7 @@ pub fn Stage.advance(self, edit rescuer: Resident, edit marble: Marble, level: L
     :lifting(0) => :carrying(open_floor_near(rescuer.spot))
     :lifting(ticks_left) => {
       rescuer.ticks_standing += 1
+      face_open_floor(edit rescuer, level)
       gap = hand(rescuer).minus(marble.position)
       marble = Marble {
         position: marble.position.plus(Vector { x: gap.x / ticks_left, y: gap.y / ticks_left }),
@@ -81,6 +82,12 @@ pub fn hand(resident: Resident) -> Vector {
 fn open_floor_near(spot: Spot) -> Spot {
   door = [Part.back.starts, Part.front.starts].first_where(it => spot.inward >= it)
   Spot { ..spot, inward: door.map(it => it + 55) else max(spot.inward, 0) }
+}
+
+// Otherwise the marble could be lifted through a wall, into a room that it has never been in.
+fn face_open_floor(edit rescuer: Resident, level: Level) {
+  way = (open_floor_near(rescuer.spot).x() - rescuer.spot.x()).sign()
+  rescuer.facing = if way == 0 { plan.way_on(level) } else { way }
 }
 
 fn throw(edit rescuer: Resident, edit marble: Marble) {
