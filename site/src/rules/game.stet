@@ -86,6 +86,14 @@ pub fn Game.tick(edit self) -> List<Event> {
     }
   }
 
+  // Nothing but a resident can give a loose marble energy, so no corner is a perpetual motion
+  // machine.
+  claim if old @status == :loose
+      and @status == :loose
+      and not result.any(it => it is :answered(_)) {
+    @marble.energy() <= (old @marble).energy()
+  }
+
   // The journal is told of the room that the marble is in, and of no other.
   claim if old @status != :delivered { journal.follows(@journal, old @journal, @room()) }
   claim if old @status == :delivered { identical(self, old self) }

@@ -196,3 +196,15 @@ test "picking up a marble beside a wall or a door doesn't visit what's beyond it
   while not game.tick().has(:thrown) { expect game.ticks < 30 * units.ticks_per_second }
   expect game.journal.rooms == [lying_at(level, inward).room()]
 }
+
+test "help is only ever called for a marble that's at rest on something" {
+  set_time_limit(2m)
+  (level, inward) = (each(0..=plan.basement), each(-150, 60, 250, 660))
+  var game = dropped(level, inward, 200)
+  _ = mash(edit game, level + inward, 6, _ => false)
+  for _ in 0..60 * units.ticks_per_second {
+    if game.tick().any(it => it is :stopped(_, _)) {
+      expect game.marble.is_rolling and game.marble.motion == Motion {}
+    }
+  }
+}
