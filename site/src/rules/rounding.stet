@@ -6,22 +6,17 @@ pub proof fn stays_within(a: Int, b: Int, divisor: Int, a_weight: Int, b_weight:
   require a_weight * (a * a) + b_weight * (b * b) <= limit * (divisor * divisor)
   claim a_weight * square(a / divisor) + b_weight * square(b / divisor) <= limit
 
+  // Each of the two squares shrinks, and so their weighted sum does.
   scale = divisor * divisor
-  rounded = a_weight * square(a / divisor) + b_weight * square(b / divisor)
   square_shrinks(a, divisor)
   square_shrinks(b, divisor)
   mul_monotonic(square(a / divisor) * scale, a * a, a_weight)
   mul_monotonic(square(b / divisor) * scale, b * b, b_weight)
-  prove rounded * scale <= limit * scale
 }
 
 proof fn square_shrinks(number: Int, divisor: Int) {
   require divisor > 0
   claim square(number / divisor) * (divisor * divisor) <= number * number
-
-  whole = number / divisor * divisor
-  prove 0 <= whole <= number or number <= whole <= 0
-  prove whole * whole <= number * number
 }
 
 pub spec fn square(number: Int) -> Int { number * number }

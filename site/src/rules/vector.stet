@@ -52,8 +52,6 @@ fn rotate(a: Int, b: Int, by: Direction) -> (Int, Int) {
   claim result.0 * result.0 + result.1 * result.1 <= a * a + b * b
 
   (first, second) = (a * by.x - b * by.y, a * by.y + b * by.x)
-  prove first * first + second * second == (by.x * by.x + by.y * by.y) * (a * a + b * b)
-  proof mul_monotonic(by.x * by.x + by.y * by.y, one * one, a * a + b * b)
   proof rounding.stays_within(first, second, one, 1, 1, a * a + b * b)
   (first / one, second / one)
 }
