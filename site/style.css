@@ -154,10 +154,23 @@ canvas { display: block; width: 100%; height: 100% }
   .wind small { display: none }
 }
 
+@media (max-width: 640px), (max-height: 560px) {
+  .welcome { padding: 1rem; gap: .6rem; font-size: .9rem }
+  .welcome h1 { font-size: 2rem }
+  .welcome h1 small { display: inline }
+  .whereabouts { gap: .35rem; padding: .3rem .5rem; font-size: .85rem }
+  .progress { width: 160px }
+  .toolbar button { width: 32px }
+  .letter h2 { font-size: 1.4rem }
+}
+
 @media (max-width: 640px) {
-  .welcome { inset: auto 12px 12px; translate: none; width: auto; padding: 1.1rem; gap: .6rem; font-size: .9rem }
+  .welcome { inset: auto 12px 12px; translate: none; width: auto }
   .report { grid-template-columns: minmax(0, 1fr) }
   .itinerary { columns: 2; column-gap: 2rem; font-size: .8rem }
-  .welcome h1 { font-size: 2.2rem }
-  .welcome h1 small { display: inline }
+}
+
+@media (max-height: 460px) {
+  .welcome { font-size: .78rem; line-height: 1.3 }
+  .spin-controls { justify-content: space-between }
 }

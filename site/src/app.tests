@@ -242,3 +242,13 @@ test "random clicks and keys break nothing" {
   tab = started()
   expect tab.run_random_steps(30) succeeds
 }
+
+test "on a phone, the panels keep apart and the whole welcome shows" {
+  (width, height) = each((360, 700), (800, 370))
+  tab = open_tab("/")
+  tab.resize(width, height)
+  (title, button) = (tab.bounding_box(css("h1")), tab.bounding_box("Send the marble"))
+  expect title.y >= 0.0 and button.y + button.height <= F64(height)
+  tab.click("Send the marble")
+  expect not tab.bounding_box(css(".whereabouts")).overlaps(tab.bounding_box(css(".progress")))
+}
