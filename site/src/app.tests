@@ -132,6 +132,10 @@ test "Milo gets the marble with a map of just the places that it went, in order"
   expect tab.texts(css(".figures dd"))[1] == "{rooms.size} of 20"
   expect not tab.overflows_horizontally(css("dialog"))
 
+  // This trip skips an apartment, and the last number is still on the basement's landing.
+  expect doors.size < 10
+  expect tab.texts(css(`.order[transform="translate(270 1132)"]`)) == ["{doors.size}"]
+
   // The line runs from Juno's hand to Milo's jar.
   route = tab.attribute(css(".trail"), "points") else ""
   expect route.starts_with("-592,-110 ") and route.ends_with(" 940,1288")

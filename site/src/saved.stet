@@ -22,8 +22,19 @@ live stored_records = storage.slot("records", Records {})
 pub live records = @stored_records.value
 
 pub fn record_delivery(ticks: Size, stickers: Size) {
-  @stored_records.change(it => {
-    it.fewest_ticks = min(ticks, it.fewest_ticks else ticks)
-    it.most_stickers = max(stickers, it.most_stickers)
-  })
+  @stored_records.change(it => it.include(ticks, stickers))
+}
+
+fn Records.include(edit self, ticks: Size, stickers: Size) {
+  @fewest_ticks = min(ticks, @fewest_ticks else ticks)
+  @most_stickers = max(stickers, @most_stickers)
+}
+
+test "each record keeps the best of any trip" {
+  var best = Records {}
+  for (ticks, stickers) in [(900, 2), (500, 1), (700, 6), (800, 3)] {
+    best.include(ticks, stickers)
+  }
+
+  expect best == Records { fewest_ticks: 500, most_stickers: 6 }
 }
