@@ -4,7 +4,11 @@ import widgets/tooltips
 import ./controls
 import ./hud
 import ./play
+import ./rules/game { Game }
 import ./sheets
+
+// Only the passing frames move the game on, so no key or button can.
+claim never uses Game.tick except [play.animate]
 
 const commands = [shortcuts.Command { id: 0, label: "Pause", keys: "p" }]
 

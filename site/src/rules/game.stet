@@ -70,6 +70,13 @@ pub fn Game.wind(edit self, turn: Turn) {
   claim @marble == Marble { ..old @marble, motion: @marble.motion }
   claim @marble.motion == Motion { ..old @marble.motion, spin: @marble.motion.spin }
 
+  // A key always works in midair, and never on a marble that's rolling, waiting or held.
+  claim if @status == :loose and not @marble.is_rolling {
+    marble.is_wound(@marble.motion.spin, old @marble.motion.spin, turn)
+  } else {
+    identical(self, old self)
+  }
+
   if @is_in_midair() { @marble.wind(turn) }
 }
 

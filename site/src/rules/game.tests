@@ -79,6 +79,18 @@ test "keys do nothing while someone has the marble" {
   expect game == Game()
 }
 
+test "keys do nothing at any point of a rescue, and work as soon as the marble is thrown" {
+  var game = lying_at(0, 300)
+  while not game.tick().has(:thrown) {
+    expect game.ticks < 5 * units.ticks_per_second
+    game.wind(:clockwise)
+    expect game.marble.motion.spin == 0
+  }
+
+  game.wind(:clockwise)
+  expect game.marble.motion.spin == 150
+}
+
 test "a marble that's left anywhere is fetched on foot, and thrown from a clear place" {
   set_time_limit(2m)
   (level, inward) = (each(0..=plan.basement), each(-270, -130, -5, 185, 440, 630, 850, 1010, 1100))

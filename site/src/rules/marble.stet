@@ -46,10 +46,21 @@ pub fn Marble.is_clear_of(self, solid: Solid) -> Bool {
   solid.distance_squared(@position) >= radius * radius
 }
 
+// A key turns the spin its own way, at a steady rate, as far as the limit. A bounce can leave the
+// spin beyond the limit, and holding the key doesn't then take any away.
+pub spec fn is_wound(after: Int, before: Int, turn: Turn) -> Bool {
+  match turn {
+    :clockwise => after == max(before, min(before + winding, top_spin))
+    :counterclockwise => after == min(before, max(before - winding, -top_spin))
+    :neither => after == before
+  }
+}
+
 // One tick of holding a key.
 pub fn Marble.wind(edit self, turn: Turn) {
   claim self == Marble { ..old self, motion: Motion { ..old @motion, spin: @motion.spin } }
   claim if @is_rolling or turn == :neither { self == old self }
+  claim if not @is_rolling { is_wound(@motion.spin, old @motion.spin, turn) }
   claim if not @is_rolling and turn != :neither and old @motion.spin * turn.sign < top_spin {
     @motion.spin * turn.sign > old @motion.spin * turn.sign
   }
@@ -69,10 +80,30 @@ pub fn Marble.advance(edit self, solids: [Solid]) -> Impact? {
 
   claim @still_ticks == if @position == old @position { old @still_ticks + 1 } else { 0 }
 
+  // With nothing in its way it flies, so it can't be taken for rolling and ignore the keys.
+  claim if has_open_air(old self, solids) {
+    result is none and not @is_rolling and is_same_flight(self, (old self).flown())
+  }
+
   start = @position
   impact = @move_among(solids).map(solid => @bounce_off(solid))
   @still_ticks = if @position == start { @still_ticks + 1 } else { 0 }
   impact
+}
+
+spec fn has_open_air(marble: Marble, solids: [Solid]) -> Bool {
+  every solid in solids {
+    solid.distance_squared(marble.flown().position) >= (radius + skin) * (radius + skin)
+  }
+}
+
+spec fn is_same_flight(one: Marble, other: Marble) -> Bool {
+  one.position == other.position and one.motion.velocity == other.motion.velocity
+}
+
+// So the keys can't steer the marble until it hits something.
+pub proof fn spin_never_bends_a_flight(one: Marble, other: Marble) {
+  claim if is_same_flight(one, other) { is_same_flight(one.flown(), other.flown()) }
 }
 
 // Flies or rolls, or else returns what's in the way.
@@ -98,6 +129,10 @@ fn obstacle(from: Vector, to: Vector, reach: Int, solids: [Solid]) -> Solid? {
     every solid in solids {
       solid.distance_squared(to) >= min(reach * reach, solid.distance_squared(from))
     }
+  }
+
+  claim if result is some(found) {
+    solids.has(found) and found.distance_squared(to) < reach * reach
   }
 
   var nearest: Solid? = none, least = reach * reach
