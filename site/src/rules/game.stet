@@ -93,12 +93,12 @@ pub fn Game.tick(edit self) -> List<Event> {
     }
   }
 
-  // Nothing but a resident can give a loose marble energy, so no corner is a perpetual motion
-  // machine.
+  // A loose marble only gains energy from something that's swung at it from within reach. So no
+  // corner is a perpetual motion machine, and nor is the knitting, the watering can or the parcel.
   claim if old @status == :loose
-      and @status == :loose
-      and not result.any(it => it is :answered(_)) {
-    @marble.energy() <= (old @marble).energy()
+      and @status != :delivered
+      and @marble.energy() > (old @marble).energy() {
+    result.first() is some(:answered(person)) and can_swing_at(@residents, person, old @marble)
   }
 
   // The journal is told of the room that the marble is in, and of no other.
@@ -125,6 +125,12 @@ pub fn Game.tick(edit self) -> List<Event> {
   events
 }
 
+spec fn can_swing_at(residents: [Resident], person: Person, marble: Marble) -> Bool {
+  person.prop.swing > 0 and any resident in residents {
+    resident.person == person and resident.can_reach(marble.position)
+  }
+}
+
 fn Game.move_residents(edit self) {
   busy = if @status is :helped(help) { some(help.rescuer) } else { none }
   for index in 0..@residents.size {
@@ -133,6 +139,10 @@ fn Game.move_residents(edit self) {
 }
 
 fn Game.move_marble(edit self, edit events: List<Event>) {
+  claim if (old events).is_empty() and @marble.energy() > (old @marble).energy() {
+    events.first() is some(:answered(person)) and can_swing_at(@residents, person, old @marble)
+  }
+
   if @meet_residents() is some(person) { events.push(:answered(person)) }
   before = @marble
   if @marble.advance(building.solids(@level)) is some(impact) {
@@ -151,6 +161,11 @@ fn Game.move_marble(edit self, edit events: List<Event>) {
 }
 
 fn Game.meet_residents(edit self) -> Person? {
+  claim @marble == Marble { ..old @marble, motion: @marble.motion }
+  claim if @marble.motion.energy() > (old @marble.motion).energy() {
+    result is some(person) and can_swing_at(@residents, person, @marble)
+  }
+
   for edit resident in @residents {
     @marble.motion = resident.answer(@marble) else continue
     resident.ticks_since_touch = 0

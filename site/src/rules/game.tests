@@ -220,3 +220,17 @@ test "help is only ever called for a marble that's at rest on something" {
     }
   }
 }
+
+test "the knitting, the watering can and the parcel take energy, and the pan adds it" {
+  (person, adds) = each(
+    (Person.pereira, false),
+    (Person.tanaka, false),
+    (Person.priya, false),
+    (Person.bruno, true),
+  )
+  var game = dropped(person.near.down / walk.flight_length, person.near.inward - 40, 100)
+  game.marble.motion = Motion { velocity: Vector { y: cm_per_second(300) }, spin: marble.top_spin }
+  before = game.marble.energy()
+  expect game.tick() == [:answered(person)]
+  expect (game.marble.energy() > before) == adds
+}

@@ -71,3 +71,9 @@ test "spinning toward each wall in turn climbs a shaft" {
 
   expect marble.position.y < -cm(400)
 }
+
+// Every claim about energy would hold of a measure that was always 0.
+test "energy counts speed, spin and height" {
+  motion = Motion { velocity: Vector { x: 3, y: -4 }, spin: -10 }
+  expect Marble { position: Vector { x: 7, y: -2 }, motion }.energy() == 125 + 200 + 1100
+}

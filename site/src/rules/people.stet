@@ -19,6 +19,11 @@ pub table Prop | material: Material | swing: Int | lean: Int {
   jar          | :tile              | 0          | 0
 }
 
+// These are held still, so the rule about energy covers them as it does a floor.
+claim every prop: Prop {
+  (prop.swing == 0) == (prop is :knitting | :watering_can | :parcel | :jar)
+}
+
 // Each person strolls between two spots.
 pub table Person | title: Str     | prop: Prop    | near: Spot      | far: Spot {
   juno           | "Juno"         | :paddle       | Spot.on(0, 480) | Spot.on(0, 690)

@@ -49,6 +49,10 @@ pub fn Resident.go_about_day(edit self, tick: Int) {
   }
 }
 
+pub fn Resident.can_reach(self, position: Vector) -> Bool {
+  position.minus(@prop_position()).length_squared() <= reach * reach
+}
+
 // How the marble leaves whatever this resident is holding, or none if it doesn't meet it.
 pub fn Resident.answer(self, marble: Marble) -> Motion? {
   claim if result is some(motion) and @person.prop.swing == 0 {
@@ -56,7 +60,7 @@ pub fn Resident.answer(self, marble: Marble) -> Motion? {
   }
 
   if @ticks_since_touch < ticks_to_recover { return none }
-  if marble.position.minus(@prop_position()).length_squared() > reach * reach { return none }
+  if not @can_reach(marble.position) { return none }
 
   prop = @person.prop
   normal = Vector { x: @facing * prop.lean, y: -100 }.direction()
