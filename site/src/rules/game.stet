@@ -81,10 +81,18 @@ pub fn Game.wind(edit self, turn: Turn) {
 }
 
 pub fn Game.tick(edit self) -> List<Event> {
-  // Help comes exactly when a loose marble has stopped, and nobody has a shorter walk than the
-  // helper.
+  // A loose marble's count is of the ticks since it last moved or was thrown.
   claim if old @status == :loose and @status != :delivered {
-    (@status is :helped(_)) == @marble.has_stopped()
+    has_moved = @marble.position != old @marble.position
+    @marble.still_ticks == if has_moved { 0 } else { old @marble.still_ticks + 1 }
+  }
+
+  claim if old @status != :loose and @status == :loose { @marble.still_ticks == 0 }
+
+  // Help comes exactly when that count reaches half a second, and nobody has a shorter walk than
+  // the helper.
+  claim if old @status == :loose and @status != :delivered {
+    (@status is :helped(_)) == (2 * @marble.still_ticks >= units.ticks_per_second)
   }
 
   claim if old @status == :loose and @status is :helped(help) {

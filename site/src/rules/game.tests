@@ -234,3 +234,14 @@ test "the knitting, the watering can and the parcel take energy, and the pan add
   expect game.tick() == [:answered(person)]
   expect (game.marble.energy() > before) == adds
 }
+
+test "help is called half a second after the marble last moved, in each rescue of a trip" {
+  var game = Game(), last_moved = 0
+  while game.rescuers.size < 3 {
+    expect game.ticks < 180 * units.ticks_per_second
+    before = game.marble.position
+    has_called = game.tick().any(it => it is :stopped(_, _))
+    if game.marble.position != before { last_moved = game.ticks }
+    if has_called { expect game.ticks - last_moved == 120 }
+  }
+}
