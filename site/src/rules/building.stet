@@ -26,9 +26,9 @@ const within_reach =
 // Everything that a marble on this level, or on the flight below it, could hit next.
 pub fn solids(level: Level) -> [Solid] { within_reach[level] }
 
-// The level that the marble is on, or none while it's over the stairs.
-pub fn level_of(position: Vector) -> Level? {
-  plan.level_at(position.x / units_per_cm, position.y / units_per_cm)
+// The level that the marble is on. Over the stairs, that's still the `last` one that it was on.
+pub fn level_of(position: Vector, last: Level) -> Level {
+  plan.level_at(position.x / units_per_cm, position.y / units_per_cm) else last
 }
 
 pub fn flight(level: Level) -> List<Solid> {

@@ -18,7 +18,7 @@ pub fn dots(start: Marble, start_level: Level, tick: Int) -> List<Vector> {
       last = min(last, ahead + past_the_bounce)
     }
 
-    level = building.level_of(marble.position) else level
+    level = building.level_of(marble.position, level)
     if (tick + ahead) % ticks_per_dot == 0 { found.push(marble.position) }
   }
 

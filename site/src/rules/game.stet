@@ -42,9 +42,19 @@ pub type Game {
   pub readonly tricks: List<Trick> = [],
   judge: Judge = Judge(),
 }
+  // The level is the one that the marble is on, whether it's loose, held or in the jar.
+  claim every level: Level {
+    if is_on(level, @marble.position) { @level == level }
+  }
+
+spec fn is_on(level: Level, position: Vector) -> Bool {
+  plan.is_on(level, position.x / units_per_cm, position.y / units_per_cm)
+}
 
 // A trip begins as a rescue ends, with Juno about to throw.
 pub fn Game.new() -> Game {
+  claim result.journal.rooms == [result.room()] and result.journal.apartments == [0]
+
   residents = Person.all.map(person => Resident(person))
   juno = Int(Person.juno)
   marble = Marble { position: rescue.hand(residents[juno]) }
@@ -58,7 +68,19 @@ pub fn Game.new() -> Game {
   game
 }
 
-pub fn Game.room(self) -> Room { plan.room_at(@level, @marble.position.x / units_per_cm) }
+pub fn Game.room(self) -> Room {
+  spec x = @marble.position.x / units_per_cm
+  spec y = @marble.position.y / units_per_cm
+  claim every room: Room {
+    if plan.is_inside(room, x, y) { result == room }
+  } by {
+    plan.finds_the_room(room, x, y)
+  }
+
+  claim if 2 * x.abs() <= plan.flight_width { result == Room { level: @level, part: :landing } }
+
+  plan.room_at(@level, @marble.position.x / units_per_cm)
+}
 
 pub fn Game.marble_spot(self) -> Spot { Spot.beside(@level, @marble.position.x / units_per_cm) }
 
@@ -108,6 +130,9 @@ pub fn Game.tick(edit self) -> List<Event> {
       and @marble.energy() > (old @marble).energy() {
     result.first() is some(:answered(person)) and can_swing_at(@residents, person, old @marble)
   }
+
+  // Over the stairs, the level stays as it was.
+  claim if @status != :delivered and @level != old @level { is_on(@level, @marble.position) }
 
   // The journal is told of the room that the marble is in, and of no other.
   claim if old @status != :delivered { journal.follows(@journal, old @journal, @room()) }
@@ -161,7 +186,7 @@ fn Game.move_marble(edit self, edit events: List<Event>) {
     }
   }
 
-  @level = building.level_of(@marble.position) else @level
+  @level = building.level_of(@marble.position, @level)
   if stickers.touched_at(@marble.position) is some(sticker) and not @stickers.has(sticker) {
     @stickers.push(sticker)
     events.push(:collected(sticker))
@@ -195,7 +220,12 @@ fn Game.go_on_helping(edit self, help: Rescue, edit events: List<Event>) {
   // If Milo picks the marble up, he keeps it.
   if @residents[help.rescuer].person == :milo and help.stage is :carrying(_) {
     events.push(@deliver())
-  } else if help.stage.advance(edit @residents[help.rescuer], edit @marble, @level) is some(stage) {
+    return
+  }
+
+  next = help.stage.advance(edit @residents[help.rescuer], edit @marble)
+  @level = building.level_of(@marble.position, @level)
+  if next is some(stage) {
     @status = :helped(Rescue { ..help, stage })
   } else {
     @status = :loose
@@ -212,5 +242,6 @@ fn Game.can_be_caught(self) -> Bool {
 fn Game.deliver(edit self) -> Event {
   @status = :delivered
   @marble = Marble { position: @jar() }
+  @level = building.level_of(@marble.position, @level)
   :caught
 }

@@ -202,10 +202,18 @@ test "a light well is climbed by spinning toward each wall, and a fall down it i
   expect tricks_after(dropped(3, 1100, 290), 600, 0, 170, 0) == []
 }
 
+fn wait_for_throw(edit game: Game) {
+  for _ in 0..30 * units.ticks_per_second {
+    if game.tick().has(:thrown) { return }
+  }
+
+  panic("nobody threw it")
+}
+
 test "picking up a marble beside a wall or a door doesn't visit what's beyond it" {
   (level, inward) = (each(0..plan.basement), each(185, 605, 615, 1010))
   var game = lying_at(level, inward)
-  while not game.tick().has(:thrown) { expect game.ticks < 30 * units.ticks_per_second }
+  wait_for_throw(edit game)
   expect game.journal.rooms == [lying_at(level, inward).room()]
 }
 
@@ -244,4 +252,33 @@ test "help is called half a second after the marble last moved, in each rescue o
     if game.marble.position != before { last_moved = game.ticks }
     if has_called { expect game.ticks - last_moved == 120 }
   }
+}
+
+// The marble is on the last step of the flight below `level`, a hand's reach from the next landing.
+fn on_bottom_step(level: Level) -> Game {
+  var game = dropped(level, -280, 11 - 125)
+  game.marble.still_ticks = 119
+  game
+}
+
+test "a marble that's lifted from a bottom step over the next landing is on that landing" {
+  level = each(0..plan.basement)
+  var game = on_bottom_step(level)
+
+  // Otto is at the far end of his round, or else Milo would get to the last flight first, and keep
+  // it.
+  game.residents[Int(Person.otto)].spot = Person.otto.far
+  wait_for_throw(edit game)
+  expect game.marble.position.x * plan.side(level + 1) > cm(150)
+  expect game.marble.motion.velocity.x.sign() == plan.side(level + 1)
+  expect game.journal.rooms
+    == [Room { level, part: :landing }, Room { level: level + 1, part: :landing }]
+}
+
+test "the map ends where Milo's jar is, when he fetches the marble from the stairs" {
+  var game = on_bottom_step(8)
+  game.residents[Int(Person.milo)].spot = Spot.beside(8, 100)
+  _ = mash(edit game, 1, 5, now => now.status == :delivered)
+  expect game.status == :delivered and game.marble.position.x > cm(150)
+  expect game.journal.rooms.last() == Room { level: plan.basement, part: :landing }
 }

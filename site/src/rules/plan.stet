@@ -29,7 +29,7 @@ pub fn side(level: Int) -> Int {
 }
 
 // The direction that leads toward Milo: out to the stairs, except on his own level.
-pub fn way_on(level: Level) -> Int {
+pub fn way_on(level: Int) -> Int {
   if level == basement { side(level) } else { -side(level) }
 }
 
@@ -68,8 +68,23 @@ pub fn rooms_on(level: Level) -> List<Room> {
     .map(part => Room { level, part })
 }
 
+// A level takes in its own side of the stairs, from its floor up to the floor above.
+pub spec fn is_on(level: Level, x: Int, y: Int) -> Bool {
+  is_on_its_side = if level % 2 == 0 { 2 * x <= -flight_width } else { 2 * x >= flight_width }
+  is_on_its_side and (level - 2) * flight_drop < y <= level * flight_drop
+}
+
+// Whether a point is inside a room, as the canvas and the map draw it.
+pub spec fn is_inside(room: Room, x: Int, y: Int) -> Bool {
+  is_built = room.part != :well or well_end(room.level) == :upper
+  area = room.area()
+  is_built and area.left < x < area.right and area.top <= y <= area.bottom
+}
+
 // The level that a point is on, or none if it's over the stairs.
 pub fn level_at(x: Int, y: Int) -> Level? {
+  claim every level: Level { (result == level) == is_on(level, x, y) }
+
   if inward_at(x) < 0 { return none }
   highest = if x < 0 { 0 } else { 1 }
   storeys_down = (y - floor_y(highest)).ceil_div(2 * flight_drop)
@@ -80,4 +95,9 @@ pub fn level_at(x: Int, y: Int) -> Level? {
 pub fn room_at(level: Level, x: Int) -> Room {
   part = Part.all.first_where(part => inward_at(x) < part.ends) else :well
   Room { level: if part == :well and well_end(level) == :lower { level - 2 } else { level }, part }
+}
+
+// The room that's found for a point is the one that's drawn around it.
+pub proof fn finds_the_room(room: Room, x: Int, y: Int) {
+  claim if is_inside(room, x, y) { level_at(x, y) is some(level) and room_at(level, x) == room }
 }

@@ -1,7 +1,7 @@
 // A resident fetches a marble that has stopped, and sends it on its way again.
 import ./bounce { Motion }
 import ./marble { Marble }
-import ./plan { Level, Part }
+import ./plan { Part }
 import ./resident { Resident }
 import ./units { cm, cm_per_second }
 import ./vector { Vector }
@@ -36,7 +36,7 @@ pub fn nearest(residents: [Resident], goal: Spot) -> Int {
 }
 
 // One tick of a rescue. It returns the stage that comes next, or none once the marble is thrown.
-pub fn Stage.advance(self, edit rescuer: Resident, edit marble: Marble, level: Level) -> Stage? {
+pub fn Stage.advance(self, edit rescuer: Resident, edit marble: Marble) -> Stage? {
   match self {
     :fetching(goal) => {
       rescuer.step_toward(goal)
@@ -45,7 +45,7 @@ pub fn Stage.advance(self, edit rescuer: Resident, edit marble: Marble, level: L
     :lifting(0) => :carrying(open_floor_near(rescuer.spot))
     :lifting(ticks_left) => {
       rescuer.ticks_standing += 1
-      face_open_floor(edit rescuer, level)
+      face_open_floor(edit rescuer)
       gap = hand(rescuer).minus(marble.position)
       marble = Marble {
         position: marble.position.plus(Vector { x: gap.x / ticks_left, y: gap.y / ticks_left }),
@@ -64,7 +64,7 @@ pub fn Stage.advance(self, edit rescuer: Resident, edit marble: Marble, level: L
     }
     :aiming(ticks_left) => {
       rescuer.ticks_standing += 1
-      rescuer.facing = plan.way_on(level)
+      rescuer.facing = plan.way_on(rescuer.spot.level())
       marble.position = hand(rescuer)
       :aiming(ticks_left - 1)
     }
@@ -85,9 +85,9 @@ fn open_floor_near(spot: Spot) -> Spot {
 }
 
 // Otherwise the marble could be lifted through a wall, into a room that it has never been in.
-fn face_open_floor(edit rescuer: Resident, level: Level) {
+fn face_open_floor(edit rescuer: Resident) {
   way = (open_floor_near(rescuer.spot).x() - rescuer.spot.x()).sign()
-  rescuer.facing = if way == 0 { plan.way_on(level) } else { way }
+  rescuer.facing = if way == 0 { plan.way_on(rescuer.spot.level()) } else { way }
 }
 
 fn throw(edit rescuer: Resident, edit marble: Marble) {

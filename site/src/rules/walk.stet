@@ -17,8 +17,11 @@ pub fn Spot.beside(level: Level, x: Int) -> Spot {
   Spot { down: level * flight_length - inward * flight_length / flight_width }
 }
 
+// A flight belongs to the level that it leads down from.
+pub fn Spot.level(self) -> Int { @down / flight_length }
+
 pub fn Spot.x(self) -> Int {
-  plan.x_at(@down / flight_length, @inward - @down % flight_length * flight_width / flight_length)
+  plan.x_at(@level(), @inward - @down % flight_length * flight_width / flight_length)
 }
 
 // On a flight this runs through the middle of the treads, after a short step down onto the first.
