@@ -46,6 +46,11 @@ pub type Game {
   claim every level: Level {
     if is_on(level, @marble.position) { @level == level }
   }
+  // A rescuer is one of the residents, and is only ever sent to where the marble is.
+  claim if @status is :helped(help) { 0 <= help.rescuer < @residents.size }
+  claim if @status is :helped(Rescue { stage: :fetching(goal), .. }) {
+    goal == Spot.beside(@level, @marble.position.x / units_per_cm)
+  }
 
 spec fn is_on(level: Level, position: Vector) -> Bool {
   plan.is_on(level, position.x / units_per_cm, position.y / units_per_cm)
@@ -123,6 +128,28 @@ pub fn Game.tick(edit self) -> List<Event> {
     }
   }
 
+  // The marble lies as it is while its rescuer walks straight there, and is lifted when they
+  // arrive.
+  claim if old @status is :helped(Rescue { rescuer, stage: :fetching(goal) }) {
+    spot = @residents[rescuer].spot
+    @marble == old @marble
+      and spot == old @residents[rescuer].spot.step_toward(goal)
+      and @status is :helped(help)
+      and if spot == goal { help.stage is :lifting(_) } else { help.stage == :fetching(goal) }
+  }
+
+  // Whoever is called sees it through. Each tick takes one off a count that's always above 0, so
+  // the rescue has to end, and it only ends with their throw or with Milo keeping the marble.
+  claim if old @status is :helped(help) {
+    (before, after) = (old @residents[help.rescuer], @residents[help.rescuer])
+    after.person == before.person and match @status {
+      :helped(next) => next.rescuer == help.rescuer
+        and next.stage.ticks_to_go(after.spot) == help.stage.ticks_to_go(before.spot) - 1
+      :loose => rescue.is_thrown(@marble, after) and result == [:thrown]
+      :delivered => after.person == :milo and result == [:caught]
+    }
+  }
+
   // A loose marble only gains energy from something that's swung at it from within reach. So no
   // corner is a perpetual motion machine, and nor is the knitting, the watering can or the parcel.
   claim if old @status == :loose
@@ -165,6 +192,9 @@ spec fn can_swing_at(residents: [Resident], person: Person, marble: Marble) -> B
 }
 
 fn Game.move_residents(edit self) {
+  claim @residents.size == old @residents.size
+  claim if @status is :helped(help) { @residents[help.rescuer] == old @residents[help.rescuer] }
+
   busy = if @status is :helped(help) { some(help.rescuer) } else { none }
   for index in 0..@residents.size {
     if index != busy { @residents[index].go_about_day(@ticks) }
@@ -172,7 +202,8 @@ fn Game.move_residents(edit self) {
 }
 
 fn Game.move_marble(edit self, edit events: List<Event>) {
-  claim if (old events).is_empty() and @marble.energy() > (old @marble).energy() {
+  proved require @status == :loose and events.is_empty()
+  claim if @marble.energy() > (old @marble).energy() {
     events.first() is some(:answered(person)) and can_swing_at(@residents, person, old @marble)
   }
 
@@ -217,6 +248,8 @@ fn Game.call_for_help(edit self) -> Event {
 }
 
 fn Game.go_on_helping(edit self, help: Rescue, edit events: List<Event>) {
+  proved require @status == :helped(help)
+
   // If Milo picks the marble up, he keeps it.
   if @residents[help.rescuer].person == :milo and help.stage is :carrying(_) {
     events.push(@deliver())

@@ -282,3 +282,20 @@ test "the map ends where Milo's jar is, when he fetches the marble from the stai
   expect game.status == :delivered and game.marble.position.x > cm(150)
   expect game.journal.rooms.last() == Room { level: plan.basement, part: :landing }
 }
+
+test "a rescue takes as long as its walk, its lift, its carry and its aim" {
+  // Juno walks 180 cm to the marble, and carries it 55 cm to the door.
+  var game = lying_at(0, 300)
+  expect game.tick() == [:stopped(:juno, 180)]
+  wait_for_throw(edit game)
+  expect game.ticks == 1 + 180 + 91 + 55 + 111
+}
+
+test "someone who comes nearer doesn't take over a rescue, or knock the marble away" {
+  var game = lying_at(1, 500)
+  expect game.tick() == [:stopped(:bruno, 220)]
+  lying = game.marble
+  game.residents[Int(Person.priya)].spot = Spot.on(1, 510)
+  for _ in 0..220 { expect game.tick() == [] and game.marble == lying }
+  expect game.status == :helped(Rescue { rescuer: Int(Person.bruno), stage: :lifting(90) })
+}

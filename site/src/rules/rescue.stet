@@ -12,9 +12,9 @@ const ticks_to_aim = 110
 
 pub type Stage =
   | fetching(Spot)
-  | lifting(ticks_left: Int)
+  | lifting(ticks_left: Size)
   | carrying(Spot)
-  | aiming(ticks_left: Int)
+  | aiming(ticks_left: Size)
 
 // `rescuer` is a position in the list of residents.
 pub data Rescue { rescuer: Int, stage: Stage }
@@ -35,8 +35,34 @@ pub fn nearest(residents: [Resident], goal: Spot) -> Int {
   best
 }
 
+// How many more ticks a rescue takes, with its rescuer at `spot`. Each stage takes at least one.
+pub spec fn Stage.ticks_to_go(self, spot: Spot) -> Int {
+  claim result > 0
+
+  match self {
+    :fetching(goal) => ticks_to_walk(spot, goal) + ticks_to_lift + 1 + ticks_once_lifted(goal)
+    :lifting(ticks_left) => ticks_left + 1 + ticks_once_lifted(spot)
+    :carrying(goal) => ticks_to_walk(spot, goal) + ticks_to_aim + 1
+    :aiming(ticks_left) => ticks_left + 1
+  }
+}
+
+spec fn ticks_once_lifted(spot: Spot) -> Int {
+  ticks_to_walk(spot, open_floor_near(spot)) + ticks_to_aim + 1
+}
+
+spec fn ticks_to_walk(from: Spot, to: Spot) -> Int { max(walk.steps_between(from, to), 1) }
+
 // One tick of a rescue. It returns the stage that comes next, or none once the marble is thrown.
 pub fn Stage.advance(self, edit rescuer: Resident, edit marble: Marble) -> Stage? {
+  claim rescuer.person == old rescuer.person
+  claim if result is some(next) {
+    next.ticks_to_go(rescuer.spot) == @ticks_to_go(old rescuer.spot) - 1
+  }
+
+  claim (result is none) == (self == :aiming(0))
+  claim if result is none { is_thrown(marble, rescuer) }
+
   match self {
     :fetching(goal) => {
       rescuer.step_toward(goal)
@@ -69,6 +95,10 @@ pub fn Stage.advance(self, edit rescuer: Resident, edit marble: Marble) -> Stage
       :aiming(ticks_left - 1)
     }
   }
+}
+
+pub spec fn is_thrown(marble: Marble, rescuer: Resident) -> Bool {
+  marble.position == hand(rescuer) and marble.motion.velocity.y < 0 and not marble.is_rolling
 }
 
 pub fn hand(resident: Resident) -> Vector {

@@ -32,8 +32,16 @@ pub fn Spot.y(self) -> Int {
   plan.floor_y(@down / flight_length) + drop
 }
 
+// The length of a walk, for claims that add walks up. Unlike `walk_to`, it can't overflow.
+pub spec fn steps_between(from: Spot, to: Spot) -> Int {
+  stairs = (from.down - to.down).abs()
+  if stairs == 0 { (from.inward - to.inward).abs() } else { from.inward.abs() + stairs + to.inward.abs() }
+}
+
 // Nobody walks through a floor, so the way to another level is out to the stairs and in again.
 pub fn Spot.walk_to(self, goal: Spot) -> Int {
+  claim result == steps_between(self, goal)
+
   if @down == goal.down { return (@inward - goal.inward).abs() }
   @inward.abs() + (@down - goal.down).abs() + goal.inward.abs()
 }
@@ -51,6 +59,7 @@ pub proof fn there_is_no_short_cut(from: Spot, to: Spot, goal: Spot) {
 }
 
 pub fn Spot.step_toward(self, goal: Spot) -> Spot {
+  claim if self == goal { result == self }
   claim if self != goal {
     is_one_step(self, result) and result.walk_to(goal) == @walk_to(goal) - 1
   }
