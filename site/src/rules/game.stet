@@ -46,11 +46,18 @@ pub type Game {
   claim every level: Level {
     if is_on(level, @marble.position) { @level == level }
   }
+  // Everyone who lives here is listed, so nobody is overlooked when help is called.
+  claim is_everyone(@residents)
   // A rescuer is one of the residents, and is only ever sent to where the marble is.
   claim if @status is :helped(help) { 0 <= help.rescuer < @residents.size }
   claim if @status is :helped(Rescue { stage: :fetching(goal), .. }) {
     goal == Spot.beside(@level, @marble.position.x / units_per_cm)
   }
+
+spec fn is_everyone(residents: [Resident]) -> Bool {
+  residents.size == Person.all.size
+    and every index in 0..residents.size { Int(residents[index].person) == index }
+}
 
 spec fn is_on(level: Level, position: Vector) -> Bool {
   plan.is_on(level, position.x / units_per_cm, position.y / units_per_cm)
@@ -128,6 +135,15 @@ pub fn Game.tick(edit self) -> List<Event> {
     }
   }
 
+  // The page is told who that is, and how far they have to go.
+  claim if old @status == :loose and @status is :helped(help) {
+    helper = @residents[help.rescuer]
+    result.last() == :stopped(helper.person, helper.spot.walk_to(@marble_spot()))
+      and @rescuers == old @rescuers + [helper.person]
+  } else {
+    @rescuers == old @rescuers
+  }
+
   // The marble lies as it is while its rescuer walks straight there, and is lifted when they
   // arrive.
   claim if old @status is :helped(Rescue { rescuer, stage: :fetching(goal) }) {
@@ -157,6 +173,9 @@ pub fn Game.tick(edit self) -> List<Event> {
       and @marble.energy() > (old @marble).energy() {
     result.first() is some(:answered(person)) and can_swing_at(@residents, person, old @marble)
   }
+
+  // The claims above let off a delivery, so there's only one way to make one.
+  claim if old @status != :delivered and @status == :delivered { Game.deliver called }
 
   // Over the stairs, the level stays as it was.
   claim if @status != :delivered and @level != old @level { is_on(@level, @marble.position) }
@@ -192,7 +211,6 @@ spec fn can_swing_at(residents: [Resident], person: Person, marble: Marble) -> B
 }
 
 fn Game.move_residents(edit self) {
-  claim @residents.size == old @residents.size
   claim if @status is :helped(help) { @residents[help.rescuer] == old @residents[help.rescuer] }
 
   busy = if @status is :helped(help) { some(help.rescuer) } else { none }
@@ -273,6 +291,13 @@ fn Game.can_be_caught(self) -> Bool {
 }
 
 fn Game.deliver(edit self) -> Event {
+  // Milo only gets a marble that has come near his jar, or that he has picked up himself.
+  proved require if @status is :helped(help) {
+    @residents[help.rescuer].person == :milo and help.stage is :carrying(_)
+  } else {
+    @marble.position.minus(@jar()).length_squared() <= catching_distance * catching_distance
+  }
+
   @status = :delivered
   @marble = Marble { position: @jar() }
   @level = building.level_of(@marble.position, @level)

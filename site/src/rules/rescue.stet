@@ -27,6 +27,10 @@ pub fn nearest(residents: [Resident], goal: Spot) -> Int {
     residents[result].spot.walk_to(goal) <= other.spot.walk_to(goal)
   }
 
+  claim every earlier in 0..result {
+    residents[result].spot.walk_to(goal) < residents[earlier].spot.walk_to(goal)
+  }
+
   var best = 0
   for index, resident in residents {
     if resident.spot.walk_to(goal) < residents[best].spot.walk_to(goal) { best = index }

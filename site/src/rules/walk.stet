@@ -12,6 +12,11 @@ pub fn Spot.on(level: Int, inward: Int) -> Spot { Spot { down: level * flight_le
 
 // Where to stand to reach something at `x`, on a level or on the flight below it.
 pub fn Spot.beside(level: Level, x: Int) -> Spot {
+  // A flight's slope is measured in whole centimeters, so a spot there may be one off.
+  claim if 2 * x * plan.side(level) > -flight_width {
+    result.level() == level and (result.x() - x).abs() <= 1
+  }
+
   inward = x * plan.side(level) - flight_width / 2
   if inward >= 0 or level == plan.basement { return Spot.on(level, inward) }
   Spot { down: level * flight_length - inward * flight_length / flight_width }
@@ -35,7 +40,11 @@ pub fn Spot.y(self) -> Int {
 // The length of a walk, for claims that add walks up. Unlike `walk_to`, it can't overflow.
 pub spec fn steps_between(from: Spot, to: Spot) -> Int {
   stairs = (from.down - to.down).abs()
-  if stairs == 0 { (from.inward - to.inward).abs() } else { from.inward.abs() + stairs + to.inward.abs() }
+  if stairs == 0 {
+    (from.inward - to.inward).abs()
+  } else {
+    from.inward.abs() + stairs + to.inward.abs()
+  }
 }
 
 // Nobody walks through a floor, so the way to another level is out to the stairs and in again.
