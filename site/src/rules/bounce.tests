@@ -1,3 +1,4 @@
+import math
 import ./vector
 
 fn moving(x: Int, y: Int, spin: Int) -> Motion { Motion { velocity: Vector { x, y }, spin } }
@@ -46,4 +47,34 @@ test "a corner sends the marble away with no more energy" (
 
   // Each coordinate is rounded by less than one unit.
   expect after.velocity.split(normal).away >= -1
+}
+
+// The claims about energy would also hold of a bounce that stopped the marble dead.
+test "a bounce at any angle is the textbook's, but for rounding" (
+  x: i16,
+  y: i16,
+  spin: i16,
+  degrees: u16,
+  material: Material,
+) {
+  angle = F64(degrees) * math.tau / 360.0
+  (out_x, out_y) = (angle.cos(), angle.sin())
+  along = F64(y) * out_x - F64(x) * out_y
+  away = (F64(x) * out_x + F64(y) * out_y).abs() * F64(material.spring) / 100.0
+
+  // Two sevenths of the skid would bring a solid ball to a roll, which is a grip of 50.
+  kick = (F64(spin) - along) * 2.0 / 7.0 * F64(material.grip) / 50.0
+
+  offset = Vector {
+    x: (out_x * 50000.0).to_int_clamped(-50000, 50000),
+    y: (out_y * 50000.0).to_int_clamped(-50000, 50000),
+  }
+
+  after = moving(x, y, spin).off_still(offset.direction(), material)
+
+  // A direction is kept in 4096ths, and each step drops a fraction of a unit.
+  slack = 5.0 + (F64(x).abs() + F64(y).abs() + F64(spin).abs()) / 1000.0
+  expect (F64(after.velocity.x) - (away * out_x - (along + kick) * out_y)).abs() <= slack
+  expect (F64(after.velocity.y) - (away * out_y + (along + kick) * out_x)).abs() <= slack
+  expect (F64(after.spin) - (F64(spin) - 2.5 * kick)).abs() <= slack
 }

@@ -91,32 +91,92 @@ test "keys do nothing at any point of a rescue, and work as soon as the marble i
   expect game.marble.motion.spin == 150
 }
 
-test "a marble that's left anywhere is fetched on foot, and thrown from a clear place" {
-  set_time_limit(2m)
-  (level, inward) = (each(0..=plan.basement), each(-270, -130, -5, 185, 440, 630, 850, 1010, 1100))
-  if inward > 1030 and plan.well_end(level) is none { return }
-  var game = dropped(level, inward, 104)
+// Leaves the keys alone until the marble is thrown or caught, or three minutes have passed. It
+// returns all that happened.
+fn leave_alone(edit game: Game) -> List<Event> {
+  var events = List<Event>()
   for _ in 0..180 * units.ticks_per_second {
-    // Left to himself, the chef would flip it forever, and it would never need fetching.
-    game.residents[Int(Person.bruno)].ticks_since_touch = 0
-    events = game.tick()
+    events += game.tick()
     if game.status is :helped(Rescue { rescuer, stage: :lifting(90) }) {
       expect (game.residents[rescuer].spot.x() - game.marble.position.x / units_per_cm).abs() <= 1
     }
 
-    if events.has(:caught) {
-      expect game.level == plan.basement
-      return
-    }
-
-    if events.has(:thrown) {
+    if events.last() == :caught { break }
+    if events.last() == :thrown {
       expect building.solids(game.level).all(it => game.marble.is_clear_of(it))
       expect game.marble.motion.velocity.y < 0 and not game.marble.has_stopped()
-      return
+      break
     }
   }
 
-  panic("nobody came")
+  events
+}
+
+test "a marble that's left anywhere is fetched on foot, or else juggled until a key frees it" {
+  set_time_limit(2m)
+  level = each(0..=plan.basement)
+  inward = each(-270, -130, -5, 185, 440, 630, 690, 770, 850, 890, 1010, 1100)
+  if inward > 1030 and plan.well_end(level) is none { return }
+  var game = dropped(level, inward, 104)
+
+  // Over the chef's round it never stops, since he keeps flipping it. It's still the player's to
+  // steer.
+  if level == 1 and 690 <= inward <= 890 {
+    events = leave_alone(edit game)
+    expect events.count(it => it == :answered(:bruno)) >= 15
+    expect game.rescuers == [] and game.is_in_midair()
+    key_down = game.ticks
+    while game.room().part == :back {
+      expect game.ticks - key_down < 10 * units.ticks_per_second
+      game.wind(:counterclockwise)
+      _ = game.tick()
+    }
+  }
+
+  expect leave_alone(edit game).last() is some(:thrown | :caught)
+  if game.status == :delivered { expect game.level == plan.basement }
+}
+
+// A marble at each end, and in the middle, of everything that it could lie on.
+fn resting_places(level: Level) -> List<Game> {
+  var found = List<Game>()
+  for solid in building.solids(level) {
+    area = solid.area
+    for x in [area.left + 1, (area.left + area.right) / 2, area.right - 1] {
+      inward = x * plan.side(level) - plan.flight_width / 2
+      game = dropped(level, inward, plan.floor_y(level) - area.top + 11)
+      is_here = is_indoors(game) and building.level_of(game.marble.position, level) == level
+      if is_here and building.solids(level).all(it => game.marble.is_clear_of(it)) {
+        found.push(game)
+      }
+    }
+  }
+
+  found
+}
+
+test "a marble that lies on any floor, step or piece of furniture is fetched" {
+  set_time_limit(2m)
+  places = resting_places(each(0..=plan.basement))
+  expect places.size >= 10
+  for start in places {
+    var game = copy start, first: Event? = none
+    while first is none and game.ticks < 120 {
+      first = game.tick().first_where(it => it is not :collected(_))
+    }
+
+    // Dev's drum, for one, knocks it off his speaker before it counts as stopped.
+    if game.residents.any(it => it.person.prop.swing > 0 and it.can_reach(start.marble.position)) {
+      expect first is some(:answered(_))
+    } else if first == :caught {
+      expect start.room() == Room { level: plan.basement, part: :back }
+    } else {
+      expect first is some(:stopped(_, _))
+      ending: Event = if game.rescuers == [:milo] { :caught } else { :thrown }
+      expect leave_alone(edit game).last() == ending
+      expect is_indoors(game) and game.ticks < 15 * units.ticks_per_second
+    }
+  }
 }
 
 // Plays like someone who only ever winds toward Milo, and looks up every `glance` ticks.
@@ -298,4 +358,44 @@ test "someone who comes nearer doesn't take over a rescue, or knock the marble a
   game.residents[Int(Person.priya)].spot = Spot.on(1, 510)
   for _ in 0..220 { expect game.tick() == [] and game.marble == lying }
   expect game.status == :helped(Rescue { rescuer: Int(Person.bruno), stage: :lifting(90) })
+}
+
+const built_rooms =
+  List.filled_by(plan.basement + 1, level => plan.rooms_on(level)).flat_map(it => it)
+
+// Searches the rooms' rectangles, and takes no notice of the game's level. A doorway belongs to the
+// room that's farther in.
+fn room_around(position: Vector) -> Room? {
+  (x, y) = (position.x / units_per_cm, position.y / units_per_cm)
+  around = built_rooms.filter(room => {
+    area = room.area()
+    area.left <= x <= area.right and area.top <= y <= area.bottom
+  })
+
+  around.max_by(room => room.part.starts)
+}
+
+fn is_touching_something(game: Game) -> Bool {
+  near = marble.radius + cm(2)
+  building.solids(game.level).any(it => it.distance_squared(game.marble.position) < near * near)
+}
+
+test "an onlooker agrees with the journal, and sees no roll or stop in midair" (
+  level: Level,
+  seed: u32,
+) {
+  set_time_limit(3m)
+  var game = dropped(level, 240, 200), rooms = Set<Room>(), apartments = Set<Level>()
+  _ = mash(edit game, seed, 40, now => {
+    expect is_indoors(now)
+    if now.marble.is_rolling or now.marble.has_stopped() { expect is_touching_something(now) }
+    if room_around(now.marble.position) is some(room) {
+      rooms.add(room)
+      if room.part is :front | :back { apartments.add(room.level) }
+    }
+
+    now.status == :delivered
+  })
+
+  expect game.journal.rooms == rooms.keys() and game.journal.apartments == apartments.keys()
 }
