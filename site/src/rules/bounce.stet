@@ -68,6 +68,8 @@ fn trade(speed: Int, spin: Int, grip: Percent) -> (Int, Int) {
   // The energy that's lost is a square, times a factor that no grip up to 100 makes negative.
   spec energy = 5 * speed * speed + 2 * spin * spin
   spec loss = grip * (100 - grip) * ((spin - speed) * (spin - speed))
+
+  // Before rounding, that loss is the only change in energy.
   prove 5 * (new_speed * new_speed) + 2 * (new_spin * new_spin) == energy * 350 * 350 - 70 * loss
   proof rounding.stays_within(new_speed, new_spin, 350, 5, 2, energy)
   (new_speed / 350, new_spin / 350)

@@ -85,8 +85,6 @@ pub fn Game.room(self) -> Room {
   spec y = @marble.position.y / units_per_cm
   claim every room: Room {
     if plan.is_inside(room, x, y) { result == room }
-  } by {
-    plan.finds_the_room(room, x, y)
   }
 
   claim if 2 * x.abs() <= plan.flight_width { result == Room { level: @level, part: :landing } }

@@ -9,7 +9,7 @@ pub proof fn stays_within(a: Int, b: Int, divisor: Int, a_weight: Int, b_weight:
   // Each of the two squares shrinks, and so their weighted sum does.
   scale = divisor * divisor
   square_shrinks(a, divisor)
-  square_shrinks(b, divisor)
+  square_shrinks(b, divisor)  // The prover can do without this, but the argument needs both.
   mul_monotonic(square(a / divisor) * scale, a * a, a_weight)
   mul_monotonic(square(b / divisor) * scale, b * b, b_weight)
 }
