@@ -115,8 +115,7 @@ pub fn Game.wind(edit self, turn: Turn) {
 pub fn Game.tick(edit self) -> List<Event> {
   // A loose marble's count is of the ticks since it last moved or was thrown.
   claim if old @status == :loose and @status != :delivered {
-    has_moved = @marble.position != old @marble.position
-    @marble.still_ticks == if has_moved { 0 } else { old @marble.still_ticks + 1 }
+    counts_still_ticks(@marble, old @marble)
   }
 
   claim if old @status != :loose and @status == :loose { @marble.still_ticks == 0 }
@@ -202,6 +201,10 @@ pub fn Game.tick(edit self) -> List<Event> {
   events
 }
 
+spec fn counts_still_ticks(after: Marble, before: Marble) -> Bool {
+  after.still_ticks == if after.position == before.position { before.still_ticks + 1 } else { 0 }
+}
+
 spec fn can_swing_at(residents: [Resident], person: Person, marble: Marble) -> Bool {
   person.prop.swing > 0 and any resident in residents {
     resident.person == person and resident.can_reach(marble.position)
@@ -222,6 +225,8 @@ fn Game.move_marble(edit self, edit events: List<Event>) {
   claim if @marble.energy() > (old @marble).energy() {
     events.first() is some(:answered(person)) and can_swing_at(@residents, person, old @marble)
   }
+
+  claim counts_still_ticks(@marble, old @marble)
 
   if @meet_residents() is some(person) { events.push(:answered(person)) }
   before = @marble
