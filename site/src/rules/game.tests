@@ -335,6 +335,26 @@ test "a marble that's lifted from a bottom step over the next landing is on that
     == [Room { level, part: :landing }, Room { level: level + 1, part: :landing }]
 }
 
+test "a marble that's spun up to the lip of the landing above is fetched from where it stops" {
+  // This is a rescuer's toss in the gym, and nobody swings at it.
+  var game = dropped(5, 627, 136)
+  game.marble.motion.velocity = Vector { x: cm_per_second(-60), y: cm_per_second(-280) }
+  for edit resident in game.residents { resident.ticks_since_touch = -2000 }
+  for press, ticks in [204, 68, 123, 85, 72, 163, 229, 191, 144, 75] {
+    for _ in 0..ticks {
+      game.wind(if press % 2 == 0 { :counterclockwise } else { :clockwise })
+      _ = game.tick()
+    }
+  }
+
+  while game.status == :loose {
+    expect game.ticks < 60 * units.ticks_per_second
+    _ = game.tick()
+  }
+
+  expect game.marble_spot().y() - game.marble.position.y / units_per_cm < plan.ceiling_height
+}
+
 test "the map ends where Milo's jar is, when he fetches the marble from the stairs" {
   var game = on_bottom_step(8)
   game.residents[Int(Person.milo)].spot = Spot.beside(8, 100)
