@@ -91,6 +91,12 @@ test "keys do nothing at any point of a rescue, and work as soon as the marble i
   expect game.marble.motion.spin == 150
 }
 
+// The highest that a marble can lie is on a shelf.
+fn is_in_reach_from(spot: Spot, ball: Marble) -> Bool {
+  (x, y) = (ball.position.x / units_per_cm, ball.position.y / units_per_cm)
+  (spot.x() - x).abs() <= 1 and (spot.y() - y).abs() <= 160
+}
+
 // Leaves the keys alone until the marble is thrown or caught, or three minutes have passed. It
 // returns all that happened.
 fn leave_alone(edit game: Game) -> List<Event> {
@@ -98,7 +104,7 @@ fn leave_alone(edit game: Game) -> List<Event> {
   for _ in 0..180 * units.ticks_per_second {
     events += game.tick()
     if game.status is :helped(Rescue { rescuer, stage: :lifting(90) }) {
-      expect (game.residents[rescuer].spot.x() - game.marble.position.x / units_per_cm).abs() <= 1
+      expect is_in_reach_from(game.residents[rescuer].spot, game.marble)
     }
 
     if events.last() == :caught { break }
@@ -352,7 +358,15 @@ test "a marble that's spun up to the lip of the landing above is fetched from wh
     _ = game.tick()
   }
 
-  expect game.marble_spot().y() - game.marble.position.y / units_per_cm < plan.ceiling_height
+  expect is_in_reach_from(game.marble_spot(), game.marble)
+}
+
+test "a marble on the lip of any landing is fetched, whether it came from there or from below" {
+  (landing, levels_down, overhang) = (each(0..plan.basement), each(0, 1), each(0, 1, cm(1)))
+  var game = dropped(landing, 0, 11)
+  game.marble.position.x -= plan.side(landing) * overhang
+  game.level = building.level_of(game.marble.position, landing + levels_down)
+  expect leave_alone(edit game).last() is some(:thrown | :caught)
 }
 
 test "the map ends where Milo's jar is, when he fetches the marble from the stairs" {

@@ -85,10 +85,20 @@ pub fn Marble.advance(edit self, solids: [Solid]) -> Impact? {
     result is none and not @is_rolling and is_same_flight(self, (old self).flown())
   }
 
+  // Unless something is in its way, it only lies still on something that's right under its center.
+  claim if result is none and @is_rolling and @position == old @position {
+    any solid in solids { rests_on(old self, solid) }
+  }
+
   start = @position
   impact = @move_among(solids).map(solid => @bounce_off(solid))
   @still_ticks = if @position == start { @still_ticks + 1 } else { 0 }
   impact
+}
+
+spec fn rests_on(marble: Marble, solid: Solid) -> Bool {
+  solid.offset_to(marble.position).x == 0
+    and solid.distance_squared(marble.flown().position) < (radius + skin) * (radius + skin)
 }
 
 spec fn has_open_air(marble: Marble, solids: [Solid]) -> Bool {
