@@ -18,6 +18,10 @@ const softest_bounce = cm_per_second(50)
 // The marble feels a surface a hair before it touches, so rounding can't jam it against a corner.
 const skin = 200
 
+// Just past an edge, the slope is too slight to move the marble in whole numbers. So it's eased off
+// sideways at this speed, which takes no energy.
+const tipping = cm_per_second(5)
+
 const ticks_to_stop = ticks_per_second / 2
 
 pub table Turn     | sign: Int {
@@ -124,10 +128,12 @@ fn Marble.move_among(edit self, solids: [Solid]) -> Solid? {
     return none
   }
 
-  normal = solid.offset_to(@position).direction()
+  offset = solid.offset_to(@position)
+  normal = offset.direction()
   if normal.y >= 0 or @motion.velocity.split(normal).away < -softest_bounce { return solid }
 
-  rolled = @rolled(normal, solid.material)
+  var rolled = @rolled(normal, solid.material)
+  if rolled.position == @position { rolled.position.x += offset.x.sign() * tipping }
   blocker = obstacle(@position, rolled.position, radius, solids)
   if blocker is none { self = rolled }
   blocker
