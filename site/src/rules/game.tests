@@ -53,6 +53,14 @@ test "a rug is hit instead of the floor beneath it" {
   expect ball.advance(building.solids(0))?.solid.material == material
 }
 
+test "a marble that rolls fast through a doorway stays on the floor" {
+  var ball = dropped(1, 150, 11).marble
+  ball.motion = Motion { velocity: Vector { x: cm_per_second(600) }, spin: cm_per_second(600) }
+  for _ in 0..40 {
+    expect ball.advance(building.solids(1)) is none and ball.is_rolling
+  }
+}
+
 // The marble is lying on the floor, and is a tick away from counting as stopped.
 fn lying_at(level: Level, inward: Int) -> Game {
   var game = dropped(level, inward, 11)
