@@ -52,6 +52,37 @@ test "a marble rolls smoothly over the join between two floors" {
   expect marble.is_rolling and marble.position.x > cm(100)
 }
 
+// A closed room, a meter square inside, whose floor, walls and ceiling come in pieces.
+fn room_in_pieces(length: Int) -> List<Solid> {
+  var areas = List<Area>()
+  for from in -70..70 by length {
+    to = from + length
+    areas += [Area(from, to, 50, 70), Area(from, to, -70, -50)]
+    areas += [Area(50, 70, from, to), Area(-70, -50, from, to)]
+  }
+
+  // So that a tie in a corner goes the same way, whatever the length.
+  areas.sorted_by(area => area.bottom - area.top).map(area => Solid { area, material: :wall })
+}
+
+test "no join in a floor, a wall or a ceiling can be felt" (x: i8, y: i8, spin: i8, turn: Turn) {
+  (whole, pieces) = (room_in_pieces(140), room_in_pieces(28))
+
+  // It starts in the open, or else touching the floor, a wall or the ceiling.
+  touching = cm(50) - radius
+  position = Vector { x: each(0, touching), y: each(-touching, 0, touching) }
+  velocity = Vector { x: cm_per_second(8 * Int(x)), y: cm_per_second(8 * Int(y)) }
+  start = Marble { position, motion: Motion { velocity, spin: cm_per_second(5 * Int(spin)) } }
+  var in_whole = copy start, in_pieces = copy start
+  for _ in 0..ticks_per_second {
+    in_whole.wind(turn)
+    in_pieces.wind(turn)
+    _ = in_whole.advance(whole)
+    _ = in_pieces.advance(pieces)
+    expect in_pieces == in_whole
+  }
+}
+
 test "a marble rolls off a step and bounces below it" {
   step = Solid { area: Area(-100, 10, 0, 20), material: :stone }
   below = Solid { area: Area(-5000, 5000, 100, 120), material: :rug }
