@@ -244,7 +244,9 @@ fn is_found_by_mashing(sticker: Sticker, seed: Int) -> Bool {
 test "every sticker can be reached from its landing by spin alone" {
   set_time_limit(2m)
   sticker = Sticker.all[each(0..Sticker.all.size)]
-  expect (60).any_below(seed => is_found_by_mashing(sticker, seed))
+
+  // The hardest is found in about one try in 80.
+  expect (400).any_below(seed => is_found_by_mashing(sticker, seed))
 }
 
 // The tricks in the first `ticks` after a launch. The player winds toward or against its travel.

@@ -91,7 +91,7 @@ pub fn Marble.advance(edit self, solids: [Solid]) -> Impact? {
 
   // Unless something is in its way, it only lies still on something that's right under its center.
   claim if result is none and @is_rolling and @position == old @position {
-    any solid in solids { rests_on(old self, solid) }
+    any solid in solids { rests_on(old self, solid, solids) }
   }
 
   start = @position
@@ -100,9 +100,17 @@ pub fn Marble.advance(edit self, solids: [Solid]) -> Impact? {
   impact
 }
 
-spec fn rests_on(marble: Marble, solid: Solid) -> Bool {
+spec fn rests_on(marble: Marble, solid: Solid, solids: [Solid]) -> Bool {
   solid.offset_to(marble.position).x == 0
-    and solid.distance_squared(marble.flown().position) < (radius + skin) * (radius + skin)
+    and is_met(solid, marble.position, marble.flown().position, radius + skin, solids)
+}
+
+// Whether a move ends within reach of `solid`, or of one that was no nearer when it began.
+spec fn is_met(solid: Solid, from: Vector, to: Vector, reach: Int, solids: [Solid]) -> Bool {
+  any reached in solids {
+    reached.distance_squared(to) < reach * reach
+      and solid.distance_squared(from) <= reached.distance_squared(from)
+  }
 }
 
 spec fn has_open_air(marble: Marble, solids: [Solid]) -> Bool {
@@ -139,34 +147,46 @@ fn Marble.move_among(edit self, solids: [Solid]) -> Solid? {
   blocker
 }
 
-// The nearest solid that a move closes in on, and ends within `reach` of.
+// The nearest surface that a move closes in on, and ends within `reach` of.
 fn obstacle(from: Vector, to: Vector, reach: Int, solids: [Solid]) -> Solid? {
-  claim if result is none {
-    every solid in solids {
-      solid.distance_squared(to) >= min(reach * reach, solid.distance_squared(from))
-    }
-  }
-
-  claim if result is some(found) {
-    solids.has(found) and found.distance_squared(to) < reach * reach
-  }
+  proved require reach >= radius
+  claim if result is none { keeps_clear(from, to, solids) }
+  claim if result is some(found) { solids.has(found) and is_met(found, from, to, reach, solids) }
 
   var nearest: Solid? = none, least = reach * reach
   for at, solid in solids {
     invariant if nearest is none {
-      least == reach * reach and every passed in solids[..at] {
-        passed.distance_squared(to) >= min(least, passed.distance_squared(from))
-      }
+      least == reach * reach and keeps_clear(from, to, solids[..at])
     }
 
     distance = solid.distance_squared(to)
-    if distance < least and distance < solid.distance_squared(from) {
-      nearest = solid
+    if distance >= least { continue }
+    facing = piece_facing(from, solid, solids)
+    if distance < facing.distance_squared(from) {
+      nearest = facing
       least = distance
     }
   }
 
   nearest
+}
+
+spec fn keeps_clear(from: Vector, to: Vector, solids: [Solid]) -> Bool {
+  every solid in solids {
+    solid.distance_squared(to) >= min(radius * radius, solid.distance_squared(from))
+  }
+}
+
+// Floors and walls come in pieces, and a corner where two of them join can't be hit. So if `solid`
+// is just across a join from a marble at `center`, this is the piece on the near side.
+fn piece_facing(center: Vector, solid: Solid, solids: [Solid]) -> Solid {
+  corner = center.minus(solid.offset_to(center))
+  for piece in solids {
+    is_nearer = radius * radius <= piece.distance_squared(center) < solid.distance_squared(center)
+    if is_nearer and piece.distance_squared(corner) == 0 { return piece }
+  }
+
+  solid
 }
 
 fn Marble.flown(self) -> Marble {
