@@ -6,7 +6,6 @@ import ./play
 import ./route_map
 import ./rules/homes
 import ./rules/marble { top_spin }
-import ./rules/plan
 import ./rules/stickers { Sticker }
 import ./saved
 import ./words
@@ -19,7 +18,7 @@ pub view Whereabouts() {
     <span>{homes.room_name(@room)}</span>
   </p>
   <p class="panel way-on">
-    if plan.way_on(play.trip.level) > 0 { "To Milo →" } else { "← To Milo" }
+    if play.trip.way_to_milo() > 0 { "To Milo →" } else { "← To Milo" }
   </p>
   <p class="panel stickers">
     <Icon name={icons.star}/> "{play.trip.stickers.size} of {Sticker.all.size}"

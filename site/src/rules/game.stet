@@ -94,6 +94,9 @@ pub fn Game.room(self) -> Room {
 
 pub fn Game.marble_spot(self) -> Spot { Spot.beside(@level, @marble.position.x / units_per_cm) }
 
+// Which way the page's arrow points: 1 for the right, and -1 for the left.
+pub fn Game.way_to_milo(self) -> Int { plan.way_on(@level) }
+
 pub fn Game.is_in_midair(self) -> Bool { @status == :loose and not @marble.is_rolling }
 
 // This is the only way in for the player's keys.

@@ -215,6 +215,11 @@ test "winding toward the way on delivers the marble, however slow the player" {
   expect game.journal.apartments.first() == 0 and game.journal.apartments.last() == plan.basement
 }
 
+test "the arrow turns round for a marble that has flown over Milo to his sofa" {
+  expect dropped(plan.basement, 660, 200).way_to_milo() == 1
+  expect dropped(plan.basement, 945, 200).way_to_milo() == -1
+}
+
 test "a fall down a light well skips the apartment in between" {
   var game = dropped(1, 1000, 150)
   game.marble.motion.velocity.x = cm_per_second(200)
