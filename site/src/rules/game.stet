@@ -95,7 +95,17 @@ pub fn Game.room(self) -> Room {
 pub fn Game.marble_spot(self) -> Spot { Spot.beside(@level, @marble.position.x / units_per_cm) }
 
 // Which way the page's arrow points: 1 for the right, and -1 for the left.
-pub fn Game.way_to_milo(self) -> Int { plan.way_on(@level) }
+pub fn Game.way_to_milo(self) -> Int {
+  // It leads to the side that the next landing is on, and in the basement never away from Milo.
+  claim if @level < plan.basement { result == plan.side(@level + 1) }
+  claim if @level == plan.basement {
+    result.abs() == 1 and every resident in @residents {
+      resident.person != :milo or result * (cm(resident.spot.x()) - @marble.position.x) >= 0
+    }
+  }
+
+  plan.way_on(@level)
+}
 
 pub fn Game.is_in_midair(self) -> Bool { @status == :loose and not @marble.is_rolling }
 
