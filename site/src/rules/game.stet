@@ -104,7 +104,8 @@ pub fn Game.way_to_milo(self) -> Int {
     }
   }
 
-  plan.way_on(@level)
+  if @level < plan.basement { return plan.way_on(@level) }
+  if @marble.position.x > cm(@residents[Int(Person.milo)].spot.x()) { -1 } else { 1 }
 }
 
 pub fn Game.is_in_midair(self) -> Bool { @status == :loose and not @marble.is_rolling }
