@@ -220,6 +220,16 @@ test "P pauses and goes on, and holding it down does neither twice" {
   }
 }
 
+test "a key ends a pause only if it would begin one" {
+  (key, is_pause_key) = each(("p", true), ("ctrl+p", false), ("meta+p", false), ("alt+p", false))
+  tab = started()
+  tab.press(key)
+  expect tab.is_visible("The trip so far") == is_pause_key
+  if not is_pause_key { tab.click("Pause") }
+  tab.press(key)
+  expect tab.is_visible("The trip so far") != is_pause_key
+}
+
 test "two thumbs take turns, and an interrupted touch lets go" {
   tab = started()
   tab.finger_down("Wind clockwise", 30, 30)
