@@ -1,5 +1,4 @@
 import browser
-import widgets/shortcuts
 import widgets/tooltips
 import ./controls
 import ./hud
@@ -10,13 +9,9 @@ import ./sheets
 // Only the passing frames move the game on, so no key or button can.
 claim never uses Game.tick except [play.animate]
 
-const commands = [shortcuts.Command { id: 0, label: "Pause", keys: "p" }]
-
-var listener = shortcuts.Listener()
-
 fn press_key(event: KeyEvent) {
   if play.phase != :playing { return }
-  if @listener.press(event, commands) is none {
+  if not controls.is_pause_key(event) {
     controls.press_key(event)
   } else if not event.repeat {
     play.pause()

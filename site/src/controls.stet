@@ -1,5 +1,6 @@
-// Which way the player is winding, by keys or by the two buttons.
+// Which way the player is winding, by keys or by the two buttons, and which key pauses.
 import icons { Icon }
+import widgets/shortcuts
 import ./rules/marble { Turn }
 
 type Grip = key(code: Text) | button(Turn)
@@ -29,6 +30,12 @@ pub fn release_key(event: KeyEvent) { release(:key(event.code)) }
 pub fn release_all() { @grips = Map() }
 
 fn release(grip: Grip) { @grips.retain((held, _) => held != grip) }
+
+const commands = [shortcuts.Command { id: 0, label: "Pause", keys: "p" }]
+
+var listener = shortcuts.Listener()
+
+pub fn is_pause_key(event: KeyEvent) -> Bool { @listener.press(event, commands) is not none }
 
 pub view WindButton(way: Turn) {
   <button

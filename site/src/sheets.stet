@@ -1,6 +1,7 @@
 // The two sheets of paper that cover the game: one for a pause, and one for the delivery.
 import extra/zoomable { Zoomable }
 import widgets/dialog
+import ./controls
 import ./play
 import ./route_map { Itinerary, RouteMap }
 import ./rules/homes { homes }
@@ -14,7 +15,7 @@ pub view Paused() {
     class="letter light"
     aria-label="Paused"
     on.close={play.resume()}
-    on.keydown={if event.key == "p" and not event.repeat { play.resume() }}
+    on.keydown={if controls.is_pause_key(event) and not event.repeat { play.resume() }}
   >
     <header>
       <h2>"The trip so far"</h2>
