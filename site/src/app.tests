@@ -242,6 +242,15 @@ test "two thumbs take turns, and an interrupted touch lets go" {
   expect held(tab) == []
 }
 
+test "a button goes on winding while either of two fingers is on it" {
+  tab = started()
+  tab.finger_down("Wind clockwise", 30, 30)
+  tab.finger_down("Wind clockwise", 40, 40, finger: 2)
+  tab.finger_up(finger: each(1, 2))
+  wait(700ms)
+  expect spin(tab) == 100
+}
+
 test "leaving the tab pauses the trip" {
   tab = started()
   tab.hide()
