@@ -1,3 +1,4 @@
+import random
 import test_tabs { BrowserTab, becomes_true, css, open_tab, role, wait }
 import ./rules/game { Game }
 import ./rules/homes
@@ -249,6 +250,26 @@ test "a button goes on winding while either of two fingers is on it" {
   tab.finger_up(finger: each(1, 2))
   wait(700ms)
   expect spin(tab) == 100
+}
+
+test "the latest finger that's still down wins, however three come and go" {
+  set_time_limit(2m)
+  tab = started()
+  var rng = random.new(1), down = List<(Int, Text)>()
+  for _ in 0..40 {
+    finger = 1 + rng.below(3)
+    if down.any(it => it.0 == finger) {
+      tab.finger_up(finger: finger)
+      down.retain(it => it.0 != finger)
+    } else {
+      label = if rng.below(2) == 0 { "Wind clockwise" } else { "Wind counterclockwise" }
+      tab.finger_down(label, F64(20 + 10 * finger), 40, finger: finger)
+      down.push((finger, label))
+    }
+
+    expect tab.count(css(".wind.held")) == min(down.size, 1)
+    if down.last() is some(latest) { expect tab.name_of(css(".wind.held")) == latest.1 }
+  }
 }
 
 test "leaving the tab pauses the trip" {
