@@ -3,7 +3,7 @@ import icons { Icon }
 import widgets/shortcuts
 import ./rules/marble { Turn }
 
-type Grip = key(code: Text) | button(Turn)
+type Grip = key(code: Text) | pointer(id: Int)
 
 var grips = Map<Grip, Turn>()
 
@@ -43,11 +43,11 @@ pub view WindButton(way: Turn) {
     class.held={@turn == way}
     aria-label="Wind {way.name}"
     tabindex="-1"
-    on.pointerdown={@grips[:button(way)] = way}
+    on.pointerdown={@grips[:pointer(event.id)] = way}
     // With this handler, the button hears the pointer let go even after it has slid off.
     on.pointermove={}
-    on.pointerup={release(:button(way))}
-    on.pointercancel={release(:button(way))}
+    on.pointerup={release(:pointer(event.id))}
+    on.pointercancel={release(:pointer(event.id))}
     on.contextmenu.prevent={}
   >
     <Icon name={if way == :clockwise { icons.rotate_cw } else { icons.rotate_ccw }}/>
