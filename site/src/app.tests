@@ -202,6 +202,18 @@ test "the canvas shows a stopped marble resting on the floor, even after a resiz
   expect color(tab, 324, 330 + 61 - 6) == (232, 56, 79)
 }
 
+test "Juno's remark about a rescue is gone after starting over" {
+  tab = started()
+  tab.resize(640, 660)
+  expect becomes_true(20s, () => tab.has_text(css(".notice"), "shortest walk"))
+  tab.click("Pause")
+  tab.click("Start over")
+  wait(1s)
+
+  // This is over her head, where the bubble's paper would be.
+  expect color(tab, 281, 235) != (255, 248, 232)
+}
+
 test "the controls are dimmed whenever the marble can't be wound" {
   tab = started()
   expect tab.count(css(".idle")) == 0
