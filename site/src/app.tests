@@ -214,6 +214,37 @@ test "Juno's remark about a rescue is gone after starting over" {
   expect color(tab, 281, 235) != (255, 248, 232)
 }
 
+// The colors down a line through Juno, and along one through the marble, a second into a trip.
+fn opening_colors(tab: BrowserTab) -> List<(Int, Int, Int)> {
+  wait(1s)
+  List.filled_by(25, step => color(tab, 290, F64(200 + 8 * step)))
+    + List.filled_by(15, step => color(tab, F64(290 + 3 * step), 280))
+}
+
+test "a later trip opens on the same picture as the first" {
+  set_time_limit(2m)
+  tab = open_tab("/")
+  tab.resize(640, 660)
+  tab.set_frame_rate(10)
+  wait(300ms)
+  tab.click("Send the marble")
+  first = opening_colors(tab)
+
+  // The first trip is given up during a cheer, or during a rescue.
+  if each(true, false) {
+    tab.key_down("right")
+    wait(2100ms)
+    tab.key_down("left")
+    wait(2s)
+  } else {
+    expect becomes_true(20s, () => tab.has_text(css(".notice"), "shortest walk"))
+  }
+
+  tab.click("Pause")
+  tab.click("Start over")
+  expect opening_colors(tab) == first
+}
+
 test "the controls are dimmed whenever the marble can't be wound" {
   tab = started()
   expect tab.count(css(".idle")) == 0
