@@ -202,18 +202,6 @@ test "the canvas shows a stopped marble resting on the floor, even after a resiz
   expect color(tab, 324, 330 + 61 - 6) == (232, 56, 79)
 }
 
-test "Juno's remark about a rescue is gone after starting over" {
-  tab = started()
-  tab.resize(640, 660)
-  expect becomes_true(20s, () => tab.has_text(css(".notice"), "shortest walk"))
-  tab.click("Pause")
-  tab.click("Start over")
-  wait(1s)
-
-  // This is over her head, where the bubble's paper would be.
-  expect color(tab, 281, 235) != (255, 248, 232)
-}
-
 // The colors down a line through Juno, and along one through the marble, a second into a trip.
 fn opening_colors(tab: BrowserTab) -> List<(Int, Int, Int)> {
   wait(1s)
@@ -230,7 +218,7 @@ test "a later trip opens on the same picture as the first" {
   tab.click("Send the marble")
   first = opening_colors(tab)
 
-  // The first trip is given up during a cheer, or during a rescue.
+  // The first trip is given up just after a back hop, or while Juno is speaking.
   if each(true, false) {
     tab.key_down("right")
     wait(2100ms)

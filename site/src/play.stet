@@ -24,6 +24,7 @@ var ticks_owed = 0.0
 pub fn start() {
   @trip = Game()
   @notice = ""
+  @picture.reset()
   sound.wake()
   resume()
 }
@@ -73,7 +74,7 @@ pub fn animate(canvas: HTMLCanvasElement) {
     was_wiped = fit_to_window(canvas)
     if @phase != :playing and painted == @phase and not was_wiped { continue }
     painted = @phase
-    if @phase == :ready { @picture.show_all() }
+    if @phase == :ready { @picture.reset() }
     @picture.draw(Pen { context }, @trip)
   }
 }

@@ -24,7 +24,11 @@ pub type Scene {
 
 pub fn Scene.new() -> Scene { Scene {} }
 
-pub fn Scene.show_all(edit self) { @camera.show_all() }
+// Forgets everything but the window's size, and shows the whole block.
+pub fn Scene.reset(edit self) {
+  self = Scene { camera: Camera { width: @camera.width, height: @camera.height } }
+  @camera.show_all()
+}
 
 pub fn Scene.advance(edit self, game: Game, seconds: F64) {
   @seconds += seconds
