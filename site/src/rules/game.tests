@@ -448,3 +448,36 @@ test "an onlooker agrees with the journal, and sees no roll or stop in midair" (
 
   expect game.journal.rooms == rooms.keys() and game.journal.apartments == apartments.keys()
 }
+
+// The rooms that the map's line passes through.
+fn rooms_on_the_line(line: Trail) -> List<Room> {
+  var rooms = Set<Room>()
+  for index in 1..line.points.size {
+    from = line.points[index - 1]
+    gap = line.points[index].minus(from)
+    steps = 1 + gap.length_squared().isqrt() / cm(20)
+    for step in 0..steps {
+      point = from.plus(Vector { x: gap.x * step / steps, y: gap.y * step / steps })
+      rooms.add(room_around(point) else continue)
+    }
+  }
+
+  rooms.keys()
+}
+
+// Adds the line of a marble that goes up and down on the spot, a meter each way.
+fn bounce_on(edit line: Trail, room: Room, times: Int) {
+  area = room.area()
+  for _ in 0..times {
+    for height in [11, 111] {
+      line.extend(Vector { x: cm(area.left + 80), y: cm(area.bottom - height) })
+    }
+  }
+}
+
+test "after hours of bouncing, the map's line still keeps to the rooms that were visited" {
+  var game = Game()
+  head_for_milo(edit game, 200)
+  bounce_on(edit game.trail, game.room(), 10000)
+  expect rooms_on_the_line(game.trail).all(room => game.journal.rooms.has(room))
+}
