@@ -481,3 +481,21 @@ test "after hours of bouncing, the map's line still keeps to the rooms that were
   bounce_on(edit game.trail, game.room(), 10000)
   expect rooms_on_the_line(game.trail).all(room => game.journal.rooms.has(room))
 }
+
+test "however long any trip goes on, its line keeps the same rooms in the same order" (
+  seed: u32,
+  glance: u8,
+) {
+  set_time_limit(3m)
+  var game = Game()
+  _ = mash(edit game, seed, 10, _ => false)
+  head_for_milo(edit game, 1 + Int(glance))
+  rooms = rooms_on_the_line(game.trail)
+  expect rooms.all(room => game.journal.rooms.has(room))
+  for _ in 0..3 {
+    bounce_on(edit game.trail, game.room(), 4000)
+    expect rooms_on_the_line(game.trail) == rooms
+  }
+
+  expect game.trail.points.size < 6000
+}
