@@ -220,6 +220,13 @@ test "the arrow turns round for a marble that has flown over Milo to his sofa" {
   expect dropped(plan.basement, 945, 200).way_to_milo() == -1
 }
 
+test "everyone but Milo goes about their day while the marble is loose" {
+  var game = dropped(0, 100, 200)
+  for _ in 0..units.ticks_per_second { _ = game.tick() }
+  expect game.residents.map(it => it.spot.walk_to(it.person.near))
+    == Person.all.map(person => if person == :milo { 0 } else { 60 })
+}
+
 test "a fall down a light well skips the apartment in between" {
   var game = dropped(1, 1000, 150)
   game.marble.motion.velocity.x = cm_per_second(200)
