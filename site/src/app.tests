@@ -252,6 +252,19 @@ test "P pauses and goes on, and holding it down does neither twice" {
   }
 }
 
+test "with Caps Lock on, P pauses and goes on" {
+  tab = started()
+  for sheets_open in [1, 0] {
+    // This sends a capital with no Shift, as Caps Lock does. `press` would hold Shift for it.
+    tab.key_down("P")
+    tab.key_up("P")
+    expect tab.count(css("dialog")) == sheets_open
+  }
+
+  wait(2s)
+  expect tab.texts(role(:timer)) == ["0:03"]
+}
+
 test "a key ends a pause only if it would begin one" {
   (key, is_pause_key) = each(("p", true), ("ctrl+p", false), ("meta+p", false), ("alt+p", false))
   tab = started()
