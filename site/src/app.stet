@@ -6,8 +6,9 @@ import ./play
 import ./rules/game { Game }
 import ./sheets
 
-// Only the passing frames move the game on, so no key or button can.
+// Only the passing frames move the game on, or wind the marble, so no key or button can hurry them.
 claim never uses Game.tick except [play.animate]
+claim never uses Game.wind except [play.animate]
 
 fn press_key(event: KeyEvent) {
   if play.phase != :playing { return }

@@ -1,7 +1,9 @@
 import random
 import test_tabs { BrowserTab, becomes_true, css, open_tab, role, wait }
+import ./draw/pen { Point, point }
 import ./rules/game { Game }
 import ./rules/homes
+import ./rules/marble { Turn }
 
 with test_tabs
 
@@ -15,6 +17,13 @@ fn started() -> BrowserTab {
   // Juno takes aim before she throws.
   wait(1600ms)
   tab
+}
+
+// The same trip as `started` gives, played by the rules alone.
+fn started_twin() -> Game {
+  var twin = Game()
+  for _ in 0..384 { _ = twin.tick() }
+  twin
 }
 
 fn spin(tab: BrowserTab) -> Int {
@@ -52,6 +61,84 @@ test "a button winds until the pointer lets go, even somewhere else" {
   tab.point_at(css("canvas"), 300, 300)
   tab.pointer_up()
   expect held(tab) == []
+}
+
+fn shown_position(tab: BrowserTab) -> Point {
+  [x, y] = ["cx", "cy"].filter_map(it => tab.attribute(css(".progress .marble"), it)?.to_float())
+    else panic("the marble isn't on the little map")
+  Point { x, y }
+}
+
+// Lets a frame pass, in which the page's marble has to go just where its twin is wound to.
+fn keep_pace(tab: BrowserTab, edit twin: Game, turn: Turn) {
+  wait(100ms)
+  for _ in 0..24 {
+    twin.wind(turn)
+    _ = twin.tick()
+  }
+
+  expect shown_position(tab) == point(twin.marble.position)
+}
+
+fn wait_for_midair(tab: BrowserTab, edit twin: Game) {
+  while not twin.is_in_midair() { keep_pace(tab, edit twin, :neither) }
+}
+
+test "the down arrow, the up arrow, W and S don't change a wound marble's path" {
+  tab = started()
+  var twin = started_twin()
+  tab.key_down("right")
+  for key in ["down", "up", "w", "s"] {
+    expect twin.is_in_midair()
+    tab.press(key)
+    for _ in 0..5 { keep_pace(tab, edit twin, :clockwise) }
+  }
+}
+
+const named_keys = """
+  up down left right space enter tab escape backspace delete insert home end pageup pagedown shift
+  control alt meta contextmenu f1 f2 f3 f4 f5 f6 f7 f8 f9 f10 f11 f12
+  """
+
+table way_of(control: Str) -> Turn {
+  "left" or "a" or "Wind counterclockwise" => :counterclockwise
+  "right" or "d" or "Wind clockwise"       => :clockwise
+  else                                     => :neither
+}
+
+test "no key on the keyboard does anything to the marble but wind it" {
+  set_time_limit(3m)
+  tab = started()
+  var twin = started_twin()
+  characters = "abcdefghijklmnopqrstuvwxyz0123456789`-=[]\\;',./".chars.map(it => "{it}")
+  for key in characters + named_keys.words().map(it => "{it}") {
+    wait_for_midair(tab, edit twin)
+    tab.key_down(key)
+    tab.key_repeat(key)
+    if key == "p" { tab.click("Keep going") }
+    keep_pace(tab, edit twin, way_of(key))
+    tab.key_up(key)
+  }
+
+  keep_pace(tab, edit twin, :neither)
+}
+
+test "no button does anything to the marble but wind it, and nor does the picture" {
+  set_time_limit(2m)
+  tab = started()
+  var twin = started_twin()
+  buttons = ["Slow motion", "Sound", "Pause", "Wind counterclockwise", "Wind clockwise"]
+  expect tab.count(css("button")) == buttons.size
+  for target in buttons.map(it => "{it}") + [css("canvas")] {
+    expect twin.is_in_midair()
+    tab.hover(target)
+    tab.pointer_down()
+    keep_pace(tab, edit twin, way_of(target))
+    tab.pointer_up()
+    if target == "Slow motion" { tab.click(target) }
+    if target == "Pause" { tab.click("Keep going") }
+    keep_pace(tab, edit twin, :neither)
+  }
 }
 
 test "a marble that's left alone is rescued, and the page says by whom" {
@@ -100,8 +187,7 @@ test "starting over in the middle of a rescue leaves nothing behind" {
 // The marble can dip into a room between two frames, so a twin of the trip is watched on every
 // tick.
 fn follow_the_arrow(tab: BrowserTab) -> (List<Text>, List<Text>) {
-  var twin = Game(), doors = Set<Text>(), rooms = Set<Text>()
-  for _ in 0..384 { _ = twin.tick() }
+  var twin = started_twin(), doors = Set<Text>(), rooms = Set<Text>()
   while twin.status != :delivered {
     expect twin.ticks < 240 * 300
     is_right = tab.has_text(css(".way-on"), "→")

@@ -53,6 +53,13 @@ pub type Game {
   claim if @status is :helped(Rescue { stage: :fetching(goal), .. }) {
     goal == Spot.beside(@level, @marble.position.x / units_per_cm)
   }
+  // Whichever method a key or a button calls, it can change nothing but the spin.
+  claim every pub method except [tick] { differs_only_in_spin(self, old self) }
+
+spec fn differs_only_in_spin(after: Game, before: Game) -> Bool {
+  motion = Motion { ..before.marble.motion, spin: after.marble.motion.spin }
+  identical(after, Game { ..before, marble: Marble { ..before.marble, motion } })
+}
 
 spec fn is_everyone(residents: [Resident]) -> Bool {
   residents.size == Person.all.size
@@ -112,10 +119,6 @@ pub fn Game.is_in_midair(self) -> Bool { @status == :loose and not @marble.is_ro
 
 // This is the only way in for the player's keys.
 pub fn Game.wind(edit self, turn: Turn) {
-  claim identical(self, Game { ..old self, marble: @marble })
-  claim @marble == Marble { ..old @marble, motion: @marble.motion }
-  claim @marble.motion == Motion { ..old @marble.motion, spin: @marble.motion.spin }
-
   // A key always works in midair, and never on a marble that's rolling, waiting or held.
   claim if @status == :loose and not @marble.is_rolling {
     marble.is_wound(@marble.motion.spin, old @marble.motion.spin, turn)
