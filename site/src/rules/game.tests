@@ -151,6 +151,14 @@ test "a marble that's left anywhere is fetched on foot, or else juggled until a 
   if game.status == :delivered { expect game.level == plan.basement }
 }
 
+test "the chef tires of a marble that's dropped over his round, and it's rescued" {
+  var game = dropped(1, 770, 104)
+  events = leave_alone(edit game)
+  expect events.count(it => it == :answered(:bruno)) == 3
+  expect game.journal.rooms == [Room { level: 1, part: :back }]
+  expect game.rescuers == [:bruno] and events.last() == :thrown
+}
+
 // A marble at each end, and in the middle, of everything that it could lie on.
 fn resting_places(level: Level) -> List<Game> {
   var found = List<Game>()
