@@ -126,29 +126,43 @@ fn leave_alone(edit game: Game) -> List<Event> {
   events
 }
 
-test "a marble that's left anywhere is fetched on foot, or else juggled until a key frees it" {
+test "a marble that's left anywhere is fetched on foot" {
   set_time_limit(2m)
   level = each(0..=plan.basement)
   inward = each(-270, -130, -5, 185, 440, 630, 690, 770, 850, 890, 1010, 1100)
   if inward > 1030 and plan.well_end(level) is none { return }
   var game = dropped(level, inward, 104)
-
-  // Over the chef's round it never stops, since he keeps flipping it. It's still the player's to
-  // steer.
-  if level == 1 and 690 <= inward <= 890 {
-    events = leave_alone(edit game)
-    expect events.count(it => it == :answered(:bruno)) >= 15
-    expect game.rescuers == [] and game.is_in_midair()
-    key_down = game.ticks
-    while game.room().part == :back {
-      expect game.ticks - key_down < 10 * units.ticks_per_second
-      game.wind(:counterclockwise)
-      _ = game.tick()
-    }
-  }
-
   expect leave_alone(edit game).last() is some(:thrown | :caught)
   if game.status == :delivered { expect game.level == plan.basement }
+}
+
+type Speed = Int where -400 <= it <= 400
+
+// The marble is let go over someone's hands, at some moment of the first minute of their day.
+fn dropped_on(person: Person, tick: u16, height: u8) -> Game {
+  var game = dropped(0, 0, 0)
+  for now in 0..Int(tick) / 4 {
+    for edit resident in game.residents { resident.go_about_day(now) }
+  }
+
+  resident = game.residents[Int(person)]
+  game.marble.position = resident.prop_position().minus(Vector { y: cm(Int(height) / 2) })
+  game.level = building.level_of(game.marble.position, resident.spot.level())
+  game
+}
+
+test "nobody keeps a marble going for ever, whenever and however it falls on them" (
+  tick: u16,
+  height: u8,
+  speed: Speed,
+) {
+  set_time_limit(3m)
+  for person in Person.all {
+    var game = dropped_on(person, tick, height)
+    if not building.solids(game.level).all(it => game.marble.is_clear_of(it)) { continue }
+    game.marble.motion.velocity.x = cm_per_second(speed)
+    expect leave_alone(edit game).last() is some(:thrown | :caught)
+  }
 }
 
 test "the chef tires of a marble that's dropped over his round, and it's rescued" {
