@@ -17,6 +17,7 @@ import ./walk { Spot }
 // Juno takes her time, so that the player can find the marble first.
 const first_aim = 350
 const catching_distance = cm(62)
+const chef = Int(Person.bruno)
 
 pub type Status = loose | helped(Rescue) | delivered
 
@@ -188,6 +189,15 @@ pub fn Game.tick(edit self) -> List<Event> {
     result.first() is some(:answered(person)) and can_swing_at(@residents, person, old @marble)
   }
 
+  // The chef flips the marble at most three times, until it changes rooms or is tossed.
+  claim if @room() != (old self).room() or result.has(:thrown) {
+    @residents[chef].flips == 0
+  } else {
+    counts_flip(@residents[chef], old @residents[chef], result.has(:answered(:bruno)))
+  }
+
+  claim if result.has(:answered(:bruno)) { old @residents[chef].flips < 3 }
+
   // The claims above let off a delivery, so there's only one way to make one.
   claim if old @status != :delivered and @status == :delivered { Game.deliver called }
 
@@ -200,6 +210,7 @@ pub fn Game.tick(edit self) -> List<Event> {
 
   if @status == :delivered { return [] }
   var events = List<Event>()
+  last_room = @room()
   @ticks += 1
   @move_residents()
   if @status is :helped(help) {
@@ -213,6 +224,7 @@ pub fn Game.tick(edit self) -> List<Event> {
     }
   }
 
+  if @room() != last_room or events.has(:thrown) { @residents[chef].flips = 0 }
   @journal.enter(@room())
   @trail.extend(@marble.position)
   events
@@ -220,6 +232,10 @@ pub fn Game.tick(edit self) -> List<Event> {
 
 spec fn counts_still_ticks(after: Marble, before: Marble) -> Bool {
   after.still_ticks == if after.position == before.position { before.still_ticks + 1 } else { 0 }
+}
+
+spec fn counts_flip(after: Resident, before: Resident, has_flipped: Bool) -> Bool {
+  if has_flipped { after.flips == before.flips + 1 <= 3 } else { after.flips == before.flips }
 }
 
 spec fn can_swing_at(residents: [Resident], person: Person, marble: Marble) -> Bool {
@@ -230,6 +246,7 @@ spec fn can_swing_at(residents: [Resident], person: Person, marble: Marble) -> B
 
 fn Game.move_residents(edit self) {
   claim if @status is :helped(help) { @residents[help.rescuer] == old @residents[help.rescuer] }
+  claim @residents[chef].flips == old @residents[chef].flips
 
   busy = if @status is :helped(help) { some(help.rescuer) } else { none }
   for index in 0..@residents.size {
@@ -244,6 +261,8 @@ fn Game.move_marble(edit self, edit events: List<Event>) {
   }
 
   claim counts_still_ticks(@marble, old @marble)
+  claim counts_flip(@residents[chef], old @residents[chef], events.has(:answered(:bruno)))
+  claim not events.has(:thrown)
 
   if @meet_residents() is some(person) { events.push(:answered(person)) }
   before = @marble
@@ -268,9 +287,12 @@ fn Game.meet_residents(edit self) -> Person? {
     result is some(person) and can_swing_at(@residents, person, @marble)
   }
 
+  claim counts_flip(@residents[chef], old @residents[chef], result == :bruno)
+
   for edit resident in @residents {
     @marble.motion = resident.answer(@marble) else continue
     resident.ticks_since_touch = 0
+    if resident.person == :bruno { resident.flips += 1 }
     return resident.person
   }
 

@@ -11,6 +11,7 @@ const reach = cm(34)
 const ticks_per_stroll = 4
 const ticks_to_linger = 3 * ticks_per_second
 const ticks_to_recover = 2 * ticks_per_second
+const flips_to_tire = 3
 
 pub data Resident {
   person: Person,
@@ -20,6 +21,8 @@ pub data Resident {
   facing: Int,
   ticks_standing: Int = ticks_per_second,
   ticks_since_touch: Int = ticks_to_recover,
+  // How often the chef has flipped the marble since it last changed rooms or was tossed.
+  flips: Int = 0,
 }
 
 pub fn Resident.new(person: Person) -> Resident {
@@ -49,6 +52,8 @@ pub fn Resident.go_about_day(edit self, tick: Int) {
   }
 }
 
+pub fn Resident.is_resting(self) -> Bool { @flips >= flips_to_tire }
+
 pub fn Resident.can_reach(self, position: Vector) -> Bool {
   position.minus(@prop_position()).length_squared() <= reach * reach
 }
@@ -59,7 +64,7 @@ pub fn Resident.answer(self, marble: Marble) -> Motion? {
     motion.energy() <= marble.motion.energy()
   }
 
-  if @ticks_since_touch < ticks_to_recover { return none }
+  if @is_resting() or @ticks_since_touch < ticks_to_recover { return none }
   if not @can_reach(marble.position) { return none }
 
   prop = @person.prop
