@@ -26,6 +26,8 @@ pub fn rescuers(people: [Person]) -> Text {
 
 expect rescuers([:otto, :juno, :otto]) == "Otto ×2, Juno"
 
+pub const had_enough = "Phew! I've had enough."
+
 pub data Remarks { on_touch: Text, on_rescue: Text }
 
 fn Remarks.new(on_touch: Str, on_rescue: Str) -> Remarks { Remarks { on_touch, on_rescue } }

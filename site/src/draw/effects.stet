@@ -2,9 +2,10 @@
 import math { tau }
 import ../rules/game { Event, Game }
 import ../rules/people { Person }
+import ../rules/resident { Resident }
 import ../rules/units { cm_per_second }
 import ../words
-import ./pen { Pen, Point, ink, paper }
+import ./pen { Pen, Point, ink, paper, point }
 import ./stars
 
 type Kind = ripple(size: F64) | burst | cheer(Text) | speech(Person, Text)
@@ -22,7 +23,11 @@ pub type Effects { showing: List<Effect> = [] }
 
 pub fn Effects.new() -> Effects { Effects {} }
 
-pub fn Effects.react_to(edit self, event: Event, at: Point) {
+pub fn Effects.react_to(edit self, event: Event, game: Game) {
+  // The chef's last flip leaves him with something else to say.
+  if event is :answered(person) and game.residents[Int(person)].is_resting() { return }
+
+  at = point(game.marble.position)
   for kind in kinds_for(event) {
     // A new remark takes the place of the last, so that they never overlap.
     if kind is :speech(_, _) { @showing.retain(effect => effect.kind is not :speech(_, _)) }
@@ -52,6 +57,12 @@ pub fn Effects.draw(self, pen: Pen, game: Game) {
     progress = effect.age / seconds_for(effect.kind)
     pen.faded((1.0 - progress) * 4.0, () => draw_effect(pen, effect, progress, game))
   }
+
+  // The chef says so for as long as he rests, and only gives way to a new remark.
+  if @showing.any(effect => effect.kind is :speech(_, _)) { return }
+  for resident in game.residents {
+    if resident.is_resting() { bubble(pen, resident, words.had_enough) }
+  }
 }
 
 fn draw_effect(pen: Pen, effect: Effect, progress: F64, game: Game) {
@@ -69,15 +80,16 @@ fn draw_effect(pen: Pen, effect: Effect, progress: F64, game: Game) {
       )
     }
     :cheer(text) => label(pen, "#ffd23f", x, y - 40.0 - 50.0 * progress, text)
-    :speech(person, text) => {
-      spot = game.residents[Int(person)].spot
-      height = if person.is_child() { 160 } else { 212 }
-      pen.at(F64(spot.x()), F64(spot.y() - height), () => {
-        pen.shape(ink, [(-8, 14), (8, 14), (0, 26)])
-        label(pen, paper, 0, 0, text)
-      })
-    }
+    :speech(person, text) => bubble(pen, game.residents[Int(person)], text)
   }
+}
+
+fn bubble(pen: Pen, speaker: Resident, text: Str) {
+  height = if speaker.person.is_child() { 160 } else { 212 }
+  pen.at(F64(speaker.spot.x()), F64(speaker.spot.y() - height), () => {
+    pen.shape(ink, [(-8, 14), (8, 14), (0, 26)])
+    label(pen, paper, 0, 0, text)
+  })
 }
 
 fn label(pen: Pen, color: Str, x: F64, y: F64, text: Str) {

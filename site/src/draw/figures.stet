@@ -6,6 +6,8 @@ import ../rules/solid { Area }
 import ./pen { Pen, Point, ink }
 import ./props
 
+const ticks_to_swing = 80.0
+
 type Hairdo = plain | pigtails | bun | curls | cap | chef_hat | nightcap
 
 data Look { skin: Text, hair: Text, top: Text, legs: Text, hairdo: Hairdo }
@@ -115,12 +117,25 @@ fn hat(pen: Pen, look: Look) {
 // Whatever gives the marble energy is seen to move.
 fn arm(pen: Pen, resident: Resident, look: Look, shoulder: F64) {
   prop = resident.person.prop
-  swung = (min(F64(resident.ticks_since_touch) / 80.0, 1.0) * pi).sin() * F64(prop.swing) / 8.0
+  progress = min(F64(resident.ticks_since_touch) / ticks_to_swing, 1.0)
+  swung = (progress * pi).sin() * F64(prop.swing) / 8.0
   lean = (F64(prop.lean) / 100.0).atan()
-  (x, y) = (F64(arm_length) + swung * lean.sin(), F64(-resident.prop_height()) - swung * lean.cos())
+  lowered = lowering(resident)
+  x = F64(arm_length) + swung * lean.sin()
+  y = F64(-resident.prop_height()) - swung * lean.cos() + 26.0 * lowered
   limb = [(0.0, shoulder), (4.0, y + 4.0), (x - 22.0, y + 2.0)]
   pen.line("#33243a22", 13, limb)
   pen.line(look.top, 10, limb)
-  pen.at(x, y, () => props.draw(pen, prop), tilt: lean * 0.6)
+
+  // A lowered pan hangs from its handle.
+  pen.at(x - 22.0, y, () => {
+    pen.at(22, 0, () => props.draw(pen, prop), tilt: lean * 0.6)
+  }, tilt: lowered * 1.35)
   pen.disc(look.skin, x - 22.0, y + 1.0, 6)
+}
+
+// How far a tired chef has let his pan down, from 0 to 1. He finishes his last flip first.
+fn lowering(resident: Resident) -> F64 {
+  if not resident.is_resting() { return 0.0 }
+  (F64(resident.ticks_since_touch) / ticks_to_swing - 1.0).clamp(0.0, 1.0)
 }

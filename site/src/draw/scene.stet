@@ -39,9 +39,7 @@ pub fn Scene.advance(edit self, game: Game, seconds: F64) {
   @marble_angle += F64(game.marble.motion.spin) / F64(top_spin) * 30.0 * seconds
 }
 
-pub fn Scene.react_to(edit self, event: Event, game: Game) {
-  @effects.react_to(event, point(game.marble.position))
-}
+pub fn Scene.react_to(edit self, event: Event, game: Game) { @effects.react_to(event, game) }
 
 pub fn Scene.resize(edit self, width: Int, height: Int) {
   @camera.width = F64(max(width, 1))

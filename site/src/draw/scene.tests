@@ -1,0 +1,81 @@
+import test_tabs { BrowserTab, css, open_tab, wait }
+import ../rules/marble { Turn }
+import ../rules/people { Person }
+import ../rules/resident { Resident }
+
+with test_tabs
+
+// A trip in a tab, beside a twin that says where everything should be on the canvas. At this size
+// of window, a centimeter is a pixel.
+type Viewing { tab: BrowserTab, game: Game = Game(), scene: Scene = Scene() }
+
+// Begins a trip, waits for Juno's throw, and then holds each key for so many frames.
+fn Viewing.new(moves: [(Turn, Int)]) -> Viewing {
+  var viewing = Viewing { tab: open_tab("/") }
+  viewing.tab.resize(640, 660)
+  viewing.tab.set_frame_rate(10)
+  wait(300ms)
+  viewing.tab.click("Send the marble")
+  for _ in 0..16 { viewing.pass_frame() }
+  for (turn, frames) in moves {
+    key = match turn {
+      :counterclockwise => "left"
+      :neither => "shift"
+      :clockwise => "right"
+    }
+
+    viewing.tab.key_down(key)
+    for _ in 0..frames { viewing.pass_frame(turn: turn) }
+    viewing.tab.key_up(key)
+  }
+
+  viewing
+}
+
+fn Viewing.pass_frame(edit self, turn: Turn = :neither) {
+  wait(100ms)
+  for _ in 0..24 {
+    @game.wind(turn)
+    _ = @game.tick()
+  }
+
+  @scene.advance(@game, 0.1)
+}
+
+fn Viewing.play_until(edit self, is_done: fn(Game) -> Bool) {
+  while not is_done(@game) { @pass_frame() }
+}
+
+fn Viewing.color_at(self, place: Point) -> Text {
+  pixel = place - @scene.camera.center + Point { x: 320, y: 330 }
+  color = @tab.color_at(css("canvas"), pixel.x, pixel.y)
+  "#{color.r.hex(2)}{color.g.hex(2)}{color.b.hex(2)}"
+}
+
+// The color at so many centimeters in front of someone's feet, and above them.
+fn Viewing.color_on(self, person: Person, ahead: Int, up: Int) -> Text {
+  resident = @game.residents[Int(person)]
+  (x, y) = (resident.spot.x() + resident.facing * ahead, resident.spot.y() - up)
+  @color_at(Point { x: F64(x), y: F64(y) })
+}
+
+fn chef(game: Game) -> Resident { game.residents[Int(Person.bruno)] }
+
+const pan = "#6a5f78"
+
+test "a tired chef lowers his pan and speaks up for as long as he rests" {
+  set_time_limit(3m)
+  var viewing =
+    Viewing([(:clockwise, 32), (:neither, 17), (:clockwise, 17), (:counterclockwise, 12)])
+
+  // This end of the bubble is beyond the reach of his shorter "And… flip!".
+  viewing.play_until(game => chef(game).flips == 2 and chef(game).ticks_since_touch > 100)
+  expect viewing.color_on(:bruno, 50, 87) == pan and viewing.color_on(:bruno, 25, 30) != pan
+  expect viewing.color_on(:bruno, 80, 223) != pen.paper
+
+  viewing.play_until(game => chef(game).is_resting())
+  expect viewing.color_on(:bruno, 80, 223) == pen.paper
+  viewing.play_until(game => chef(game).ticks_since_touch > 720)
+  expect viewing.color_on(:bruno, 50, 87) != pan and viewing.color_on(:bruno, 25, 30) == pan
+  expect viewing.color_on(:bruno, 80, 223) == pen.paper
+}
