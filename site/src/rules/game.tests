@@ -388,6 +388,23 @@ test "picking up a marble beside a wall or a door doesn't visit what's beyond it
   expect game.journal.rooms == [lying_at(level, inward).room()]
 }
 
+test "a marble at the bottom of a light well is carried out under the wall over the hatch" {
+  (level, rescuer, walk) = each(
+    (3, Person.dev, 640),
+    (4, Person.lund, 760),
+    (7, Person.okafor, 620),
+    (8, Person.rosa, 430),
+  )
+  var game = dropped(level, 1100, 11), events = List<Event>()
+  while events.last() != :thrown {
+    expect game.ticks < 10 * units.ticks_per_second
+    events += game.tick()
+    expect shells[level].all(it => game.marble.is_clear_of(it))
+  }
+
+  expect events == [:stopped(rescuer, walk), :thrown] and game.journal.apartments == [level]
+}
+
 test "help is only ever called for a marble that's at rest on something" {
   set_time_limit(2m)
   (level, inward) = (each(0..=plan.basement), each(-150, 60, 250, 660))
