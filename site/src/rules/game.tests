@@ -1,5 +1,6 @@
 import random
 import ./bounce
+import ./solid { Area }
 import ./units { cm_per_second }
 
 // A trip that's been picked up in the middle, with the marble in midair.
@@ -29,6 +30,13 @@ fn is_indoors(game: Game) -> Bool {
 }
 
 const shells = List.filled_by(plan.basement + 1, level => building.shell(level))
+const flights = List.filled_by(plan.basement + 1, level => building.flight(level))
+
+// Every wall, floor and ceiling counts, and so does the one flight of stairs that's solid.
+fn is_clear_of_the_building(game: Game) -> Bool {
+  shells.all(shell => shell.all(it => game.marble.is_clear_of(it)))
+    and flights[game.level].all(it => game.marble.is_clear_of(it))
+}
 
 test "the marble never leaves the building, or sinks into any floor or wall" {
   set_time_limit(2m)
@@ -38,10 +46,7 @@ test "the marble never leaves the building, or sinks into any floor or wall" {
   var game = dropped(level, inward, 200)
   _ = mash(edit game, level + inward, 30, now => {
     expect is_indoors(now)
-    if now.status == :loose and now.ticks % 8 == 0 {
-      expect shells.all(shell => shell.all(it => now.marble.is_clear_of(it)))
-    }
-
+    if now.ticks % 8 == 0 { expect is_clear_of_the_building(now) }
     false
   })
 }
@@ -234,12 +239,12 @@ test "whatever keys are held, the chef rests just when an onlooker has counted t
   }
 }
 
-// A marble at each end, and in the middle, of everything that it could lie on.
-fn resting_places(level: Level) -> List<Game> {
+// A marble on everything that it could lie on, at each `x` that's picked for that thing.
+fn resting_places(level: Level, pick: fn(Area) -> List<Int>) -> List<Game> {
   var found = List<Game>()
   for solid in building.solids(level) {
     area = solid.area
-    for x in [area.left + 1, (area.left + area.right) / 2, area.right - 1] {
+    for x in pick(area) {
       inward = x * plan.side(level) - plan.flight_width / 2
       game = dropped(level, inward, plan.floor_y(level) - area.top + 11)
       is_here = is_indoors(game) and building.level_of(game.marble.position, level) == level
@@ -254,7 +259,8 @@ fn resting_places(level: Level) -> List<Game> {
 
 test "a marble that lies on any floor, step or piece of furniture is fetched" {
   set_time_limit(2m)
-  places = resting_places(each(0..=plan.basement))
+  level = each(0..=plan.basement)
+  places = resting_places(level, it => [it.left + 1, (it.left + it.right) / 2, it.right - 1])
   expect places.size >= 10
   for start in places {
     var game = copy start, first: Event? = none
@@ -272,6 +278,29 @@ test "a marble that lies on any floor, step or piece of furniture is fetched" {
       ending: Event = if game.rescuers == [:milo] { :caught } else { :thrown }
       expect leave_alone(edit game).last() == ending
       expect is_indoors(game) and game.ticks < 15 * units.ticks_per_second
+    }
+  }
+}
+
+fn every_centimeter(area: Area) -> List<Int> {
+  List.filled_by(area.right - area.left + 1, it => area.left + it)
+}
+
+test "wherever it lay, a marble that a child or an adult holds stays out of every wall and floor" {
+  set_time_limit(3m)
+  (level, rescuer) = (each(0..=plan.basement), Int(each(Person.juno, Person.otto)))
+
+  // The light well's roof is outdoors, behind the wall of Juno's room.
+  places = resting_places(level, every_centimeter).filter(it => built_rooms.has(it.room()))
+  expect places.size > 1000
+  for start in places {
+    var game = copy start
+    game.residents[rescuer].spot = game.marble_spot()
+    game.status = :helped(Rescue { rescuer, stage: :fetching(game.marble_spot()) })
+    while game.status != :loose {
+      before = game.marble.position
+      _ = game.tick()
+      if game.marble.position != before { expect is_clear_of_the_building(game) }
     }
   }
 }
@@ -399,7 +428,7 @@ test "a marble at the bottom of a light well is carried out under the wall over 
   while events.last() != :thrown {
     expect game.ticks < 10 * units.ticks_per_second
     events += game.tick()
-    expect shells[level].all(it => game.marble.is_clear_of(it))
+    expect is_clear_of_the_building(game)
   }
 
   expect events == [:stopped(rescuer, walk), :thrown] and game.journal.apartments == [level]
