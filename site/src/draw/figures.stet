@@ -36,35 +36,63 @@ pub fn bounds(resident: Resident) -> Area {
   Area(x - 100, x + 100, y - 200, y)
 }
 
+// How a grown-up stands, with their knees bent and their back bowed as far as they're ducking.
+data Stance { hip: Point, knee: Point, bow: F64 }
+
+fn Stance.new(resident: Resident) -> Stance {
+  duck = F64(resident.duck()) / 100.0
+  Stance {
+    hip: Point { x: -20.0 * duck, y: -66.0 + 38.0 * duck },
+    knee: Point { x: 14.0 * duck, y: -38.0 + 4.0 * duck },
+    bow: 0.95 * duck,
+  }
+}
+
+// The point that's so far up their back from the hip.
+fn Stance.spine(self, length: F64) -> Point {
+  @hip + Point { x: @bow.sin(), y: -@bow.cos() } * length
+}
+
+fn size_of(resident: Resident) -> F64 {
+  if resident.person.is_child() { 0.7 } else { 1.0 }
+}
+
+fn shoulder(resident: Resident) -> Point { Stance(resident).spine(46) * size_of(resident) }
+
 pub fn draw(pen: Pen, resident: Resident, seconds: F64) {
-  look = look_of(resident.person)
-  size = if resident.person.is_child() { 0.7 } else { 1.0 }
+  (look, size, stance) = (look_of(resident.person), size_of(resident), Stance(resident))
   walked = F64(resident.spot.down + resident.spot.inward)
   stride = if resident.ticks_standing == 0 { (walked / 11.0).sin() } else { 0.0 }
   breath = (seconds * 2.2 + F64(Int(resident.person))).sin()
+  neck = stance.spine(60) * size
   pen.at(F64(resident.spot.x()), F64(resident.spot.y()), () => {
-    pen.at(0, 0, () => body(pen, look, stride), size: size)
-    pen.at(2, breath - 126.0 * size - 17.0, () => head(pen, look, resident.ticks_since_touch < 160))
-    arm(pen, resident, look, -112.0 * size)
+    pen.at(0, 0, () => body(pen, look, stance, stride), size: size)
+    pen.at(neck.x, neck.y, () => {
+      pen.at(2, breath - 17.0, () => head(pen, look, resident.ticks_since_touch < 160))
+    }, tilt: stance.bow)
+    arm(pen, resident, look)
   }, facing: F64(resident.facing))
 }
 
 // The free arm, stretched out to the marble.
 pub fn draw_reach(pen: Pen, resident: Resident, marble: Point) {
   look = look_of(resident.person)
-  shoulder = (F64(resident.spot.x()), F64(resident.spot.y() - resident.prop_height() - 20))
-  pen.line(look.top, 9, [shoulder, (marble.x, marble.y + 12.0)])
+  x = F64(resident.spot.x()) + F64(resident.facing) * shoulder(resident).x
+  y = F64(resident.spot.y()) + shoulder(resident).y
+  pen.line(look.top, 9, [(x, y), (marble.x, marble.y + 12.0)])
   pen.disc(look.skin, marble.x, marble.y + 12.0, 7)
 }
 
-fn body(pen: Pen, look: Look, stride: F64) {
+fn body(pen: Pen, look: Look, stance: Stance, stride: F64) {
+  (hip, knee) = (stance.hip, stance.knee)
   for side in [-1.0, 1.0] {
-    foot = side * (6.0 + stride * 15.0)
-    pen.line(look.legs, 14, [(side * 7.0, -66), (foot, -10)])
+    (top, foot) = (side * 7.0, side * (6.0 + stride * 15.0))
+    leg = [(hip.x + top, hip.y), (knee.x + (top + foot) / 2.0, knee.y), (foot, -10.0)]
+    pen.line(look.legs, 14, leg)
     pen.box("#54405c", foot - 8.0, -8, 22, 8, round: 4)
   }
 
-  pen.box(look.top, -20, -128, 40, 70, round: 15)
+  pen.at(hip.x, hip.y, () => pen.box(look.top, -20, -62, 40, 70, round: 15), tilt: stance.bow)
 }
 
 fn head(pen: Pen, look: Look, is_surprised: Bool) {
@@ -115,15 +143,16 @@ fn hat(pen: Pen, look: Look) {
 }
 
 // Whatever gives the marble energy is seen to move.
-fn arm(pen: Pen, resident: Resident, look: Look, shoulder: F64) {
+fn arm(pen: Pen, resident: Resident, look: Look) {
   prop = resident.person.prop
   progress = min(F64(resident.ticks_since_touch) / ticks_to_swing, 1.0)
   swung = (progress * pi).sin() * F64(prop.swing) / 8.0
   lean = (F64(prop.lean) / 100.0).atan()
   lowered = lowering(resident)
   x = F64(arm_length) + swung * lean.sin()
-  y = F64(-resident.prop_height()) - swung * lean.cos() + 26.0 * lowered
-  limb = [(0.0, shoulder), (4.0, y + 4.0), (x - 22.0, y + 2.0)]
+  height = F64(resident.prop_height()) * (1.0 - F64(resident.duck()) / 160.0)
+  y = -height - swung * lean.cos() + 26.0 * lowered
+  limb = [(shoulder(resident).x, shoulder(resident).y), (4.0, y + 4.0), (x - 22.0, y + 2.0)]
   pen.line("#33243a22", 13, limb)
   pen.line(look.top, 10, limb)
 

@@ -63,6 +63,7 @@ pub fn Scene.draw(self, pen: Pen, game: Game) {
   rooms.draw(pen, seen)
   structure.draw_stairs(pen, game.level)
   structure.draw_shell(pen, seen)
+  furnishings.draw(pen, seen)
   for resident in game.residents {
     if figures.bounds(resident).overlaps(seen) { figures.draw(pen, resident, @seconds) }
   }
@@ -71,7 +72,6 @@ pub fn Scene.draw(self, pen: Pen, game: Game) {
     figures.draw_reach(pen, game.residents[help.rescuer], point(game.marble.position))
   }
 
-  furnishings.draw(pen, seen)
   stars.draw(pen, game.stickers, @seconds)
   if game.status == :loose {
     ball.draw_forecast(pen, forecast.dots(game.marble, game.level, game.ticks))

@@ -1,6 +1,7 @@
 import test_tabs { BrowserTab, css, open_tab, wait }
 import ../rules/marble { Turn }
 import ../rules/people { Person }
+import ../rules/plan { Room }
 import ../rules/resident { Resident }
 
 with test_tabs
@@ -59,6 +60,12 @@ fn Viewing.color_on(self, person: Person, ahead: Int, up: Int) -> Text {
   @color_at(Point { x: F64(x), y: F64(y) })
 }
 
+// The swirl covers some of it, at whatever angle it has come to.
+fn Viewing.shows_marble(self) -> Bool {
+  center = point(@game.marble.position)
+  [-5.0, 5.0].any(x => @color_at(center + Point { x, y: 5 }) == ball.red)
+}
+
 fn chef(game: Game) -> Resident { game.residents[Int(Person.bruno)] }
 
 const pan = "#6a5f78"
@@ -78,4 +85,34 @@ test "a tired chef lowers his pan and speaks up for as long as he rests" {
   viewing.play_until(game => chef(game).ticks_since_touch > 720)
   expect viewing.color_on(:bruno, 50, 87) != pan and viewing.color_on(:bruno, 25, 30) == pan
   expect viewing.color_on(:bruno, 80, 223) == pen.paper
+}
+
+fn dev(game: Game) -> Resident { game.residents[Int(Person.dev)] }
+
+const devs_top = "#f08a3c"
+const devs_legs = "#33466e"
+
+test "Dev ducks through the hatch both ways, and carries the marble in front of his piano" {
+  set_time_limit(3m)
+  moves = [(Turn.clockwise, 20), (:neither, 12), (:clockwise, 32), (:neither, 19), (:clockwise, 26)]
+  var viewing = Viewing(moves), crossings = Set<Int>()
+  viewing.play_until(game => dev(game).spot.inward > 900)
+  expect viewing.game.room() == Room { level: 1, part: :well }
+
+  // He's seen under the wall, and never over any of it.
+  while dev(viewing.game).spot.inward > 860 {
+    for height in [124.0, 145.0] {
+      expect viewing.color_at(Point { x: 1180, y: 450.0 - height }) == pen.ink
+    }
+
+    if viewing.color_at(Point { x: 1180, y: 410 }) == devs_top {
+      crossings.add(dev(viewing.game).facing)
+    }
+
+    expect viewing.shows_marble()
+    viewing.pass_frame()
+  }
+
+  expect crossings.keys() == [1, -1]
+  expect viewing.color_on(:dev, -5, 75) == devs_top and viewing.color_on(:dev, 7, 54) == devs_legs
 }

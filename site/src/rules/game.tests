@@ -286,12 +286,17 @@ fn every_centimeter(area: Area) -> List<Int> {
   List.filled_by(area.right - area.left + 1, it => area.left + it)
 }
 
+// The light well's roof is outdoors, behind the wall of Juno's room. The floor beneath the last
+// flight is only open to the basement, so a marble there is always on that level.
+fn can_be_got_to(game: Game) -> Bool {
+  is_on_lowest_floor = game.marble.position.y == cm(plan.floor_y(plan.basement)) - marble.radius
+  built_rooms.has(game.room()) and (game.level == plan.basement or not is_on_lowest_floor)
+}
+
 test "wherever it lay, a marble that a child or an adult holds stays out of every wall and floor" {
   set_time_limit(3m)
   (level, rescuer) = (each(0..=plan.basement), Int(each(Person.juno, Person.otto)))
-
-  // The light well's roof is outdoors, behind the wall of Juno's room.
-  places = resting_places(level, every_centimeter).filter(it => built_rooms.has(it.room()))
+  places = resting_places(level, every_centimeter).filter(can_be_got_to)
   expect places.size > 1000
   for start in places {
     var game = copy start

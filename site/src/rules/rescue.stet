@@ -105,11 +105,11 @@ pub spec fn is_thrown(marble: Marble, rescuer: Resident) -> Bool {
   marble.position == hand(rescuer) and marble.motion.velocity.y < 0 and not marble.is_rolling
 }
 
+// The marble is held high, but as someone ducks, it goes down and out in front of their head.
 pub fn hand(resident: Resident) -> Vector {
-  Vector {
-    x: cm(resident.spot.x() + resident.facing * 38),
-    y: cm(resident.spot.y() - resident.prop_height() - 48),
-  }
+  ahead = 38 + 44 * resident.duck() / 100
+  height = resident.prop_height() + 48 - 70 * resident.duck() / 100
+  Vector { x: cm(resident.spot.x() + resident.facing * ahead), y: cm(resident.spot.y() - height) }
 }
 
 // There's never any furniture just inside a door.

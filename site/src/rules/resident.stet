@@ -1,6 +1,7 @@
-import ./bounce { Motion }
+import ./bounce { Motion, Percent }
 import ./marble { Marble }
 import ./people { Person }
+import ./plan { Level, Part }
 import ./units { cm, cm_per_second, ticks_per_second }
 import ./vector { Parts, Vector }
 import ./walk { Spot }
@@ -12,6 +13,10 @@ const ticks_per_stroll = 4
 const ticks_to_linger = 3 * ticks_per_second
 const ticks_to_recover = 2 * ticks_per_second
 const flips_to_tire = 3
+
+// These are distances from a hatch. A head and a hand both get there well before the feet do.
+const ducked_within = 80
+const upright_beyond = 135
 
 pub data Resident {
   person: Person,
@@ -31,6 +36,14 @@ pub fn Resident.new(person: Person) -> Resident {
 
 pub fn Resident.prop_height(self) -> Int {
   if @person.is_child() { 62 } else { 88 }
+}
+
+// How far they're ducking, which is all the way as they pass through a light well's hatch.
+pub fn Resident.duck(self) -> Percent {
+  level = Level.of(@spot.level()) else return 0
+  if plan.well_end(level) != :lower { return 0 }
+  from_hatch = (@spot.inward - Part.well.starts).abs()
+  (100 * (upright_beyond - from_hatch) / (upright_beyond - ducked_within)).clamp(0, 100)
 }
 
 pub fn Resident.prop_position(self) -> Vector {

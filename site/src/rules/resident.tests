@@ -25,6 +25,15 @@ test "a marble that's out of reach, or has just been touched, is left alone" {
   expect Resident { ..chef, ticks_since_touch: 0 }.answer(falling_on(chef)) is none
 }
 
+test "people duck at a hatch, and not at a window or anywhere on their rounds" (person: Person) {
+  for level in 0..=plan.basement {
+    resident = Resident { ..Resident(person), spot: Spot.on(level, 1030) }
+    expect resident.duck() == if level is 3 | 4 | 7 | 8 { 100 } else { 0 }
+  }
+
+  expect Resident { ..Resident(person), spot: person.far }.duck() == 0
+}
+
 test "everyone strolls to their far spot and back" (person: Person) {
   var resident = Resident(person), has_been_far = false
   for tick in 0..60 * ticks_per_second {
