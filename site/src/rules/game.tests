@@ -439,6 +439,22 @@ test "a marble at the bottom of a light well is carried out under the wall over 
   expect events == [:stopped(rescuer, walk), :thrown] and game.journal.apartments == [level]
 }
 
+fn is_a_jump(from: Vector, to: Vector) -> Bool { to.minus(from).length_squared() > cm(5) * cm(5) }
+
+test "the marble doesn't jump when Dev turns round to toss it toward the stairs" {
+  var game = lying_at(3, 240), has_faced_away = false
+  expect game.tick() == [:stopped(:dev, 190)]
+  while game.status != :loose {
+    before = game.marble.position
+    _ = game.tick()
+    expect not is_a_jump(before, game.marble.position)
+    if game.marble.position.x == cm(150 + 245 + 38) { has_faced_away = true }
+  }
+
+  expect has_faced_away and game.marble.position.x == cm(150 + 245 - 38)
+  expect game.marble.motion.velocity.x < 0
+}
+
 test "help is only ever called for a marble that's at rest on something" {
   set_time_limit(2m)
   (level, inward) = (each(0..=plan.basement), each(-150, 60, 250, 660))
