@@ -293,7 +293,7 @@ fn can_be_got_to(game: Game) -> Bool {
   built_rooms.has(game.room()) and (game.level == plan.basement or not is_on_lowest_floor)
 }
 
-test "wherever it lay, a marble that a child or an adult holds stays out of every wall and floor" {
+test "wherever it lay, a marble that a child or an adult holds never jumps, or enters a wall or floor" {
   set_time_limit(3m)
   (level, rescuer) = (each(0..=plan.basement), Int(each(Person.juno, Person.otto)))
   places = resting_places(level, every_centimeter).filter(can_be_got_to)
@@ -305,6 +305,7 @@ test "wherever it lay, a marble that a child or an adult holds stays out of ever
     while game.status != :loose {
       before = game.marble.position
       _ = game.tick()
+      expect not is_a_jump(before, game.marble.position)
       if game.marble.position != before { expect is_clear_of_the_building(game) }
     }
   }
