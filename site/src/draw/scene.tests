@@ -1,4 +1,4 @@
-import test_tabs { BrowserTab, css, open_tab, wait }
+import test_tabs { BrowserTab, TestColor, css, open_tab, wait }
 import ../rules/marble { Turn }
 import ../rules/people { Person }
 import ../rules/plan { Room }
@@ -47,9 +47,13 @@ fn Viewing.play_until(edit self, is_done: fn(Game) -> Bool) {
   while not is_done(@game) { @pass_frame() }
 }
 
-fn Viewing.color_at(self, place: Point) -> Text {
+fn Viewing.pixel_at(self, place: Point) -> TestColor {
   pixel = place - @scene.camera.center + Point { x: 320, y: 330 }
-  color = @tab.color_at(css("canvas"), pixel.x, pixel.y)
+  @tab.color_at(css("canvas"), pixel.x, pixel.y)
+}
+
+fn Viewing.color_at(self, place: Point) -> Text {
+  color = @pixel_at(place)
   "#{color.r.hex(2)}{color.g.hex(2)}{color.b.hex(2)}"
 }
 
@@ -115,4 +119,23 @@ test "Dev ducks through the hatch both ways, and carries the marble in front of 
 
   expect crossings.keys() == [1, -1]
   expect viewing.color_on(:dev, -5, 75) == devs_top and viewing.color_on(:dev, 7, 54) == devs_legs
+}
+
+test "Juno's hand stays on the marble as she lifts it, carries it and turns" {
+  set_time_limit(3m)
+  var viewing = Viewing([(:clockwise, 1)]), sides = Set<Int>()
+  viewing.play_until(game => game.status is :helped(help) and help.stage is :lifting(_))
+  while viewing.game.status != :loose {
+    marble = point(viewing.game.marble.position)
+    sides.add(((marble.x - F64(viewing.game.residents[0].spot.x())) / 38.0).to_int_clamped())
+
+    // This is her skin, with a third of white from the marble's glow, which varies across a pixel.
+    hand = viewing.pixel_at(marble + Point { y: 16 })
+    expect [hand.r - 219, hand.g - 176, hand.b - 147].all(it => it.abs() <= 8)
+    expect viewing.shows_marble()
+    viewing.pass_frame()
+  }
+
+  // It was seen at her feet, and then at arm's length on each side of her.
+  expect sides.keys() == [0, -1, 1]
 }

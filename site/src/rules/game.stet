@@ -7,7 +7,6 @@ import ./people { Person }
 import ./plan { Level, Room }
 import ./rescue { Rescue }
 import ./resident { Resident }
-import ./rounding { square }
 import ./stickers { Sticker }
 import ./trail { Trail }
 import ./tricks { Judge, Trick }
@@ -184,7 +183,7 @@ pub fn Game.tick(edit self) -> List<Event> {
 
   // A held marble never jumps.
   claim if old @status is :helped(_) and @status is :helped(_) {
-    is_within_5_cm(@marble.position, old @marble.position)
+    rescue.is_within_5_cm(@marble.position, old @marble.position)
   }
 
   // A loose marble only gains energy from something that's swung at it from within reach. So no
@@ -238,10 +237,6 @@ pub fn Game.tick(edit self) -> List<Event> {
 
 spec fn counts_still_ticks(after: Marble, before: Marble) -> Bool {
   after.still_ticks == if after.position == before.position { before.still_ticks + 1 } else { 0 }
-}
-
-spec fn is_within_5_cm(one: Vector, other: Vector) -> Bool {
-  square(one.x - other.x) + square(one.y - other.y) <= square(5 * units_per_cm)
 }
 
 spec fn counts_flip(after: Resident, before: Resident, has_flipped: Bool) -> Bool {

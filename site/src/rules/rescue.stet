@@ -3,12 +3,16 @@ import ./bounce { Motion }
 import ./marble { Marble }
 import ./plan { Part }
 import ./resident { Resident }
+import ./rounding { square }
 import ./units { cm, cm_per_second }
 import ./vector { Vector }
 import ./walk { Spot }
 
 const ticks_to_lift = 90
 const ticks_to_aim = 110
+
+// How far a held marble can go in a tick, both across and up. That keeps up with a walk and a duck.
+const hand_speed = cm(2)
 
 pub type Stage =
   | fetching(Spot)
@@ -66,6 +70,7 @@ pub fn Stage.advance(self, edit rescuer: Resident, edit marble: Marble) -> Stage
 
   claim (result is none) == (self == :aiming(0))
   claim if result is none { is_thrown(marble, rescuer) }
+  claim if result is not none { is_within_5_cm(marble.position, old marble.position) }
 
   match self {
     :fetching(goal) => {
@@ -77,15 +82,12 @@ pub fn Stage.advance(self, edit rescuer: Resident, edit marble: Marble) -> Stage
       rescuer.ticks_standing += 1
       face_open_floor(edit rescuer)
       gap = hand(rescuer).minus(marble.position)
-      marble = Marble {
-        position: marble.position.plus(Vector { x: gap.x / ticks_left, y: gap.y / ticks_left }),
-      }
-
+      carry(edit marble, Vector { x: gap.x / ticks_left, y: gap.y / ticks_left })
       :lifting(ticks_left - 1)
     }
     :carrying(goal) => {
       rescuer.step_toward(goal)
-      marble.position = hand(rescuer)
+      carry(edit marble, hand(rescuer).minus(marble.position))
       if rescuer.spot == goal { :aiming(ticks_to_aim) } else { self }
     }
     :aiming(0) => {
@@ -95,7 +97,7 @@ pub fn Stage.advance(self, edit rescuer: Resident, edit marble: Marble) -> Stage
     :aiming(ticks_left) => {
       rescuer.ticks_standing += 1
       rescuer.facing = plan.way_on(rescuer.spot.level())
-      marble.position = hand(rescuer)
+      carry(edit marble, hand(rescuer).minus(marble.position))
       :aiming(ticks_left - 1)
     }
   }
@@ -103,6 +105,16 @@ pub fn Stage.advance(self, edit rescuer: Resident, edit marble: Marble) -> Stage
 
 pub spec fn is_thrown(marble: Marble, rescuer: Resident) -> Bool {
   marble.position == hand(rescuer) and marble.motion.velocity.y < 0 and not marble.is_rolling
+}
+
+pub spec fn is_within_5_cm(one: Vector, other: Vector) -> Bool {
+  square(one.x - other.x) + square(one.y - other.y) <= square(5 * units.units_per_cm)
+}
+
+// Moves a held marble as much of the way as a hand can in a tick, so a turn swings it across.
+fn carry(edit marble: Marble, way: Vector) {
+  step = Vector { x: way.x.clamp(-hand_speed, hand_speed), y: way.y.clamp(-hand_speed, hand_speed) }
+  marble = Marble { position: marble.position.plus(step) }
 }
 
 // The marble is held high, but as someone ducks, it goes down and out in front of their head.
