@@ -6,7 +6,7 @@ import ./rules/homes
 import ./rules/journal { Journal }
 import ./rules/plan { Room }
 import ./rules/stickers { Sticker }
-import ./rules/trail { Trail }
+import ./rules/vector { Vector }
 
 const every_room =
   List.filled_by(plan.basement + 1, level => plan.rooms_on(level)).flat_map(it => it)
@@ -38,8 +38,8 @@ pub view Outline(journal: Journal, label: Str, children: view()) {
   </svg>
 }
 
-pub view RouteMap(journal: Journal, trail: Trail, stickers: [Sticker]) {
-  live route = trail.points.map(point).map(it => "{it.x.to_fixed(0)},{it.y.to_fixed(0)}").join(" ")
+pub view RouteMap(journal: Journal, line: [Vector], stickers: [Sticker]) {
+  live route = line.map(point).map(it => "{it.x.to_fixed(0)},{it.y.to_fixed(0)}").join(" ")
 
   <Outline journal={journal} label="A map of every room that the marble visited">
     <polyline class="trail" points={@route}/>
@@ -65,7 +65,7 @@ pub view RouteMap(journal: Journal, trail: Trail, stickers: [Sticker]) {
         <text>{index + 1}</text>
       </g>
     }
-    if trail.points.last() is some(last) {
+    if line.last() is some(last) {
       <circle class="marble" cx={point(last).x} cy={point(last).y} r="24"/>
     }
   </Outline>

@@ -7,6 +7,7 @@ import ./route_map { Itinerary, RouteMap }
 import ./rules/homes { homes }
 import ./rules/stickers { Sticker }
 import ./rules/tricks { Trick }
+import ./rules/trip_map { TripMap }
 import ./saved
 import ./words
 
@@ -22,7 +23,7 @@ pub view Paused() {
       <button on.click={play.start()}>"Start over"</button>
       <button class="primary" autofocus on.click={play.resume()}>"Keep going"</button>
     </header>
-    <Report/>
+    <Report map={play.trip.map()}/>
   </dialog.Dialog>
 }
 
@@ -32,26 +33,26 @@ pub view Delivered() {
       <h2>"For Milo, with love from Juno"</h2>
       <button class="primary" autofocus on.click={play.start()}>"Send another"</button>
     </header>
-    <Report/>
+    <Report map={play.trip.map()}/>
   </dialog.AlertDialog>
 }
 
-view Report() {
-  live rooms = play.trip.journal.rooms.count(room => room.is_in_apartment())
+view Report(map: TripMap) {
+  live rooms = map.journal.rooms.count(room => room.is_in_apartment())
 
   <div class="report">
     <Zoomable label="Map">
-      <RouteMap journal={play.trip.journal} trail={play.trip.trail} stickers={play.trip.stickers}/>
+      <RouteMap journal={map.journal} line={map.line} stickers={map.stickers}/>
     </Zoomable>
     <div>
-      <Itinerary journal={play.trip.journal}/>
-      <Tricks/>
+      <Itinerary journal={map.journal}/>
+      <Tricks done={map.tricks}/>
     </div>
     <dl class="figures">
-      <div><dt>"Time"</dt><dd>{words.clock(play.trip.ticks)}</dd></div>
+      <div><dt>"Time"</dt><dd>{words.clock(map.ticks)}</dd></div>
       <div><dt>"Rooms"</dt><dd>"{@rooms} of {2 * homes.size}"</dd></div>
-      <div><dt>"Stickers"</dt><dd>"{play.trip.stickers.size} of {Sticker.all.size}"</dd></div>
-      <div><dt>"Rescued by"</dt><dd>{words.rescuers(play.trip.rescuers)}</dd></div>
+      <div><dt>"Stickers"</dt><dd>"{map.stickers.size} of {Sticker.all.size}"</dd></div>
+      <div><dt>"Rescued by"</dt><dd>{words.rescuers(map.rescuers)}</dd></div>
       if saved.records.fewest_ticks is some(ticks) {
         <div class="records">
           <dt>"Your records"</dt>
@@ -62,10 +63,10 @@ view Report() {
   </div>
 }
 
-view Tricks() {
+view Tricks(done: [Trick]) {
   <ul class="tricks" aria-label="Tricks">
     for trick in Trick.all {
-      if play.trip.tricks.has(trick) {
+      if done.has(trick) {
         <li class="done">"✓ {trick.title}"</li>
       } else {
         <li>"Try a {trick.title.lower_ascii()}"</li>

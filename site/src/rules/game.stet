@@ -10,6 +10,7 @@ import ./resident { Resident }
 import ./stickers { Sticker }
 import ./trail { Trail }
 import ./tricks { Judge, Trick }
+import ./trip_map { TripMap }
 import ./units { cm, units_per_cm }
 import ./vector { Vector }
 import ./walk { Spot }
@@ -114,6 +115,17 @@ pub fn Game.way_to_milo(self) -> Int {
 
   if @level < plan.basement { return plan.way_on(@level) }
   if @marble.position.x > cm(@residents[Int(Person.milo)].spot.x()) { -1 } else { 1 }
+}
+
+pub fn Game.map(self) -> TripMap {
+  TripMap {
+    journal: @journal,
+    line: @trail.points,
+    stickers: @stickers,
+    tricks: @tricks,
+    ticks: @ticks,
+    rescuers: @rescuers,
+  }
 }
 
 pub fn Game.is_in_midair(self) -> Bool { @status == :loose and not @marble.is_rolling }
