@@ -44,7 +44,8 @@ canvas { display: block; width: 100%; height: 100% }
 .welcome h1 { font-size: 3.25rem; line-height: 1; font-style: italic; font-weight: 700; color: #d42a45 }
 .welcome h1 small { display: block; margin-top: .3rem; font-size: .55em; color: var(--ink) }
 .welcome ul { display: grid; gap: .35rem; margin: 0; padding-left: 1.2rem }
-.welcome button { min-height: 3rem; font-size: 1.1rem }
+.welcome .choices { display: flex; flex-wrap: wrap; gap: .5rem }
+.welcome button { flex: auto; min-height: 3rem; font-size: 1.1rem }
 
 /* During a trip */
 
@@ -172,5 +173,6 @@ canvas { display: block; width: 100%; height: 100% }
 
 @media (max-height: 460px) {
   .welcome { font-size: .78rem; line-height: 1.3 }
+  .welcome button { padding-inline: .4rem; font-size: .85rem }
   .spin-controls { justify-content: space-between }
 }

@@ -4,6 +4,7 @@ import ./controls
 import ./hud
 import ./play
 import ./rules/game { Game }
+import ./saved
 import ./sheets
 
 // Only the passing frames move the game on, or wind the marble, so no key or button can hurry them.
@@ -43,6 +44,8 @@ view Page() {
 }
 
 view Welcome() {
+  var is_map_open = false
+
   <section class="panel welcome">
     <h1>"Backspin " <small>"on the Stairs"</small></h1>
     <p>
@@ -56,6 +59,14 @@ view Welcome() {
       <li>"Spin toward a wall to kick up it."</li>
       <li>"Hurry down, or call on the neighbors and bring him their star stickers."</li>
     </ul>
-    <button class="primary" autofocus on.click={play.start()}>"Send the marble"</button>
+    <div class="choices">
+      <button class="primary" autofocus on.click={play.start()}>"Send the marble"</button>
+      if saved.last_map is not none {
+        <button on.click={@is_map_open = true}>"Milo's last map"</button>
+      }
+    </div>
   </section>
+  if @is_map_open and saved.last_map is some(map) {
+    <sheets.LastMap map={map} on.close={@is_map_open = false}/>
+  }
 }

@@ -1,5 +1,5 @@
 import random
-import test_tabs { BrowserTab, becomes_true, css, open_tab, role, wait }
+import test_tabs { BrowserTab, becomes_true, css, open_blank_tab, open_tab, role, wait }
 import ./draw/pen { Point, point }
 import ./rules/game { Game }
 import ./rules/homes
@@ -9,6 +9,11 @@ with test_tabs
 
 fn started() -> BrowserTab {
   tab = open_tab("/")
+  start(tab)
+  tab
+}
+
+fn start(tab: BrowserTab) {
   tab.resize(390, 700)
   tab.set_frame_rate(10)
   wait(300ms)
@@ -16,7 +21,6 @@ fn started() -> BrowserTab {
 
   // Juno takes aim before she throws.
   wait(1600ms)
-  tab
 }
 
 // The same trip as `started` gives, played by the rules alone.
@@ -211,6 +215,7 @@ test "Milo gets the marble with a map of just the places that it went, in order"
   set_time_limit(5m)
   tab = started()
   tab.store(:local, "records", `{"fewest_ticks":144000,"most_stickers":11}`)
+  tab.store(:local, "last_map", "This can't be read.")
   (doors, rooms) = follow_the_arrow(tab)
   expect tab.is_visible("For Milo, with love from Juno")
   expect tab.texts(css(".itinerary .door")) == doors
@@ -231,9 +236,135 @@ test "Milo gets the marble with a map of just the places that it went, in order"
   time = tab.texts(css(".figures dd"))[0]
   expect tab.texts(css(".records dd")) == ["{time} · 11 stickers"]
 
+  // A delivery in another tab doesn't change what Milo is shown in this one.
+  tab.store(:local, "last_map", kept_map)
+  expect tab.texts(css(".itinerary .door")) == doors
+
   tab.click("Send another")
   tab.click("Pause")
   expect tab.texts(css(".itinerary li")) == ["5A Juno"]
+}
+
+// Every word on the open sheet but its header, and where the line, rooms, numbers and stars are.
+fn sheet(tab: BrowserTab) -> List<Text> {
+  var shown = tab.texts(css(".report"))
+  for (part, attribute) in [
+    (".trail", "points"),
+    (".marble", "cx"),
+    (".marble", "cy"),
+    ("rect", "fill"),
+    (".order", "transform"),
+    (".star", "transform"),
+  ] {
+    for index in 1..=tab.count(css(".report {part}")) {
+      shown.push(tab.attribute(css(".report :nth-child({index} of {part})"), attribute) else "")
+    }
+  }
+
+  shown
+}
+
+fn last_map(tab: BrowserTab) -> List<Text> {
+  tab.click("Milo's last map")
+  shown = sheet(tab)
+  tab.press("escape")
+  expect tab.count(css("dialog")) == 0 and tab.is_focused("Milo's last map")
+  shown
+}
+
+test "Milo's last map is the one that he was shown, after Escape and after a reload" {
+  set_time_limit(5m)
+  tab = open_tab("/")
+  expect tab.texts(css("button")) == ["Send the marble"]
+  start(tab)
+  _ = follow_the_arrow(tab)
+  (delivered, records) = (sheet(tab), tab.stored(:local, "records"))
+  expect tab.is_visible("Your records") and records is not none
+  tab.press("escape")
+  expect last_map(tab) == delivered
+  tab.reload()
+  expect last_map(tab) == delivered
+  expect tab.stored(:local, "records") == records
+}
+
+const kept_map = """
+  \{"journal": \{"rooms": [\{"level": 0, "part": "front"}, \{"level": 3, "part": "back"},
+  \{"level": 1, "part": "well"}, \{"level": 1, "part": "back"}], "apartments": [0, 3, 1]},
+  "line": [\{"x": -48000, "y": 0}, \{"x": 4800, "y": 96000}], "stickers": ["over_the_bed"],
+  "tricks": ["wall_climb"], "ticks": 15600, "rescuers": ["dev", "otto", "dev"]}
+  """
+
+fn opened_with(map: Str) -> BrowserTab {
+  tab = open_blank_tab()
+  tab.store(:local, "records", `{"fewest_ticks":2400,"most_stickers":11}`)
+  tab.store(:local, "last_map", map)
+  tab.visit("/")
+  tab
+}
+
+test "a map from an earlier visit is shown in full, and closes to the welcome" {
+  tab = opened_with(kept_map)
+  tab.click("Milo's last map")
+  expect tab.attribute(css(".trail"), "points") == "-10,0 1,20"
+  expect tab.texts(css(".room-name")) == ["Playroom", "Music room", "Kitchen"]
+  expect tab.count(css(".visited")) == 4
+  expect tab.texts(css(".itinerary li")) == ["5A Juno", "3B Dev", "4B Chef Bruno"]
+  expect tab.attribute(css(".star"), "transform") == "translate(-1080 -110) scale(2.2)"
+  expect tab.texts(css(".tricks .done")) == ["✓ Wall climb"]
+  expect tab.texts(css(".figures dd"))
+    == ["1:05", "3 of 20", "1 of 12", "Dev ×2, Otto", "0:10 · 11 stickers"]
+  tab.click("Close")
+  expect tab.texts(css("button")) == ["Send the marble", "Milo's last map"]
+}
+
+test "only the next delivery replaces the map, and it does from the moment of the catch" {
+  set_time_limit(5m)
+  tab = opened_with(kept_map)
+  first = last_map(tab)
+  start(tab)
+  tab.click("Pause")
+  tab.click("Start over")
+  wait(2s)
+  tab.reload()
+  expect last_map(tab) == first
+
+  start(tab)
+  while not tab.has_text(css(".notice"), "Milo has the marble.") {
+    key = if tab.has_text(css(".way-on"), "→") { "right" } else { "left" }
+    tab.key_down(key)
+    wait(500ms)
+    tab.key_up(key)
+  }
+
+  expect tab.count(css("dialog")) == 0
+  time = tab.texts(role(:timer))[0]
+  tab.reload()
+  expect last_map(tab) != first
+  tab.click("Milo's last map")
+  expect tab.texts(css(".figures dd"))[0] == time
+  expect tab.texts(css(".itinerary li")).last() == "B Milo"
+}
+
+test "a map that can't be read has no button, and spoils neither the game nor its records" {
+  tab = opened_with(
+    each(
+      "",
+      "null",
+      "\{}",
+      kept_map.first_bytes(150),
+      kept_map.replace(`"ticks"`, `"time"`),
+      kept_map.replace("15600", "-1"),
+      kept_map.replace("otto", "nobody"),
+      kept_map.replace("[0, 3, 1]", "[0, 3, 10]"),
+      kept_map.replace("[0, 3, 1]", "[0, 3, 3]"),
+      kept_map.replace(`"over_the_bed"`, `"over_the_bed", "over_the_bed"`),
+    )
+  )
+  expect tab.texts(css("button")) == ["Send the marble"]
+  start(tab)
+  tab.click("Pause")
+  expect tab.texts(css(".figures dd"))
+    == ["0:01", "1 of 20", "0 of 12", "Nobody", "0:10 · 11 stickers"]
 }
 
 test "a sticker is counted, and marked on the map where it was found" {
@@ -419,10 +550,10 @@ test "random clicks and keys break nothing" {
 
 test "on a phone, the panels keep apart and the whole welcome shows" {
   (width, height) = each((360, 700), (800, 370))
-  tab = open_tab("/")
+  tab = if each(false, true) { opened_with(kept_map) } else { open_tab("/") }
   tab.resize(width, height)
-  (title, button) = (tab.bounding_box(css("h1")), tab.bounding_box("Send the marble"))
-  expect title.y >= 0.0 and button.y + button.height <= F64(height)
+  expect tab.bounding_box(css("h1")).y >= 0.0
+  expect tab.bounding_boxes(css("button")).all(it => it.y + it.height <= F64(height))
   tab.click("Send the marble")
   expect not tab.bounding_box(css(".whereabouts")).overlaps(tab.bounding_box(css(".progress")))
 }

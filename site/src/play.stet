@@ -98,7 +98,7 @@ fn react_to(event: Event) {
     :thrown => @notice = ""
     :caught => {
       @notice = "Milo has the marble."
-      saved.record_delivery(@trip.ticks, @trip.stickers.size)
+      saved.record_delivery(@trip.map())
     }
     else => return
   }

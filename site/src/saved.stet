@@ -1,6 +1,7 @@
 // What's kept in the browser between visits.
 import json { Json }
 import storage
+import ./rules/trip_map { TripMap }
 
 pub data Settings { has_sound: Bool = true, is_slow: Bool = false }
 Settings is Json
@@ -21,8 +22,13 @@ Records is Json
 live stored_records = storage.slot("records", Records {})
 pub live records = @stored_records.value
 
-pub fn record_delivery(ticks: Size, stickers: Size) {
-  @stored_records.change(it => it.include(ticks, stickers))
+// This has its own slot, so a map that can't be read or saved takes nothing else with it.
+live stored_map = storage.slot<TripMap?>("last_map", none)
+pub live last_map = @stored_map.value
+
+pub fn record_delivery(map: TripMap) {
+  @stored_records.change(it => it.include(map.ticks, map.stickers.size))
+  @stored_map.set(copy map)
 }
 
 fn Records.include(edit self, ticks: Size, stickers: Size) {

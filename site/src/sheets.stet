@@ -1,4 +1,4 @@
-// The two sheets of paper that cover the game: one for a pause, and one for the delivery.
+// The sheets of paper that cover the game: for a pause, for the delivery, and for Milo's last map.
 import extra/zoomable { Zoomable }
 import widgets/dialog
 import ./controls
@@ -35,6 +35,16 @@ pub view Delivered() {
     </header>
     <Report map={play.trip.map()}/>
   </dialog.AlertDialog>
+}
+
+pub view LastMap(map: TripMap, on.close) {
+  <dialog.Dialog class="letter light" aria-label="Milo's last map" on.close={on.close()}>
+    <header>
+      <h2>"For Milo, with love from Juno"</h2>
+      <button class="primary" autofocus on.click={on.close()}>"Close"</button>
+    </header>
+    <Report map={map}/>
+  </dialog.Dialog>
 }
 
 view Report(map: TripMap) {

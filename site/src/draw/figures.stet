@@ -70,6 +70,7 @@ pub fn draw(pen: Pen, resident: Resident, seconds: F64) {
     pen.at(neck.x, neck.y, () => {
       pen.at(2, breath - 17.0, () => head(pen, look, resident.ticks_since_touch < 160))
     }, tilt: stance.bow)
+
     arm(pen, resident, look)
   }, facing: F64(resident.facing))
 }
@@ -160,6 +161,7 @@ fn arm(pen: Pen, resident: Resident, look: Look) {
   pen.at(x - 22.0, y, () => {
     pen.at(22, 0, () => props.draw(pen, prop), tilt: lean * 0.6)
   }, tilt: lowered * 1.35)
+
   pen.disc(look.skin, x - 22.0, y + 1.0, 6)
 }
 

@@ -1,13 +1,18 @@
 // Where the marble has been.
+import json { Json }
 import ./plan { Level, Room }
 
 pub type Journal { pub readonly rooms: List<Room>, pub readonly apartments: List<Level> }
+  // allow(slow-guard): There are ten apartments, so a long list soon repeats one.
   claim every later in 0..@apartments.size {
     every earlier in 0..later { @apartments[earlier] != @apartments[later] }
   }
+  // allow(slow-guard): There are at most 40 rooms, so a long list soon repeats one.
   claim every later in 0..@rooms.size {
     every earlier in 0..later { @rooms[earlier] != @rooms[later] }
   }
+
+pub Journal is Json
 
 pub fn Journal.new() -> Journal { Journal { rooms: [], apartments: [] } }
 
