@@ -657,3 +657,32 @@ test "however long any trip goes on, its line keeps the same rooms in the same o
 
   expect game.trail.points.size < 6000
 }
+
+// Sums up where the marble and everyone else are, on every tick of two minutes of mashing.
+fn fingerprint(level: Level) -> Int {
+  var game = dropped(level, 660, 200), sum = 0
+  _ = mash(edit game, level, 120, now => {
+    ball = now.marble
+    for number in [ball.position.x, ball.position.y, ball.motion.spin] {
+      sum = (31 * sum + number).floor_mod(1_000_000_007)
+    }
+
+    for resident in now.residents {
+      sum = (31 * sum + resident.facing * resident.spot.x() + resident.spot.y()).floor_mod(
+        1_000_000_007
+      )
+    }
+
+    false
+  })
+
+  sum
+}
+
+test "the marble and the residents move just as they did before there were notes" {
+  set_time_limit(2m)
+  expect List.filled_by(plan.basement + 1, level => fingerprint(level)) == [
+    270642114, 944376527, 674100650, 301266908, 162677034, 693408993, 789093535, 722884145,
+    426265687, 432391745,
+  ]
+}
