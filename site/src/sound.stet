@@ -37,6 +37,7 @@ pub fn react_to(event: Event) {
     :thrown => ring(Note { pitch: 300, seconds: 0.2, slide: 2.0 }, 0.4)
     :collected(_) => tune([784, 988, 1319])
     :performed(_) => tune([659, 880])
+    :passed_notes(_) => return
     :caught => tune([523, 659, 784, 1047, 784, 1047])
   }
 }

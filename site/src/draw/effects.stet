@@ -43,7 +43,7 @@ fn kinds_for(event: Event) -> List<Kind> {
     :caught => [:burst, :speech(:milo, words.remarks(:milo).on_touch)]
     :collected(_) => [:burst]
     :performed(trick) => [:cheer("{trick.title}!")]
-    :thrown => []
+    :thrown | :passed_notes(_) => []
   }
 }
 

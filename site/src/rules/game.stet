@@ -1,6 +1,7 @@
 // One trip from the top floor to the basement.
 import ./bounce { Motion }
 import ./building
+import ./errands { News, Notes }
 import ./journal { Journal }
 import ./marble { Impact, Marble, Turn }
 import ./people { Person }
@@ -30,6 +31,7 @@ pub type Event =
   | caught
   | collected(Sticker)
   | performed(Trick)
+  | passed_notes(List<News>)
 
 pub type Game {
   pub readonly marble: Marble,
@@ -42,6 +44,7 @@ pub type Game {
   pub readonly rescuers: List<Person> = [],
   pub readonly stickers: List<Sticker> = [],
   pub readonly tricks: List<Trick> = [],
+  pub readonly notes: Notes = Notes(),
   judge: Judge = Judge(),
 }
   // The level is the one that the marble is on, whether it's loose, held or in the jar.
@@ -235,6 +238,7 @@ pub fn Game.tick(edit self) -> List<Event> {
   } else {
     @move_marble(edit events)
     if @can_be_caught() {
+      report(@notes.meet(:milo, @marble.position), edit events)
       events.push(@deliver())
     } else if @marble.has_stopped() {
       events.push(@call_for_help())
@@ -281,7 +285,11 @@ fn Game.move_marble(edit self, edit events: List<Event>) {
   claim counts_flip(@residents[chef], old @residents[chef], events.has(:answered(:bruno)))
   claim not events.has(:thrown)
 
-  if @meet_residents() is some(person) { events.push(:answered(person)) }
+  if @meet_residents() is some(person) {
+    events.push(:answered(person))
+    report(@notes.meet(person, @marble.position), edit events)
+  }
+
   before = @marble
   if @marble.advance(building.solids(@level)) is some(impact) {
     events.push(:bounced(impact))
@@ -337,10 +345,17 @@ fn Game.go_on_helping(edit self, help: Rescue, edit events: List<Event>) {
   @level = building.level_of(@marble.position, @level)
   if next is some(stage) {
     @status = :helped(Rescue { ..help, stage })
+    if help.stage is :fetching(_) and stage is :lifting(_) {
+      report(@notes.lift(@residents[help.rescuer].person, @marble.position), edit events)
+    }
   } else {
     @status = :loose
     events.push(:thrown)
   }
+}
+
+fn report(news: [News], edit events: List<Event>) {
+  if not news.is_empty() { events.push(:passed_notes(news)) }
 }
 
 fn Game.jar(self) -> Vector { @residents[Int(Person.milo)].prop_position() }

@@ -437,7 +437,9 @@ test "a marble at the bottom of a light well is carried out under the wall over 
     expect is_clear_of_the_building(game)
   }
 
-  expect events == [:stopped(rescuer, walk), :thrown] and game.journal.apartments == [level]
+  notes: List<Event> = if rescuer == :rosa { [:passed_notes([:collected(:rosa)])] } else { [] }
+  expect events == [Event.stopped(rescuer, walk)] + notes + [:thrown]
+  expect game.journal.apartments == [level]
 }
 
 fn is_a_jump(from: Vector, to: Vector) -> Bool { to.minus(from).length_squared() > cm(5) * cm(5) }
@@ -478,7 +480,9 @@ test "the knitting, the watering can and the parcel take energy, and the pan add
   var game = dropped(person.near.down / walk.flight_length, person.near.inward - 40, 100)
   game.marble.motion = Motion { velocity: Vector { y: cm_per_second(300) }, spin: marble.top_spin }
   before = game.marble.energy()
-  expect game.tick() == [:answered(person)]
+  own_note = errands.Errand.from_name(person.name).map(it => Event.passed_notes([:collected(it)]))
+  expect game.tick()
+    == if own_note is some(passed) { [:answered(person), passed] } else { [:answered(person)] }
   expect (game.marble.energy() > before) == adds
 }
 
@@ -563,7 +567,8 @@ test "someone who comes nearer doesn't take over a rescue, or knock the marble a
   expect game.tick() == [:stopped(:bruno, 220)]
   lying = game.marble
   game.residents[Int(Person.priya)].spot = Spot.on(1, 510)
-  for _ in 0..220 { expect game.tick() == [] and game.marble == lying }
+  for _ in 0..219 { expect game.tick() == [] and game.marble == lying }
+  expect game.tick() == [:passed_notes([:collected(:bruno)])] and game.marble == lying
   expect game.status == :helped(Rescue { rescuer: Int(Person.bruno), stage: :lifting(90) })
 }
 
@@ -685,4 +690,90 @@ test "the marble and the residents move just as they did before there were notes
     270642114, 944376527, 674100650, 301266908, 162677034, 693408993, 789093535, 722884145,
     426265687, 432391745,
   ]
+}
+
+// All that has happened to the notes in these events.
+fn news_in(events: [Event]) -> List<News> {
+  events.flat_map(event => if event is :passed_notes(news) { news } else { [] })
+}
+
+test "a bounce off the thing that someone holds is a meeting, and passing over it isn't" {
+  (height, is_met) = each((125, true), (160, false))
+  var game = dropped(2, 280, height)
+  game.marble.motion.velocity.x = cm_per_second(-600)
+  for _ in 0..60 { _ = game.tick() }
+  expect game.marble.position.x < cm(game.residents[Int(Person.pereira)].spot.x())
+  expect game.notes.carried() == if is_met { [:pereira] } else { [] }
+}
+
+test "the chef's second flip changes nothing, and nor does his third" {
+  expect with_tired_chef().notes == errands.after_meeting([:bruno])
+}
+
+test "both notes stay on while Dev walks, and as he starts to lift, one is delivered and one is lost" {
+  var game = dropped(3, 240, 11), events = List<Event>()
+  game.notes = errands.after_meeting([:bruno, :pereira])
+  while game.status is not :helped(Rescue { stage: :lifting(_), .. }) {
+    expect game.notes.carried() == [:bruno, :pereira]
+    events += game.tick()
+  }
+
+  expect events
+    == [:stopped(:dev, 220), :passed_notes([:delivered(:bruno), :lost(:pereira), :collected(:dev)])]
+  expect game.notes.place(:bruno) == :delivered(dropped(3, 240, 11).marble.position)
+  expect game.notes.place(:pereira) == :waiting
+  expect game.notes.carried() == [:dev] and game.notes.delivered_count() == 1
+  expect leave_alone(edit game) == [:thrown] and game.notes.carried() == [:dev]
+}
+
+// The game at the toss, and the news until then, when Coach Amara's and Ms. Tanaka's are rescued.
+fn rescued_with_two(level: Level, inward: Int) -> (Game, List<News>) {
+  var game = lying_at(level, inward)
+  game.notes = errands.after_meeting([:amara, :tanaka])
+  news = news_in(leave_alone(edit game))
+  (game, news)
+}
+
+test "a rescue by someone with no errand sends both notes back" {
+  (game, news) = rescued_with_two(5, 60)
+  expect game.rescuers == [:otto] and game.notes == Notes()
+  expect news == [:lost(:amara), :lost(:tanaka)]
+}
+
+test "a sender who rescues their own note puts it on again, and it isn't lost" {
+  (game, news) = rescued_with_two(6, 650)
+  expect game.rescuers == [:tanaka] and game.notes == errands.after_meeting([:tanaka])
+  expect news == [:lost(:amara), :collected(:tanaka)]
+}
+
+test "Rosa rescues the note that's for her, and tosses the marble with only her own" {
+  (game, news) = rescued_with_two(8, 680)
+  expect game.rescuers == [:rosa] and game.notes.carried() == [:rosa]
+  expect game.notes.place(:tanaka) is :delivered(_) and game.notes.place(:amara) == :waiting
+  expect news == [:delivered(:tanaka), :lost(:amara), :collected(:rosa)]
+}
+
+test "Milo gets Rosa's note and no other, whether he catches the marble or rescues it" {
+  is_caught = each(true, false)
+  var game = if is_caught { dropped(plan.basement, 790, 200) } else { lying_at(plan.basement, 660) }
+  game.notes = errands.after_meeting([:amara, :rosa])
+  news = news_in(leave_alone(edit game))
+  expect game.status == :delivered and game.rescuers.is_empty() == is_caught
+  expect news == if is_caught { [:delivered(:rosa)] } else { [:delivered(:rosa), :lost(:amara)] }
+  expect game.notes.delivered_count() == 1
+  :delivered(at) = game.notes.place(:rosa) else panic("Rosa's wasn't delivered")
+  expect room_around(at) == Room { level: plan.basement, part: :back }
+}
+
+test "whichever notes it has, the same winding makes the same trip" (
+  level: Level,
+  seed: u32,
+  met: List<Person>,
+) {
+  set_time_limit(3m)
+  var one = dropped(level, 660, 200), other = dropped(level, 660, 200)
+  other.notes = errands.after_meeting(met)
+  _ = mash(edit one, seed, 20, _ => false)
+  _ = mash(edit other, seed, 20, _ => false)
+  expect Game { ..other, notes: one.notes } == one
 }
