@@ -55,14 +55,19 @@ canvas { display: block; width: 100%; height: 100% }
 
 .stickers { display: flex; align-items: center; gap: .3rem }
 .stickers svg { fill: #ffd23f }
-.way-on, .stickers { padding: .15rem .7rem; font-size: .9rem; font-weight: 700 }
+.way-on, .stickers, .errands { padding: .15rem .7rem; font-size: .9rem; font-weight: 700 }
+.errands p { display: flex; align-items: center; gap: .3rem; margin: 0 }
+.errands ul { margin: 0; padding: 0; list-style: none }
+.errands li { margin: 0 }
+.errands small { display: block; color: inherit; font-weight: 400 }
 .progress { position: absolute; top: 12px; right: 12px; width: clamp(176px, 16vw, 230px); padding: 6px }
 .toolbar button { width: 34px; min-width: 0; padding: 0 }
 .toolbar { display: flex; gap: 2px; align-items: center }
 .toolbar [role=timer] { flex: 1; padding-left: 4px; font-weight: 700; font-variant-numeric: tabular-nums }
 
-.notice { position: absolute; inset: auto 12px 116px; margin: 0; text-align: center; pointer-events: none }
-.notice span { display: inline-block; padding: .5rem 1rem; border-radius: 14px; background: #33243aee; color: var(--paper); font-size: 1rem }
+.notices { position: absolute; inset: auto 12px 116px; text-align: center; pointer-events: none }
+.notices p { margin: 0 }
+.notices span { display: inline-block; max-width: 44rem; margin-top: 4px; padding: .5rem 1rem; border-radius: 14px; background: #33243aee; color: var(--paper); font-size: 1rem }
 
 .spin-controls {
   position: absolute;

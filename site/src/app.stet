@@ -30,10 +30,15 @@ view Page() {
     if play.phase == :ready {
       <Welcome/>
     } else {
-      <div class="top-left"><hud.Whereabouts/></div>
-      <p class="notice" role="status">
-        if not play.notice.is_empty() { <span>{play.notice}</span> }
-      </p>
+      <div class="top-left"><hud.Whereabouts/><hud.Errands/></div>
+      <div class="notices">
+        <p class="news" role="status">
+          if not play.news.is_empty() { <span>{play.news}</span> }
+        </p>
+        <p class="notice" role="status">
+          if not play.notice.is_empty() { <span>{play.notice}</span> }
+        </p>
+      </div>
       <hud.Progress/>
       <hud.SpinControls/>
     }

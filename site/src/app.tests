@@ -7,7 +7,7 @@ import ./rules/marble { Turn }
 
 with test_tabs
 
-fn started() -> BrowserTab {
+pub fn started() -> BrowserTab {
   tab = open_tab("/")
   start(tab)
   tab

@@ -4,6 +4,7 @@ import ./controls { WindButton }
 import ./draw/pen { point }
 import ./play
 import ./route_map
+import ./rules/errands { Errand }
 import ./rules/homes
 import ./rules/marble { top_spin }
 import ./rules/stickers { Sticker }
@@ -23,6 +24,24 @@ pub view Whereabouts() {
   <p class="panel stickers">
     <Icon name={icons.star}/> "{play.trip.stickers.size} of {Sticker.all.size}"
   </p>
+}
+
+pub view Errands() {
+  live delivered = play.trip.notes.delivered_count()
+  live carried = play.trip.notes.carried()
+
+  <section class="panel errands" aria-label="Errands">
+    <p><Icon name={icons.mail}/> "{@delivered} of {Errand.all.size}"</p>
+    <ul aria-label="Notes on the marble">
+      for errand in @carried {
+        <li>
+          if homes.home_of(errand.to) is some(home) { <b class="door">{home.number}</b> }
+          " {errand.to.title}"
+          if errand == errands.reply { <small>"Climb the light well"</small> }
+        </li>
+      }
+    </ul>
+  </section>
 }
 
 pub view SpinControls() {
@@ -77,3 +96,6 @@ view Toolbar() {
 view Tool(label: Str, children: view(), ...button) {
   <button class="ghost icon" aria-label={label} data-tip={label} ...>children()</button>
 }
+
+expect Errand.all.filter_map(it => homes.home_of(it.to)?.number)
+  == ["3B", "4B", "3A", "1B", "1A", "B"]

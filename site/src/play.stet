@@ -10,6 +10,7 @@ import ./sound
 import ./words
 
 const slow_motion = 0.6
+const ticks_to_read_news = 7 * ticks_per_second
 
 pub type Phase = ready | playing | paused | finished
 
@@ -18,12 +19,18 @@ pub var trip = Game()
 pub var notice = ""
 var picture = Scene()
 
+// What last happened to the notes, and on which tick.
+var last_news = ""
+var last_news_tick = 0
+pub live news = if @trip.ticks < @last_news_tick + ticks_to_read_news { @last_news } else { "" }
+
 // The part of a tick that the last frame left over.
 var ticks_owed = 0.0
 
 pub fn start() {
   @trip = Game()
   @notice = ""
+  @last_news = ""
   @picture.reset()
   sound.wake()
   resume()
@@ -96,6 +103,10 @@ fn react_to(event: Event) {
   match event {
     :stopped(rescuer, walk) => @notice = words.rescue_notice(rescuer, walk)
     :thrown => @notice = ""
+    :passed_notes(items) => {
+      @last_news = items.map(words.news).join(" ")
+      @last_news_tick = @trip.ticks
+    }
     :caught => {
       @notice = "Milo has the marble."
       saved.record_delivery(@trip.map())

@@ -1,6 +1,7 @@
 // Every sound is a short synthesized note, and each material has its own.
 import browser
 import ./rules/bounce { Material }
+import ./rules/errands { News }
 import ./rules/game { Event }
 import ./rules/units { cm_per_second }
 
@@ -17,6 +18,13 @@ table note_of(material: Material) -> Note {
   :metal   => Note { pitch: 880, seconds: 0.45 }
   :springs => Note { pitch: 150, seconds: 0.3, slide: 3.0 }
   :cushion => Note { pitch: 100, seconds: 0.16, slide: 0.6 }
+}
+
+table tune_of(news: News) -> List<F64> {
+  :collected(_) => [440, 587, 587]
+  :delivered(_) => [1175, 880, 1175, 1480]
+  :lost(_)      => [311, 262, 208, 156]
+  :kept(_)      => []
 }
 
 // A browser allows sound only after a click or a key press, so this is made when a trip starts.
@@ -37,14 +45,16 @@ pub fn react_to(event: Event) {
     :thrown => ring(Note { pitch: 300, seconds: 0.2, slide: 2.0 }, 0.4)
     :collected(_) => tune([784, 988, 1319])
     :performed(_) => tune([659, 880])
-    :passed_notes(_) => return
+    :passed_notes(items) => for index, item in items {
+      tune(tune_of(item), delay: F64(index) * 0.5)
+    }
     :caught => tune([523, 659, 784, 1047, 784, 1047])
   }
 }
 
-fn tune(pitches: [F64]) {
+fn tune(pitches: [F64], delay: F64 = 0.0) {
   for index, pitch in pitches {
-    ring(Note { pitch, seconds: 0.35 }, 0.5, delay: F64(index) * 0.1)
+    ring(Note { pitch, seconds: 0.35 }, 0.5, delay: delay + F64(index) * 0.1)
   }
 }
 
@@ -62,4 +72,9 @@ fn ring(note: Note, loudness: F64, delay: F64 = 0.0) {
   volume.connect(context.destination)
   tone.start(start)
   tone.stop(end)
+}
+
+test "collecting, delivering and losing a note each have a tune of their own" {
+  tunes = [News.collected(:rosa), :delivered(:rosa), :lost(:rosa)].map(it => tune_of(it))
+  expect tunes.all(one => not one.is_empty() and tunes.count(other => other == one) == 1)
 }

@@ -1,4 +1,5 @@
 // The page's wording.
+import ./rules/errands { Errand, News }
 import ./rules/people { Person }
 import ./rules/units { ticks_per_second }
 
@@ -25,6 +26,26 @@ pub fn rescuers(people: [Person]) -> Text {
 }
 
 expect rescuers([:otto, :juno, :otto]) == "Otto ×2, Juno"
+
+pub table message(errand: Errand) -> Str {
+  :bruno => "Less drum! My soufflé fell."
+  :dev => "Sorry! Can I beat your eggs?"
+  :pereira => "Your bedsocks are done, dear."
+  :amara => "Book down! Tennis at six."
+  :tanaka => "Your sock is in my ferns."
+  :rosa => "Empty your pockets, Milo!"
+}
+
+pub const marble_is_full = "The marble is full!"
+
+pub fn news(item: News) -> Text {
+  match item {
+    :collected(errand) => "{errand.from.title}'s note for {errand.to.title} is on the marble."
+    :delivered(errand) => "{errand.to.title} reads {errand.from.title}'s note: “{message(errand)}”"
+    :lost(errand) => "{errand.from.title}'s note was lost, and has gone back."
+    :kept(errand) => "{errand.from.title} keeps a note for later: “{marble_is_full}”"
+  }
+}
 
 pub const had_enough = "Phew! I've had enough."
 

@@ -3,6 +3,7 @@ import ../rules/marble { Turn }
 import ../rules/people { Person }
 import ../rules/plan { Room }
 import ../rules/resident { Resident }
+import ../rules/routes
 
 with test_tabs
 
@@ -19,12 +20,7 @@ fn Viewing.new(moves: [(Turn, Int)]) -> Viewing {
   viewing.tab.click("Send the marble")
   for _ in 0..16 { viewing.pass_frame() }
   for (turn, frames) in moves {
-    key = match turn {
-      :counterclockwise => "left"
-      :neither => "shift"
-      :clockwise => "right"
-    }
-
+    key = routes.key_for(turn)
     viewing.tab.key_down(key)
     for _ in 0..frames { viewing.pass_frame(turn: turn) }
     viewing.tab.key_up(key)

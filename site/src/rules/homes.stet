@@ -75,6 +75,8 @@ fn room(name: Str, floor: Material, pieces: [(Kind, Int)]) -> Interior {
   Interior { name, floor, furniture: pieces.map(((kind, at)) => Piece { kind, at }) }
 }
 
+pub fn home_of(tenant: Person) -> read Home? { homes.first_where(home => home.tenant == tenant) }
+
 pub fn interior(place: Room) -> read Interior? {
   match place.part {
     :front => homes[place.level].front

@@ -12,6 +12,22 @@ pub const all_six = """
   ><<<<<><<<<<<<>>><<<<<>>.>>><<>>>><<>>><<<>>>.<.>>.<<>>.
   """
 
+// Dev, and then Mr. Lund.
+pub const empty_handed = """
+  <>.>><<<>>>.<<>>><<.>>><<>>>.<.>><<<<>..>>>><<<<>>><<.<<<<<<<<<<<<<
+  """
+
+// The chef, Mrs. Pereira, Dev and Coach Amara.
+pub const overloaded = """
+  <>.>><<<>>>.<<<>>><<>>><.>>.>.>.<<<<<<<<<><<<<<<<>>>>>>>..>>.<.>>.<.>>.<.><<<<<<<<<<<.>>.>
+  >><<<>>><<<<<
+  """
+
+// The chef and Mrs. Pereira, and then a stop that Dev is called to.
+pub const stopped_at_devs = """
+  <>.>><<>>>><<<>>>><<<>>>.<.>><<><>><<<<<<<<<<<<><<>>>>>>>>.>><>><<<>><<.>><><<<<<
+  """
+
 table turn_of(sign: Char) -> Turn? {
   '<'  => :counterclockwise
   '.'  => :neither
@@ -19,21 +35,30 @@ table turn_of(sign: Char) -> Turn? {
   else => none
 }
 
-// The turn for each tenth of a second.
-pub fn turns(route: Str) -> List<Turn> {
-  route.chars.filter_map(turn_of).flat_map(turn => [turn, turn])
+const first_tick = 384
+
+// How to wind for the coming tenth of a second. Past its end, a route leaves the keys alone.
+pub fn next_turn(route: Str, game: Game) -> Turn {
+  route.chars.filter_map(turn_of).get((game.ticks - first_tick) / 48) else :neither
+}
+
+pub table key_for(turn: Turn) -> Str {
+  :counterclockwise => "left"
+  :neither          => "shift"
+  :clockwise        => "right"
 }
 
 // A trip as it is when a route begins, just after Juno's throw.
 pub fn thrown() -> Game {
   var game = Game()
-  for _ in 0..384 { _ = game.tick() }
+  for _ in 0..first_tick { _ = game.tick() }
   game
 }
 
 test "all six errands can be run in one trip, by winding alone and with no rescue" {
   var game = thrown(), met = List<Person>()
-  for turn in turns(all_six) {
+  while game.status == :loose {
+    turn = next_turn(all_six, game)
     for _ in 0..24 {
       game.wind(turn)
       for event in game.tick() {

@@ -1,0 +1,105 @@
+// The errands, as the page tells of them.
+import test_tabs { BrowserTab, css, role, wait }
+import ./app
+import ./rules/errands { Errand }
+import ./rules/game { Game }
+import ./rules/marble { Turn }
+import ./rules/people { Person }
+import ./rules/routes
+
+with test_tabs
+
+// A route that's being followed in a tab, beside a twin that says how far it has got.
+type Run { tab: BrowserTab, route: Text, twin: Game, held: Turn = :neither }
+
+fn Run.new(route: Str) -> Run { Run { tab: app.started(), route, twin: routes.thrown() } }
+
+fn Run.until(edit self, is_done: fn(Game) -> Bool) {
+  while not is_done(@twin) {
+    turn = routes.next_turn(@route, @twin)
+    if turn != @held {
+      if @held != :neither { @tab.key_up(routes.key_for(@held)) }
+      if turn != :neither { @tab.key_down(routes.key_for(turn)) }
+      @held = turn
+    }
+
+    wait(100ms)
+    for _ in 0..24 {
+      @twin.wind(turn)
+      _ = @twin.tick()
+    }
+  }
+}
+
+fn Run.until_carrying(edit self, notes: [Errand]) { @until(game => game.notes.carried() == notes) }
+
+fn Run.until_met(edit self, person: Person) {
+  @until(game => game.residents[Int(person)].ticks_since_touch < 24)
+}
+
+fn Run.panel(self) -> List<Text> { @tab.texts(css(".errands p, .errands li")) }
+
+// This is only what a screen reader announces.
+fn Run.news(self) -> Text { @tab.texts(css(".news[role=status]")).join("") }
+
+test "the chef's note goes to Dev, the reply comes back, and starting over undoes it all" {
+  set_time_limit(5m)
+  var run = Run(routes.all_six)
+  expect run.panel() == ["0 of 6"] and run.news() == ""
+
+  run.until_met(:bruno)
+  expect run.panel() == ["0 of 6", "3B Dev"]
+  expect run.news() == "Chef Bruno's note for Dev is on the marble."
+
+  run.until_met(:dev)
+  expect run.panel() == ["1 of 6", "4B Chef Bruno Climb the light well"]
+  expect run.news()
+    == "Dev reads Chef Bruno's note: “Less drum! My soufflé fell.” Dev's note for Chef Bruno is on the marble."
+
+  run.until_met(:bruno)
+  expect run.panel() == ["2 of 6"]
+  expect run.news() == "Chef Bruno reads Dev's note: “Sorry! Can I beat your eggs?”"
+
+  run.tab.click("Pause")
+  run.tab.click("Start over")
+  expect run.panel() == ["0 of 6"] and run.news() == ""
+}
+
+test "an empty marble collects nothing from Dev or Mr. Lund" {
+  set_time_limit(5m)
+  var run = Run(routes.empty_handed)
+  for person in [Person.dev, :lund] {
+    run.until_met(person)
+    expect run.panel() == ["0 of 6"] and run.news() == ""
+  }
+}
+
+test "the reply takes the place of the chef's note, and Coach Amara finds the marble full" {
+  set_time_limit(5m)
+  var run = Run(routes.overloaded)
+  run.until_met(:pereira)
+  expect run.panel() == ["0 of 6", "3B Dev", "3A Mr. Lund"]
+  run.until_met(:amara)
+  expect run.panel() == ["1 of 6", "4B Chef Bruno Climb the light well", "3A Mr. Lund"]
+  expect run.news() == "Coach Amara keeps a note for later: “The marble is full!”"
+}
+
+test "the page says which note a rescue lost, for seven seconds" {
+  set_time_limit(5m)
+  var run = Run(routes.stopped_at_devs)
+  run.until(game => game.rescuers == [:dev])
+  expect run.panel() == ["0 of 6", "3B Dev", "3A Mr. Lund"]
+  run.until_carrying([:dev])
+  expect run.panel() == ["1 of 6", "4B Chef Bruno Climb the light well"]
+  expect run.tab.has_text(css(".notice"), "Dev has the shortest walk")
+  lifted = run.twin.ticks
+  run.until(game => game.ticks >= lifted + 6 * 240)
+  expect run.news()
+    == [
+      "Dev reads Chef Bruno's note: “Less drum! My soufflé fell.”",
+      "Mrs. Pereira's note was lost, and has gone back.",
+      "Dev's note for Chef Bruno is on the marble.",
+    ].join(" ")
+  wait(1s)
+  expect run.news() == ""
+}
