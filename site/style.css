@@ -122,6 +122,7 @@ canvas { display: block; width: 100%; height: 100% }
 .map .visited { stroke: var(--ink); stroke-width: 8 }
 .map .unvisited { stroke: #33243a40; stroke-width: 7; stroke-dasharray: 16 20 }
 .map .star { fill: #ffd23f; stroke: var(--ink); stroke-width: 3; stroke-linejoin: round }
+.map .sender, .map .addressee { stroke: var(--ink); stroke-width: 3; stroke-linejoin: round }
 .map .marble { fill: #e8384f; stroke: var(--ink); stroke-width: 9 }
 .map text { text-anchor: middle; dominant-baseline: central; font-size: 50px; font-weight: 700 }
 .map .room-name { font-family: var(--font-heading); font-style: italic; fill: var(--ink); stroke: #fff8e8cc; stroke-width: 10; paint-order: stroke }

@@ -39,6 +39,15 @@ fn Run.until_met(edit self, person: Person) {
 
 fn Run.panel(self) -> List<Text> { @tab.texts(css(".errands p, .errands li")) }
 
+// Who has this mark on the little map.
+fn Run.marked(self, mark: Str) -> List<Text> {
+  List.filled_by(@tab.count(css(".progress .{mark}")), index => {
+    @tab.name_of(css(".progress :nth-child({index + 1} of .{mark})"))
+  })
+}
+
+const later_senders: List<Text> = ["Mrs. Pereira", "Coach Amara", "Ms. Tanaka", "Rosa"]
+
 // This is only what a screen reader announces.
 fn Run.news(self) -> Text { @tab.texts(css(".news[role=status]")).join("") }
 
@@ -46,10 +55,19 @@ test "the chef's note goes to Dev, the reply comes back, and starting over undoe
   set_time_limit(5m)
   var run = Run(routes.all_six)
   expect run.panel() == ["0 of 6"] and run.news() == ""
+  first_senders = run.marked("sender")
+  expect first_senders[0] == "Chef Bruno" and first_senders[1..] == later_senders
+  expect run.marked("addressee") == []
 
   run.until_met(:bruno)
   expect run.panel() == ["0 of 6", "3B Dev"]
   expect run.news() == "Chef Bruno's note for Dev is on the marble."
+  expect run.marked("sender") == later_senders and run.marked("addressee") == ["Dev"]
+
+  // Dev has strolled from where he began, and his mark has gone with him.
+  dev = run.twin.residents[Int(Person.dev)].spot
+  expect dev != Person.dev.near
+  expect run.tab.attribute(css(".addressee"), "transform") == "translate({dev.x()} 310) scale(5.5)"
 
   run.until_met(:dev)
   expect run.panel() == ["1 of 6", "4B Chef Bruno Climb the light well"]
@@ -59,10 +77,11 @@ test "the chef's note goes to Dev, the reply comes back, and starting over undoe
   run.until_met(:bruno)
   expect run.panel() == ["2 of 6"]
   expect run.news() == "Chef Bruno reads Dev's note: “Sorry! Can I beat your eggs?”"
+  expect run.marked("sender") == later_senders and run.marked("addressee") == []
 
   run.tab.click("Pause")
   run.tab.click("Start over")
-  expect run.panel() == ["0 of 6"] and run.news() == ""
+  expect run.panel() == ["0 of 6"] and run.news() == "" and run.marked("sender") == first_senders
 }
 
 test "an empty marble collects nothing from Dev or Mr. Lund" {
@@ -91,6 +110,7 @@ test "the page says which note a rescue lost, for seven seconds" {
   expect run.panel() == ["0 of 6", "3B Dev", "3A Mr. Lund"]
   run.until_carrying([:dev])
   expect run.panel() == ["1 of 6", "4B Chef Bruno Climb the light well"]
+  expect run.marked("sender") == later_senders and run.marked("addressee") == ["Chef Bruno"]
   expect run.tab.has_text(css(".notice"), "Dev has the shortest walk")
   lifted = run.twin.ticks
   run.until(game => game.ticks >= lifted + 6 * 240)

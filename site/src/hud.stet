@@ -70,6 +70,7 @@ pub view Progress() {
 
   <div class="panel progress">
     <route_map.Outline journal={@journal} label="Where the marble is in the block">
+      <route_map.Marks notes={play.trip.notes} residents={play.trip.residents}/>
       <circle class="marble" cx={@here.x} cy={@here.y} r="55"/>
     </route_map.Outline>
     <Toolbar/>

@@ -1,10 +1,13 @@
 // The map of the rooms that the marble has visited.
-import ./draw/pen { point }
+import ./draw/mail
+import ./draw/pen { Point, point }
 import ./draw/rooms
 import ./draw/stars
+import ./rules/errands { Notes }
 import ./rules/homes
 import ./rules/journal { Journal }
 import ./rules/plan { Room }
+import ./rules/resident { Resident }
 import ./rules/stickers { Sticker }
 import ./rules/vector { Vector }
 
@@ -16,6 +19,8 @@ const stairs = List
   .join(" ")
 
 const star = stars.corners.map(((x, y)) => "{x.to_fixed(1)},{y.to_fixed(1)}").join(" ")
+
+const arrow = mail.arrow.map(((x, y)) => "{x},{y}").join(" ")
 
 // The rooms alone, with whatever else is to be drawn over them. Its units are centimeters.
 pub view Outline(journal: Journal, label: Str, children: view()) {
@@ -36,6 +41,27 @@ pub view Outline(journal: Journal, label: Str, children: view()) {
     }
     children()
   </svg>
+}
+
+// Who has a note waiting, and who has one coming, wherever they are now.
+pub view Marks(notes: Notes, residents: [Resident]) {
+  for resident in residents key resident.person {
+    marks = notes.marks(resident.person)
+    for index, mark in marks key mark {
+      x = F64(resident.spot.x()) + 5.5 * mail.offset(index, marks)
+      <g
+        class={mark.name}
+        transform="translate({x.to_fixed(0)} {resident.spot.y() - 140}) scale(5.5)"
+      >
+        <title>{resident.person.title}</title>
+        if mark == :sender { <Envelope/> } else { <polygon points={arrow} fill={mail.green}/> }
+      </g>
+    }
+  }
+}
+
+view Envelope() {
+  <path d="M-19 -13h38v26h-38z M-19 -13L0 2L19 -13" fill={mail.manila}/>
 }
 
 pub view RouteMap(journal: Journal, line: [Vector], stickers: [Sticker]) {

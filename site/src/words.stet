@@ -28,12 +28,12 @@ pub fn rescuers(people: [Person]) -> Text {
 expect rescuers([:otto, :juno, :otto]) == "Otto ×2, Juno"
 
 pub table message(errand: Errand) -> Str {
-  :bruno => "Less drum! My soufflé fell."
-  :dev => "Sorry! Can I beat your eggs?"
+  :bruno   => "Less drum! My soufflé fell."
+  :dev     => "Sorry! Can I beat your eggs?"
   :pereira => "Your bedsocks are done, dear."
-  :amara => "Book down! Tennis at six."
-  :tanaka => "Your sock is in my ferns."
-  :rosa => "Empty your pockets, Milo!"
+  :amara   => "Book down! Tennis at six."
+  :tanaka  => "Your sock is in my ferns."
+  :rosa    => "Empty your pockets, Milo!"
 }
 
 pub const marble_is_full = "The marble is full!"

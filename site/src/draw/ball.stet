@@ -2,13 +2,15 @@
 import math { pi }
 import ../rules/marble { Marble, top_spin }
 import ../rules/vector { Vector }
+import ./mail
 import ./pen { Pen, ink, paper, point }
 
 pub const red = "#e8384f"
 
-pub fn draw(pen: Pen, marble: Marble, angle: F64) {
+pub fn draw(pen: Pen, marble: Marble, angle: F64, notes: Int) {
   center = point(marble.position)
   pen.glow("255 255 255", 0.7, center.x, center.y, 30)
+  mail.draw_carried(pen, notes, center)
   pen.disc(ink, center.x, center.y, 12)
   pen.at(center.x, center.y, () => swirl(pen), tilt: angle)
   pen.disc("#ffffffcc", center.x - 4.0, center.y - 5.0, 2.2)

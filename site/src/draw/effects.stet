@@ -1,14 +1,16 @@
 // Things that show for a moment: ripples, cheers, and what the residents say.
 import math { tau }
+import ../rules/errands { Errand, News }
 import ../rules/game { Event, Game }
 import ../rules/people { Person }
 import ../rules/resident { Resident }
 import ../rules/units { cm_per_second }
 import ../words
+import ./figures
 import ./pen { Pen, Point, ink, paper, point }
 import ./stars
 
-type Kind = ripple(size: F64) | burst | cheer(Text) | speech(Person, Text)
+type Kind = ripple(size: F64) | burst | cheer(Text) | speech(Person, Text) | reading(Errand)
 
 data Effect { kind: Kind, at: Point, age: F64 = 0.0 }
 
@@ -17,6 +19,15 @@ table seconds_for(kind: Kind) -> F64 {
   :burst        => 0.8
   :cheer(_)     => 1.6
   :speech(_, _) => 2.0
+  :reading(_)   => 4.0
+}
+
+fn Kind.speaker(self) -> Person? {
+  match self {
+    :speech(person, _) => person
+    :reading(errand) => errand.to
+    else => none
+  }
 }
 
 pub type Effects { showing: List<Effect> = [] }
@@ -29,8 +40,16 @@ pub fn Effects.react_to(edit self, event: Event, game: Game) {
 
   at = point(game.marble.position)
   for kind in kinds_for(event) {
-    // A new remark takes the place of the last, so that they never overlap.
-    if kind is :speech(_, _) { @showing.retain(effect => effect.kind is not :speech(_, _)) }
+    if kind.speaker() is some(person) {
+      // Whoever is reading a note out doesn't break off to say something else.
+      if @showing.any(effect => effect.kind is :reading(errand) and errand.to == person) {
+        continue
+      }
+
+      // A new remark takes the place of the last, so that they never overlap.
+      @showing.retain(effect => effect.kind.speaker() is none)
+    }
+
     @showing.push(Effect { kind, at })
   }
 }
@@ -43,8 +62,21 @@ fn kinds_for(event: Event) -> List<Kind> {
     :caught => [:burst, :speech(:milo, words.remarks(:milo).on_touch)]
     :collected(_) => [:burst]
     :performed(trick) => [:cheer("{trick.title}!")]
-    :thrown | :passed_notes(_) => []
+    :passed_notes(items) => items.filter_map(remark_on)
+    :thrown => []
   }
+}
+
+fn remark_on(news: News) -> Kind? {
+  match news {
+    :delivered(errand) => :reading(errand)
+    :kept(errand) => :speech(errand.from, words.marble_is_full)
+    :collected(_) | :lost(_) => none
+  }
+}
+
+pub fn Effects.is_speaking(self, resident: Resident) -> Bool {
+  resident.is_resting() or @showing.any(effect => effect.kind.speaker() == resident.person)
 }
 
 pub fn Effects.advance(edit self, seconds: F64) {
@@ -59,7 +91,7 @@ pub fn Effects.draw(self, pen: Pen, game: Game) {
   }
 
   // The chef says so for as long as he rests, and only gives way to a new remark.
-  if @showing.any(effect => effect.kind is :speech(_, _)) { return }
+  if @showing.any(effect => effect.kind.speaker() is not none) { return }
   for resident in game.residents {
     if resident.is_resting() { bubble(pen, resident, words.had_enough) }
   }
@@ -81,12 +113,13 @@ fn draw_effect(pen: Pen, effect: Effect, progress: F64, game: Game) {
     }
     :cheer(text) => label(pen, "#ffd23f", x, y - 40.0 - 50.0 * progress, text)
     :speech(person, text) => bubble(pen, game.residents[Int(person)], text)
+    :reading(errand) => bubble(pen, game.residents[Int(errand.to)], "“{words.message(errand)}”")
   }
 }
 
 fn bubble(pen: Pen, speaker: Resident, text: Str) {
-  height = if speaker.person.is_child() { 160 } else { 212 }
-  pen.at(F64(speaker.spot.x()), F64(speaker.spot.y() - height), () => {
+  at = figures.overhead(speaker)
+  pen.at(at.x, at.y, () => {
     pen.shape(ink, [(-8, 14), (8, 14), (0, 26)])
     label(pen, paper, 0, 0, text)
   })
@@ -97,4 +130,18 @@ fn label(pen: Pen, color: Str, x: F64, y: F64, text: Str) {
   pen.box(color, x - width / 2.0, y - 15.0, width, 30, round: 14)
   pen.outline()
   pen.write(ink, 16, x, y + 1.0, text)
+}
+
+// What's being said after these events.
+fn said_after(events: [Event]) -> List<Kind> {
+  var effects = Effects()
+  for event in events { effects.react_to(event, Game()) }
+  effects.showing.map(it => it.kind).filter(it => it.speaker() is not none)
+}
+
+test "a note is read out in place of its addressee's usual remarks, but gives way to someone else" {
+  read_out = Event.passed_notes([:delivered(:rosa), :lost(:amara)])
+  expect said_after([:stopped(:milo, 10), read_out, :caught]) == [:reading(:rosa)]
+  expect said_after([read_out, :answered(:amara), :passed_notes([:kept(:amara)])])
+    == [:speech(:amara, "The marble is full!")]
 }

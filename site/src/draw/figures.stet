@@ -36,6 +36,12 @@ pub fn bounds(resident: Resident) -> Area {
   Area(x - 100, x + 100, y - 200, y)
 }
 
+// The middle of a bubble or a mark over their head.
+pub fn overhead(resident: Resident) -> Point {
+  height = if resident.person.is_child() { 160 } else { 212 }
+  Point { x: F64(resident.spot.x()), y: F64(resident.spot.y() - height) }
+}
+
 // How a grown-up stands, with their knees bent and their back bowed as far as they're ducking.
 data Stance { hip: Point, knee: Point, bow: F64 }
 

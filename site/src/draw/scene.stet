@@ -8,6 +8,7 @@ import ./camera { Camera }
 import ./effects { Effects }
 import ./figures
 import ./furnishings
+import ./mail
 import ./outdoors
 import ./pen { Pen, Point, point }
 import ./rooms
@@ -72,11 +73,17 @@ pub fn Scene.draw(self, pen: Pen, game: Game) {
     figures.draw_reach(pen, game.residents[help.rescuer], point(game.marble.position))
   }
 
+  for resident in game.residents {
+    // A mark makes way for its owner's bubble.
+    lift = Point { y: if @effects.is_speaking(resident) { 38 } else { 0 } }
+    mail.draw_marks(pen, game.notes.marks(resident.person), figures.overhead(resident) - lift)
+  }
+
   stars.draw(pen, game.stickers, @seconds)
   if game.status == :loose {
     ball.draw_forecast(pen, forecast.dots(game.marble, game.level, game.ticks))
   }
 
   @effects.draw(pen, game)
-  ball.draw(pen, game.marble, @marble_angle)
+  ball.draw(pen, game.marble, @marble_angle, game.notes.carried().size)
 }

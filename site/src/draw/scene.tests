@@ -43,6 +43,15 @@ fn Viewing.play_until(edit self, is_done: fn(Game) -> Bool) {
   while not is_done(@game) { @pass_frame() }
 }
 
+fn Viewing.follow_until(edit self, route: Str, is_done: fn(Game) -> Bool) {
+  while not is_done(@game) {
+    turn = routes.next_turn(route, @game)
+    @tab.key_down(routes.key_for(turn))
+    @pass_frame(turn: turn)
+    @tab.key_up(routes.key_for(turn))
+  }
+}
+
 fn Viewing.pixel_at(self, place: Point) -> TestColor {
   pixel = place - @scene.camera.center + Point { x: 320, y: 330 }
   @tab.color_at(css("canvas"), pixel.x, pixel.y)
@@ -134,4 +143,36 @@ test "Juno's hand stays on the marble as she lifts it, carries it and turns" {
 
   // It was seen at her feet, and then at arm's length on each side of her.
   expect sides.keys() == [0, -1, 1]
+}
+
+// This looks for the lower half of an envelope on each side of it.
+fn Viewing.notes_on_marble(self) -> Int {
+  center = point(@game.marble.position)
+  [-33.0, 33.0].count(x => @color_at(center + Point { x, y: 3 }) == mail.manila)
+}
+
+test "senders and addressees are marked, and notes show beside the marble and are read out" {
+  set_time_limit(5m)
+  var viewing = Viewing([])
+  viewing.follow_until(routes.overloaded, game => game.room() == Room { level: 1, part: :back })
+  expect viewing.color_on(:bruno, 0, 204) == mail.manila and viewing.notes_on_marble() == 0
+
+  viewing.follow_until(routes.overloaded, game => game.notes.carried() == [:bruno])
+  expect [204, 242].all(up => viewing.color_on(:bruno, 0, up) != mail.manila)
+  expect viewing.color_on(:dev, 0, 212) == mail.green
+  expect viewing.notes_on_marble() == 1 and viewing.shows_marble()
+
+  // This end of the bubble is beyond the reach of his shorter "Ba-dum!".
+  viewing.follow_until(routes.overloaded, game => game.notes.delivered_count() == 1)
+  expect viewing.color_on(:dev, 95, 223) == pen.paper
+  expect [212, 250].all(up => viewing.color_on(:dev, 0, up) != mail.green)
+  expect viewing.notes_on_marble() == 2 and viewing.shows_marble()
+
+  // Her envelope rises clear of what she says.
+  viewing.follow_until(
+    routes.overloaded,
+    game => game.residents[Int(Person.amara)].ticks_since_touch < 24,
+  )
+  expect viewing.color_on(:amara, 0, 242) == mail.manila
+  expect viewing.color_on(:amara, 72, 223) == pen.paper
 }

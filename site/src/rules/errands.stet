@@ -23,6 +23,9 @@ pub type Place = unwritten | waiting | carried | delivered(at: Vector)
 // A note is `kept` by its sender when the marble is full.
 pub type News = collected(Errand) | delivered(Errand) | lost(Errand) | kept(Errand)
 
+// What's shown over someone whose own note is waiting, or who has one coming on the marble.
+pub type Mark = sender | addressee
+
 pub type Notes { places: List<Place> }
   // Each errand has exactly one place, and the marble never has more than two notes.
   claim @places.size == Errand.all.size
@@ -46,6 +49,14 @@ pub fn Notes.place(self, errand: Errand) -> Place { @places[Int(errand)] }
 pub fn Notes.carried(self) -> List<Errand> { Errand.all.filter(it => @place(it) == :carried) }
 
 pub fn Notes.delivered_count(self) -> Size { @places.count(it => it is :delivered(_)) }
+
+// Rosa can have both at once.
+pub fn Notes.marks(self, person: Person) -> List<Mark> {
+  var marks = List<Mark>()
+  if Errand.all.any(it => it.from == person and @place(it) == :waiting) { marks.push(:sender) }
+  if Errand.all.any(it => it.to == person and @place(it) == :carried) { marks.push(:addressee) }
+  marks
+}
 
 // The marble has bounced off the thing that `person` holds, or Milo has caught it.
 pub fn Notes.meet(edit self, person: Person, at: Vector) -> List<News> {

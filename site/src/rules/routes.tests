@@ -3,7 +3,6 @@
 import ./game { Event, Game }
 import ./marble { Turn }
 import ./people { Person }
-import ./plan { Room }
 
 // The chef, Dev, the chef, Mrs. Pereira, Mr. Lund, Coach Amara, Ms. Tanaka, Dr. Okafor, Rosa, Milo.
 pub const all_six = """
