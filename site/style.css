@@ -122,7 +122,7 @@ canvas { display: block; width: 100%; height: 100% }
 .map .visited { stroke: var(--ink); stroke-width: 8 }
 .map .unvisited { stroke: #33243a40; stroke-width: 7; stroke-dasharray: 16 20 }
 .map .star { fill: #ffd23f; stroke: var(--ink); stroke-width: 3; stroke-linejoin: round }
-.map .sender, .map .addressee { stroke: var(--ink); stroke-width: 3; stroke-linejoin: round }
+.map .sender, .map .addressee, .map .delivery { stroke: var(--ink); stroke-width: 3; stroke-linejoin: round }
 .map .marble { fill: #e8384f; stroke: var(--ink); stroke-width: 9 }
 .map text { text-anchor: middle; dominant-baseline: central; font-size: 50px; font-weight: 700 }
 .map .room-name { font-family: var(--font-heading); font-style: italic; fill: var(--ink); stroke: #fff8e8cc; stroke-width: 10; paint-order: stroke }
@@ -149,6 +149,13 @@ canvas { display: block; width: 100%; height: 100% }
 .tricks { display: flex; flex-wrap: wrap; gap: .35rem; margin: .8rem 0 0; padding: 0; list-style: none }
 .tricks li { margin: 0; padding: .1rem .7rem; border: 2px dashed #33243a44; border-radius: 1rem; color: #6b5870 }
 .tricks .done { border: 2px solid var(--ink); background: #ffd23f; color: var(--ink); font-weight: 700 }
+.errand-list { grid-column: 1 / -1; padding-top: .6rem; border-top: 2px dashed #33243a33 }
+.errand-list h3 { margin: 0; font: inherit; color: #6b5870 }
+.errand-list h3 b { font-size: 1.1rem; color: var(--ink) }
+.errand-list ul { columns: 18rem; margin: 0; padding: 0; list-style: none }
+.errand-list li { margin: 0; break-inside: avoid }
+.errand-list li b { white-space: nowrap }
+.errand-list .done b { color: #14753e }
 .figures { grid-column: 1 / -1; display: flex; flex-wrap: wrap; gap: .6rem 2.2rem; margin: 0; padding-top: .8rem; border-top: 2px dashed #33243a33 }
 .figures div { display: block }
 .figures .records { margin-left: auto }

@@ -13,7 +13,7 @@ pub fn started() -> BrowserTab {
   tab
 }
 
-fn start(tab: BrowserTab) {
+pub fn start(tab: BrowserTab) {
   tab.resize(390, 700)
   tab.set_frame_rate(10)
   wait(300ms)
@@ -245,8 +245,8 @@ test "Milo gets the marble with a map of just the places that it went, in order"
   expect tab.texts(css(".itinerary li")) == ["5A Juno"]
 }
 
-// Every word on the open sheet but its header, and where the line, rooms, numbers and stars are.
-fn sheet(tab: BrowserTab) -> List<Text> {
+// Every word on the open sheet but its header, and where the line, rooms and each mark are.
+pub fn sheet(tab: BrowserTab) -> List<Text> {
   var shown = tab.texts(css(".report"))
   for (part, attribute) in [
     (".trail", "points"),
@@ -255,6 +255,7 @@ fn sheet(tab: BrowserTab) -> List<Text> {
     ("rect", "fill"),
     (".order", "transform"),
     (".star", "transform"),
+    (".delivery", "transform"),
   ] {
     for index in 1..=tab.count(css(".report {part}")) {
       shown.push(tab.attribute(css(".report :nth-child({index} of {part})"), attribute) else "")
@@ -264,7 +265,7 @@ fn sheet(tab: BrowserTab) -> List<Text> {
   shown
 }
 
-fn last_map(tab: BrowserTab) -> List<Text> {
+pub fn last_map(tab: BrowserTab) -> List<Text> {
   tab.click("Milo's last map")
   shown = sheet(tab)
   tab.press("escape")
@@ -313,6 +314,10 @@ test "a map from an earlier visit is shown in full, and closes to the welcome" {
   expect tab.texts(css(".tricks .done")) == ["✓ Wall climb"]
   expect tab.texts(css(".figures dd"))
     == ["1:05", "3 of 20", "1 of 12", "Dev ×2, Otto", "0:10 · 11 stickers"]
+
+  // It's from before there were errands.
+  expect tab.count(css(".delivery")) == 0
+  expect not tab.texts(css("dialog"))[0].lower_ascii().contains("errand")
   tab.click("Close")
   expect tab.texts(css("button")) == ["Send the marble", "Milo's last map"]
 }
@@ -358,6 +363,7 @@ test "a map that can't be read has no button, and spoils neither the game nor it
       kept_map.replace("[0, 3, 1]", "[0, 3, 10]"),
       kept_map.replace("[0, 3, 1]", "[0, 3, 3]"),
       kept_map.replace(`"over_the_bed"`, `"over_the_bed", "over_the_bed"`),
+      kept_map.replace(`"ticks"`, `"notes": {"places": ["waiting"]}, "ticks"`),
     )
   )
   expect tab.texts(css("button")) == ["Send the marble"]

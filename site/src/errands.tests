@@ -48,6 +48,21 @@ fn Run.marked(self, mark: Str) -> List<Text> {
 
 const later_senders: List<Text> = ["Mrs. Pereira", "Coach Amara", "Ms. Tanaka", "Rosa"]
 
+fn Run.to_milo(edit self) {
+  @until(game => game.status == :delivered)
+  wait(2s)
+}
+
+// The open sheet's count, and then how each errand stands.
+fn errands_on_sheet(tab: BrowserTab) -> List<Text> { tab.texts(css(".errand-list b")) }
+
+// Where each envelope is on the open sheet's map.
+fn envelopes(tab: BrowserTab) -> List<Text> {
+  List.filled_by(tab.count(css(".delivery")), index => {
+    tab.attribute(css(".report :nth-child({index + 1} of .delivery)"), "transform") else ""
+  })
+}
+
 // This is only what a screen reader announces.
 fn Run.news(self) -> Text { @tab.texts(css(".news[role=status]")).join("") }
 
@@ -91,6 +106,17 @@ test "an empty marble collects nothing from Dev or Mr. Lund" {
     run.until_met(person)
     expect run.panel() == ["0 of 6"] and run.news() == ""
   }
+
+  run.tab.click("Pause")
+  expect run.tab.texts(css(".errand-list li")) == [
+    "Chef Bruno to Dev: waiting",
+    "Dev to Chef Bruno: not written yet",
+    "Mrs. Pereira to Mr. Lund: waiting",
+    "Coach Amara to Dr. Okafor: waiting",
+    "Ms. Tanaka to Rosa: waiting",
+    "Rosa to Milo: waiting",
+  ]
+  expect envelopes(run.tab) == []
 }
 
 test "the reply takes the place of the chef's note, and Coach Amara finds the marble full" {
@@ -101,6 +127,13 @@ test "the reply takes the place of the chef's note, and Coach Amara finds the ma
   run.until_met(:amara)
   expect run.panel() == ["1 of 6", "4B Chef Bruno Climb the light well", "3A Mr. Lund"]
   expect run.news() == "Coach Amara keeps a note for later: “The marble is full!”"
+
+  run.tab.click("Pause")
+  expect errands_on_sheet(run.tab)
+    == ["1 of 6", "delivered", "on the marble", "on the marble", "waiting", "waiting", "waiting"]
+
+  // That's just over Dev's drum.
+  expect envelopes(run.tab) == ["translate(513 342) scale(2.6)"]
 }
 
 test "the page says which note a rescue lost, for seven seconds" {
@@ -122,4 +155,23 @@ test "the page says which note a rescue lost, for seven seconds" {
     ].join(" ")
   wait(1s)
   expect run.news() == ""
+}
+
+test "Milo's sheet has only Rosa's note delivered, in his den, and so has his last map" {
+  set_time_limit(5m)
+  var run = Run(routes.one_for_milo)
+  run.until_met(:rosa)
+  expect run.panel() == ["0 of 6", "1B Dr. Okafor", "B Milo"]
+  run.to_milo()
+  expect run.news() == "Milo reads Rosa's note: “Empty your pockets, Milo!”"
+  expect errands_on_sheet(run.tab) == [
+    "1 of 6", "not delivered", "not delivered", "not delivered", "not delivered", "not delivered",
+    "delivered",
+  ]
+
+  // His den is from 760 to 1180 across, and from 1070 to 1350 down.
+  expect envelopes(run.tab) == ["translate(879 1289) scale(2.6)"]
+  delivered = app.sheet(run.tab)
+  run.tab.reload()
+  expect app.last_map(run.tab) == delivered
 }

@@ -3,7 +3,7 @@ import ./draw/mail
 import ./draw/pen { Point, point }
 import ./draw/rooms
 import ./draw/stars
-import ./rules/errands { Notes }
+import ./rules/errands { Errand, Notes }
 import ./rules/homes
 import ./rules/journal { Journal }
 import ./rules/plan { Room }
@@ -64,7 +64,7 @@ view Envelope() {
   <path d="M-19 -13h38v26h-38z M-19 -13L0 2L19 -13" fill={mail.manila}/>
 }
 
-pub view RouteMap(journal: Journal, line: [Vector], stickers: [Sticker]) {
+pub view RouteMap(journal: Journal, line: [Vector], stickers: [Sticker], notes: Notes?) {
   live route = line.map(point).map(it => "{it.x.to_fixed(0)},{it.y.to_fixed(0)}").join(" ")
 
   <Outline journal={journal} label="A map of every room that the marble visited">
@@ -90,6 +90,13 @@ pub view RouteMap(journal: Journal, line: [Vector], stickers: [Sticker]) {
         <circle r="46"/>
         <text>{index + 1}</text>
       </g>
+    }
+    for errand in Errand.all {
+      if notes?.place(errand) is some(:delivered(at)) {
+        <g class="delivery" transform="translate({point(at).x.to_fixed(0)} {point(at).y.to_fixed(0)}) scale(2.6)">
+          <Envelope/>
+        </g>
+      }
     }
     if line.last() is some(last) {
       <circle class="marble" cx={point(last).x} cy={point(last).y} r="24"/>

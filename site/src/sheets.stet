@@ -4,6 +4,7 @@ import widgets/dialog
 import ./controls
 import ./play
 import ./route_map { Itinerary, RouteMap }
+import ./rules/errands { Errand, Notes }
 import ./rules/homes { homes }
 import ./rules/stickers { Sticker }
 import ./rules/tricks { Trick }
@@ -23,7 +24,7 @@ pub view Paused() {
       <button on.click={play.start()}>"Start over"</button>
       <button class="primary" autofocus on.click={play.resume()}>"Keep going"</button>
     </header>
-    <Report map={play.trip.map()}/>
+    <Report map={play.trip.map()} is_trip_over={false}/>
   </dialog.Dialog>
 }
 
@@ -33,7 +34,7 @@ pub view Delivered() {
       <h2>"For Milo, with love from Juno"</h2>
       <button class="primary" autofocus on.click={play.start()}>"Send another"</button>
     </header>
-    <Report map={play.trip.map()}/>
+    <Report map={play.trip.map()} is_trip_over={true}/>
   </dialog.AlertDialog>
 }
 
@@ -43,21 +44,22 @@ pub view LastMap(map: TripMap, on.close) {
       <h2>"For Milo, with love from Juno"</h2>
       <button class="primary" autofocus on.click={on.close()}>"Close"</button>
     </header>
-    <Report map={map}/>
+    <Report map={map} is_trip_over={true}/>
   </dialog.Dialog>
 }
 
-view Report(map: TripMap) {
+view Report(map: TripMap, is_trip_over: Bool) {
   live rooms = map.journal.rooms.count(room => room.is_in_apartment())
 
   <div class="report">
     <Zoomable label="Map">
-      <RouteMap journal={map.journal} line={map.line} stickers={map.stickers}/>
+      <RouteMap journal={map.journal} line={map.line} stickers={map.stickers} notes={map.notes}/>
     </Zoomable>
     <div>
       <Itinerary journal={map.journal}/>
       <Tricks done={map.tricks}/>
     </div>
+    if map.notes is some(notes) { <Errands notes={notes} is_trip_over={is_trip_over}/> }
     <dl class="figures">
       <div><dt>"Time"</dt><dd>{words.clock(map.ticks)}</dd></div>
       <div><dt>"Rooms"</dt><dd>"{@rooms} of {2 * homes.size}"</dd></div>
@@ -71,6 +73,20 @@ view Report(map: TripMap) {
       }
     </dl>
   </div>
+}
+
+view Errands(notes: Notes, is_trip_over: Bool) {
+  <section class="errand-list">
+    <h3>"Errands " <b>"{notes.delivered_count()} of {Errand.all.size}"</b></h3>
+    <ul>
+      for errand in Errand.all {
+        place = notes.place(errand)
+        <li class.done={place is :delivered(_)}>
+          "{errand.from.title} to {errand.to.title}: " <b>{words.progress(place, is_trip_over)}</b>
+        </li>
+      }
+    </ul>
+  </section>
 }
 
 view Tricks(done: [Trick]) {

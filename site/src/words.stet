@@ -1,5 +1,5 @@
 // The page's wording.
-import ./rules/errands { Errand, News }
+import ./rules/errands { Errand, News, Place }
 import ./rules/people { Person }
 import ./rules/units { ticks_per_second }
 
@@ -45,6 +45,14 @@ pub fn news(item: News) -> Text {
     :lost(errand) => "{errand.from.title}'s note was lost, and has gone back."
     :kept(errand) => "{errand.from.title} keeps a note for later: “{marble_is_full}”"
   }
+}
+
+pub table progress(place: Place, is_trip_over: Bool) -> Str {
+  :delivered(_) | _ => "delivered"
+  _ | true => "not delivered"
+  :unwritten | false => "not written yet"
+  :waiting | false => "waiting"
+  :carried | false => "on the marble"
 }
 
 pub const had_enough = "Phew! I've had enough."

@@ -1,10 +1,11 @@
 // The notes that the neighbors send each other by marble.
+import json { Json }
 import ./people { Person }
 import ./vector { Vector }
 
 const most_carried = 2
 
-// An errand is named for its sender.
+// An errand is named for its sender. A kept map has their places in this order.
 pub table Errand | from: Person | to: Person {
   bruno          | :bruno       | :dev
   dev            | :dev         | :bruno
@@ -35,6 +36,8 @@ pub type Notes { places: List<Place> }
     (@places[Int(errand)] == :unwritten)
       == (errand == :dev and @places[Int(Errand.bruno)] is not :delivered(_))
   }
+
+pub Notes is Json
 
 pub fn Notes.new() -> Notes {
   claim every errand: Errand { result.place(errand) is :unwritten | :waiting }

@@ -128,6 +128,7 @@ pub fn Game.map(self) -> TripMap {
     tricks: @tricks,
     ticks: @ticks,
     rescuers: @rescuers,
+    notes: @notes,
   }
 }
 

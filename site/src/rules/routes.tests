@@ -27,6 +27,21 @@ pub const stopped_at_devs = """
   <>.>><<>>>><<<>>>><<<>>>.<.>><<><>><<<<<<<<<<<<><<>>>>>>>>.>><>><<<>><<.>><><<<<<
   """
 
+// Coach Amara, Rosa and Milo.
+pub const one_for_milo = """
+  <>.>><<>>>><<<<<<<<<<<<<<<<>>>>.<<<<<<<>>.<<<<<<<<<.>>><.>.<<.>.>><<<<>>><<<>>><<.>>..>><.
+  ><<<<.<.>..><>><.>>.<<>>>.<<<<<
+  """
+
+// Mrs. Pereira, Mr. Lund, Rosa and Milo, with no stickers.
+pub const two_in_80_seconds = """
+  <>.>><<>>>><<<<<<<<<<<<<<<<>>.<<<<<<<<<>>>.<<<><<.>.>.<.>>><<.>>><<<.<.><<<<<<<<<<<.<<>><.
+  ><<<<<<<<><<><<>>>.<<<<<<>>.><<<<<<>.><<><<><>>>>>.<<<<<<<<<<<<><<><<<<<<.><<<<<>>.><.>.>.
+  ><>.><>>>>.<>>>..><<<>>><<<>>><<<<<<<<>.>>..>><<.><<<<<>>>.>.<>>><<<<<<<<<<<<>>>>.>><<<.<.
+  >>>..>>>.>><<.>.>.>><<<>>..>><<<<<<<<<<>.>.><.>><<<<<<<<><<>..>>>.>><><><<<<.<.><>.>..<>>>
+  <<<<<<<<<<<<<<<<.><><<>.><>>>.<.
+  """
+
 table turn_of(sign: Char) -> Turn? {
   '<'  => :counterclockwise
   '.'  => :neither

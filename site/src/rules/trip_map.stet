@@ -1,11 +1,12 @@
 import json { Json }
+import ./errands { Notes }
 import ./journal { Journal }
 import ./people { Person }
 import ./stickers { Sticker }
 import ./tricks { Trick }
 import ./vector { Vector }
 
-// All that a sheet shows of a trip. No field has a default, so part of a map is never read as one.
+// All that a sheet shows of a trip. Only `notes` has a default, so part of a map is never read as one.
 pub data TripMap {
   journal: Journal,
   line: List<Vector>,
@@ -13,6 +14,8 @@ pub data TripMap {
   tricks: List<Trick>,
   ticks: Size,
   rescuers: List<Person>,
+  // A map from before there were errands has none.
+  notes: Notes? = none,
 } where Set.of(stickers).size == stickers.size
 
 TripMap is Json
