@@ -234,7 +234,7 @@ test "Milo gets the marble with a map of just the places that it went, in order"
 
   // The trip beats the old time of ten minutes, but not the old haul of stickers.
   time = tab.texts(css(".figures dd"))[0]
-  expect tab.texts(css(".records dd")) == ["{time} · 11 stickers"]
+  expect tab.texts(css(".records dd")) == ["{time} · 11 stickers · 0 errands"]
 
   // A delivery in another tab doesn't change what Milo is shown in this one.
   tab.store(:local, "last_map", kept_map)
@@ -288,7 +288,7 @@ test "Milo's last map is the one that he was shown, after Escape and after a rel
   expect tab.stored(:local, "records") == records
 }
 
-const kept_map = """
+pub const kept_map = """
   \{"journal": \{"rooms": [\{"level": 0, "part": "front"}, \{"level": 3, "part": "back"},
   \{"level": 1, "part": "well"}, \{"level": 1, "part": "back"}], "apartments": [0, 3, 1]},
   "line": [\{"x": -48000, "y": 0}, \{"x": 4800, "y": 96000}], "stickers": ["over_the_bed"],

@@ -1,5 +1,5 @@
 // The errands, as the page tells of them.
-import test_tabs { BrowserTab, css, role, wait }
+import test_tabs { BrowserTab, css, open_blank_tab, wait }
 import ./app
 import ./rules/errands { Errand }
 import ./rules/game { Game }
@@ -50,6 +50,7 @@ const later_senders: List<Text> = ["Mrs. Pereira", "Coach Amara", "Ms. Tanaka", 
 
 fn Run.to_milo(edit self) {
   @until(game => game.status == :delivered)
+  if @held != :neither { @tab.key_up(routes.key_for(@held)) }
   wait(2s)
 }
 
@@ -174,4 +175,41 @@ test "Milo's sheet has only Rosa's note delivered, in his den, and so has his la
   delivered = app.sheet(run.tab)
   run.tab.reload()
   expect app.last_map(run.tab) == delivered
+}
+
+test "all six errands make a record, which a later trip with one doesn't lower" {
+  set_time_limit(10m)
+  var run = Run(routes.all_six)
+  run.until_met(:okafor)
+  expect run.marked("sender") == ["Rosa"] and run.marked("addressee") == ["Rosa"]
+  run.to_milo()
+  expect errands_on_sheet(run.tab) == ["6 of 6"] + List<Text>.filled(6, "delivered")
+  expect Set.of(envelopes(run.tab)).size == 6
+  expect run.tab.texts(css(".records dd"))[0].ends_with(" · 6 errands")
+
+  run.tab.click("Send another")
+  wait(1600ms)
+  run = Run { tab: run.tab, route: routes.one_for_milo, twin: routes.thrown() }
+  run.to_milo()
+  expect errands_on_sheet(run.tab)[0] == "1 of 6"
+  expect run.tab.texts(css(".records dd"))[0].ends_with(" · 6 errands")
+}
+
+test "records from before there were errands are kept, and gain them when a trip reaches Milo" {
+  set_time_limit(10m)
+  tab = open_blank_tab()
+  tab.store(:local, "records", `{"fewest_ticks":12000,"most_stickers":1}`)
+  tab.store(:local, "last_map", app.kept_map)
+  tab.visit("/")
+  tab.click("Milo's last map")
+  expect tab.texts(css(".figures dd"))
+    == ["1:05", "3 of 20", "1 of 12", "Dev ×2, Otto", "0:50 · 1 sticker"]
+  tab.click("Close")
+
+  app.start(tab)
+  var run = Run { tab, route: routes.two_in_80_seconds, twin: routes.thrown() }
+  run.to_milo()
+  figures = tab.texts(css(".figures dd"))
+  expect figures[0] == "1:20" and figures[2] == "0 of 12" and errands_on_sheet(tab)[0] == "2 of 6"
+  expect figures[4] == "0:50 · 1 sticker · 2 errands"
 }

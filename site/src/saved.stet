@@ -15,8 +15,9 @@ pub fn toggle_sound() {
 
 pub fn toggle_slow_motion() { @stored_settings.change(it => it.is_slow = not it.is_slow) }
 
-// The two records may come from different trips.
-pub data Records { fewest_ticks: Size? = none, most_stickers: Size = 0 }
+// The records may come from different trips. Those from before there were errands have none for
+// them.
+pub data Records { fewest_ticks: Size? = none, most_stickers: Size = 0, most_errands: Size? = none }
 Records is Json
 
 live stored_records = storage.slot("records", Records {})
@@ -27,20 +28,29 @@ live stored_map = storage.slot<TripMap?>("last_map", none)
 pub live last_map = @stored_map.value
 
 pub fn record_delivery(map: TripMap) {
-  @stored_records.change(it => it.include(map.ticks, map.stickers.size))
+  @stored_records.change(
+    it => it.include(map.ticks, map.stickers.size, map.notes?.delivered_count())
+  )
   @stored_map.set(copy map)
 }
 
-fn Records.include(edit self, ticks: Size, stickers: Size) {
+fn Records.include(edit self, ticks: Size, stickers: Size, errands: Size?) {
   @fewest_ticks = min(ticks, @fewest_ticks else ticks)
   @most_stickers = max(stickers, @most_stickers)
+  if errands is some(count) { @most_errands = max(count, @most_errands else count) }
 }
 
 test "each record keeps the best of any trip" {
   var best = Records {}
-  for (ticks, stickers) in [(900, 2), (500, 1), (700, 6), (800, 3)] {
-    best.include(ticks, stickers)
+  for (ticks, stickers, errands) in [(900, 2, 4), (500, 1, 0), (700, 6, 1), (800, 3, 2)] {
+    best.include(ticks, stickers, errands)
   }
 
-  expect best == Records { fewest_ticks: 500, most_stickers: 6 }
+  expect best == Records { fewest_ticks: 500, most_stickers: 6, most_errands: 4 }
+}
+
+test "a trip with no errands still sets their first record" {
+  var best = Records { fewest_ticks: 500, most_stickers: 6 }
+  best.include(900, 0, 0)
+  expect best == Records { fewest_ticks: 500, most_stickers: 6, most_errands: 0 }
 }

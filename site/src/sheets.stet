@@ -68,7 +68,10 @@ view Report(map: TripMap, is_trip_over: Bool) {
       if saved.records.fewest_ticks is some(ticks) {
         <div class="records">
           <dt>"Your records"</dt>
-          <dd>"{words.clock(ticks)} · {saved.records.most_stickers.with_noun("sticker")}"</dd>
+          <dd>
+            "{words.clock(ticks)} · {saved.records.most_stickers.with_noun("sticker")}"
+            if saved.records.most_errands is some(count) { " · {count.with_noun("errand")}" }
+          </dd>
         </div>
       }
     </dl>
