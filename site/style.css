@@ -59,7 +59,7 @@ canvas { display: block; width: 100%; height: 100% }
 .errands p { display: flex; align-items: center; gap: .3rem; margin: 0 }
 .errands ul { margin: 0; padding: 0; list-style: none }
 .errands li { margin: 0 }
-.errands small { display: block; color: inherit; font-weight: 400 }
+.errands small { display: block; color: inherit; font-size: .92em; font-weight: 400 }
 .progress { position: absolute; top: 12px; right: 12px; width: clamp(176px, 16vw, 230px); padding: 6px }
 .toolbar button { width: 34px; min-width: 0; padding: 0 }
 .toolbar { display: flex; gap: 2px; align-items: center }
@@ -137,6 +137,8 @@ canvas { display: block; width: 100%; height: 100% }
   background: var(--paper);
   color: var(--ink);
 }
+/* A smaller map leaves room for the errands. */
+.letter:has(.errand-list) { width: min(68rem, 96vw, max(118dvh, 44rem)) }
 .letter header { display: flex; flex-wrap: wrap; align-items: center; gap: .6rem }
 .letter h2 { flex: 1 1 15rem; margin: 0; font-family: var(--font-heading); font-size: 1.9rem; font-style: italic; color: #d42a45 }
 .report { display: grid; grid-template-columns: minmax(0, 1fr) 12.5rem; gap: 1rem; align-items: start }
@@ -152,7 +154,7 @@ canvas { display: block; width: 100%; height: 100% }
 .errand-list { grid-column: 1 / -1; padding-top: .6rem; border-top: 2px dashed #33243a33 }
 .errand-list h3 { margin: 0; font: inherit; color: #6b5870 }
 .errand-list h3 b { font-size: 1.1rem; color: var(--ink) }
-.errand-list ul { columns: 18rem; margin: 0; padding: 0; list-style: none }
+.errand-list ul { columns: 17.5rem; margin: 0; padding: 0; font-size: .8rem; list-style: none }
 .errand-list li { margin: 0; break-inside: avoid }
 .errand-list li b { white-space: nowrap }
 .errand-list .done b { color: #14753e }
@@ -168,24 +170,40 @@ canvas { display: block; width: 100%; height: 100% }
   .wind small { display: none }
 }
 
+/* On a phone, the panels keep out of the space that draw/camera.stet keeps the marble in. */
 @media (max-width: 640px), (max-height: 560px) {
   .welcome { padding: 1rem; gap: .6rem; font-size: .9rem }
   .welcome h1 { font-size: 2rem }
   .welcome h1 small { display: inline }
+  .top-left { gap: 5px }
   .whereabouts { gap: .35rem; padding: .3rem .5rem; font-size: .85rem }
+  .way-on, .stickers, .errands { padding: .1rem .4rem; font-size: .75rem; line-height: 1.4 }
+  .notices span { padding: .25rem .6rem; font-size: .75rem; line-height: 1.3 }
   .progress { width: 160px }
   .toolbar button { width: 32px }
   .letter h2 { font-size: 1.4rem }
 }
 
 @media (max-width: 640px) {
-  .welcome { inset: auto 12px 12px; translate: none; width: auto }
+  .welcome { inset: auto 12px 12px; translate: none; width: auto; font-size: .8rem; line-height: 1.35 }
+  .welcome button { padding-inline: .4rem; font-size: .9rem }
   .report { grid-template-columns: minmax(0, 1fr) }
   .itinerary { columns: 2; column-gap: 2rem; font-size: .8rem }
 }
 
+@media (max-width: 350px) {
+  .whereabouts { padding-inline: .3rem; font-size: .75rem }
+}
+
+@media (max-height: 560px) and (orientation: landscape) {
+  .top-left { grid-template-columns: auto 1fr }
+  .whereabouts, .errands { grid-column: span 2 }
+  .notices { inset: auto 116px 38px }
+  .spin-controls { align-items: end; justify-content: space-between }
+}
+
 @media (max-height: 460px) {
-  .welcome { font-size: .78rem; line-height: 1.3 }
-  .welcome button { padding-inline: .4rem; font-size: .85rem }
-  .spin-controls { justify-content: space-between }
+  .welcome { min-width: min(22rem, 90vw); padding: .7rem 1rem; gap: .4rem; font-size: .78rem; line-height: 1.3 }
+  .welcome ul { gap: .15rem }
+  .welcome button { min-height: 2.5rem; padding-inline: .4rem; font-size: .85rem }
 }

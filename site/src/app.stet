@@ -63,6 +63,7 @@ view Welcome() {
       <li>"The next bounce turns that spin into direction. The dots show where."</li>
       <li>"Spin toward a wall to kick up it."</li>
       <li>"Hurry down, or call on the neighbors and bring him their star stickers."</li>
+      <li>"For errands, bounce off what a neighbor holds to collect or deliver a note."</li>
     </ul>
     <div class="choices">
       <button class="primary" autofocus on.click={play.start()}>"Send the marble"</button>

@@ -555,11 +555,14 @@ test "random clicks and keys break nothing" {
 }
 
 test "on a phone, the panels keep apart and the whole welcome shows" {
-  (width, height) = each((360, 700), (800, 370))
+  (width, height) = each((320, 568), (360, 700), (568, 320), (667, 375), (800, 370))
   tab = if each(false, true) { opened_with(kept_map) } else { open_tab("/") }
   tab.resize(width, height)
-  expect tab.bounding_box(css("h1")).y >= 0.0
+  welcome = tab.bounding_box(css(".welcome"))
+  expect tab.bounding_box(css("h1")).y >= welcome.y >= 0.0
+  expect tab.bounding_boxes(css("button")).all(it => it.y + it.height <= welcome.y + welcome.height)
   expect tab.bounding_boxes(css("button")).all(it => it.y + it.height <= F64(height))
+  expect tab.has_text(css(".welcome"), "collect or deliver a note")
   tab.click("Send the marble")
   expect not tab.bounding_box(css(".whereabouts")).overlaps(tab.bounding_box(css(".progress")))
 }

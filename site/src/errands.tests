@@ -1,6 +1,7 @@
 // The errands, as the page tells of them.
-import test_tabs { BrowserTab, css, open_blank_tab, wait }
+import test_tabs { BoundingBox, BrowserTab, css, open_blank_tab, wait }
 import ./app
+import ./draw/camera { Camera }
 import ./rules/errands { Errand }
 import ./rules/game { Game }
 import ./rules/marble { Turn }
@@ -212,4 +213,42 @@ test "records from before there were errands are kept, and gain them when a trip
   figures = tab.texts(css(".figures dd"))
   expect figures[0] == "1:20" and figures[2] == "0 of 12" and errands_on_sheet(tab)[0] == "2 of 6"
   expect figures[4] == "0:50 · 1 sticker · 2 errands"
+}
+
+// Every panel has to be inside the window, apart from the others, and out of the marble's space.
+fn check_phones(tab: BrowserTab) {
+  for (width, height) in [(320, 568), (360, 640), (390, 700), (568, 320), (667, 375), (800, 370)] {
+    tab.resize(width, height)
+    wait(100ms)
+    (from, to) =
+      Camera { width: F64(width), height: F64(height) }.open_space() else panic("it's no phone")
+    open = BoundingBox { x: from.x, y: from.y, width: to.x - from.x, height: to.y - from.y }
+    panels = tab.bounding_boxes(css(".panel, .notices span, .spin-controls > *"))
+    for index, panel in panels {
+      expect panel.x >= 0.0 and panel.x + panel.width <= F64(width)
+      expect panel.y >= 0.0 and panel.y + panel.height <= F64(height)
+      expect not panel.overlaps(open) and not panels[..index].any(other => other.overlaps(panel))
+    }
+
+    expect not tab.overflows_horizontally(css(".panel, .notices"))
+  }
+}
+
+test "on a phone, the fullest panels and the longest notices keep apart, and off the marble" {
+  set_time_limit(5m)
+  tab = open_blank_tab()
+  tab.add_touch_screen()
+  tab.visit("/")
+  app.start(tab)
+  is_rescued = each(true, false)
+  route = if is_rescued { routes.stopped_at_devs } else { routes.overloaded }
+  var run = Run { tab, route, twin: routes.thrown() }
+  run.until(game => game.notes.delivered_count() == 1)
+  check_phones(tab)
+  expect run.news() != "" and run.panel().size == if is_rescued { 2 } else { 3 }
+  expect tab.has_text(css(".notice"), "shortest walk") == is_rescued
+
+  tab.resize(320, 568)
+  tab.click("Pause")
+  expect not tab.overflows_horizontally(css("dialog"))
 }

@@ -93,7 +93,10 @@ pub view RouteMap(journal: Journal, line: [Vector], stickers: [Sticker], notes: 
     }
     for errand in Errand.all {
       if notes?.place(errand) is some(:delivered(at)) {
-        <g class="delivery" transform="translate({point(at).x.to_fixed(0)} {point(at).y.to_fixed(0)}) scale(2.6)">
+        <g
+          class="delivery"
+          transform="translate({point(at).x.to_fixed(0)} {point(at).y.to_fixed(0)}) scale(2.6)"
+        >
           <Envelope/>
         </g>
       }

@@ -48,11 +48,11 @@ pub fn news(item: News) -> Text {
 }
 
 pub table progress(place: Place, is_trip_over: Bool) -> Str {
-  :delivered(_) | _ => "delivered"
-  _ | true => "not delivered"
-  :unwritten | false => "not written yet"
-  :waiting | false => "waiting"
-  :carried | false => "on the marble"
+  :delivered(_) | _     => "delivered"
+  _             | true  => "not delivered"
+  :unwritten    | false => "not written yet"
+  :waiting      | false => "waiting"
+  :carried      | false => "on the marble"
 }
 
 pub const had_enough = "Phew! I've had enough."

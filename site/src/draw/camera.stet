@@ -29,10 +29,33 @@ pub fn Camera.show_all(edit self) {
   @center = Point { y: 480 } + @card() / (2.0 * @far_zoom())
 }
 
-pub fn Camera.follow(edit self, target: Point, seconds: F64) {
+// The camera mostly keeps to the ground under the marble, so that it doesn't bob with each bounce.
+pub fn Camera.follow(edit self, marble: Point, ground: F64, seconds: F64) {
   @closeness += (1.0 - @closeness) * (1.0 - (-3.0 * seconds).exp())
+  focus = Point { x: marble.x, y: 0.15 * marble.y + 0.85 * (ground - 70.0) }
+  target = @uncovering(Point { x: marble.x, y: ground }, focus)
   @center.x += (target.x - @center.x) * (1.0 - (-5.0 * seconds).exp())
   @center.y += (target.y - @center.y) * (1.0 - (-3.0 * seconds).exp())
+  @center = @uncovering(marble, @center)
+}
+
+// The corners of the part of a phone's window that style.css keeps free of panels, in pixels.
+pub fn Camera.open_space(self) -> (Point, Point)? {
+  if @height <= 560.0 and @width > @height {
+    return (Point { x: 190 }, Point { x: @width - 190.0, y: @height - 165.0 })
+  }
+
+  if @width > 640.0 { return none }
+  (Point { y: 190 }, Point { x: @width, y: @height - 245.0 })
+}
+
+// The nearest center to `wanted` from which no panel would hide a marble at `place`.
+fn Camera.uncovering(self, place: Point, wanted: Point) -> Point {
+  (from, to) = @open_space() else return wanted
+  (middle, margin) = (Point { x: @width, y: @height } / 2.0, Point { x: 12, y: 12 })
+  least = place - (to - middle) / @zoom() + margin
+  most = place - (from - middle) / @zoom() - margin
+  Point { x: max(min(wanted.x, most.x), least.x), y: max(min(wanted.y, most.y), least.y) }
 }
 
 pub fn Camera.seen(self) -> Area {

@@ -34,7 +34,7 @@ pub fn Scene.reset(edit self) {
 pub fn Scene.advance(edit self, game: Game, seconds: F64) {
   @seconds += seconds
   @effects.advance(seconds)
-  @camera.follow(focus(game), seconds)
+  @camera.follow(point(game.marble.position), F64(game.marble_spot().y()), seconds)
 
   // At its true rate the swirl would strobe, and could seem to turn the wrong way.
   @marble_angle += F64(game.marble.motion.spin) / F64(top_spin) * 30.0 * seconds
@@ -45,12 +45,6 @@ pub fn Scene.react_to(edit self, event: Event, game: Game) { @effects.react_to(e
 pub fn Scene.resize(edit self, width: Int, height: Int) {
   @camera.width = F64(max(width, 1))
   @camera.height = F64(max(height, 1))
-}
-
-// The camera mostly keeps to the ground under the marble, so that it doesn't bob with each bounce.
-fn focus(game: Game) -> Point {
-  marble = point(game.marble.position)
-  Point { x: marble.x, y: 0.15 * marble.y + 0.85 * F64(game.marble_spot().y() - 70) }
 }
 
 pub fn Scene.draw(self, pen: Pen, game: Game) {

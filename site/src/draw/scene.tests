@@ -15,6 +15,8 @@ type Viewing { tab: BrowserTab, game: Game = Game(), scene: Scene = Scene() }
 fn Viewing.new(moves: [(Turn, Int)]) -> Viewing {
   var viewing = Viewing { tab: open_tab("/") }
   viewing.tab.resize(640, 660)
+  viewing.scene.resize(640, 660)
+  viewing.scene.reset()
   viewing.tab.set_frame_rate(10)
   wait(300ms)
   viewing.tab.click("Send the marble")
@@ -175,4 +177,27 @@ test "senders and addressees are marked, and notes show beside the marble and ar
   )
   expect viewing.color_on(:amara, 0, 242) == mail.manila
   expect viewing.color_on(:amara, 72, 223) == pen.paper
+}
+
+test "on a phone, the marble is in the space between the panels on every frame of a trip" {
+  set_time_limit(2m)
+  (width, height) = each((320, 568), (390, 700), (568, 320), (800, 370))
+  route = each(routes.all_six, routes.stopped_at_devs)
+  var game = Game(), scene = Scene()
+  scene.resize(width, height)
+  scene.reset()
+  (from, to) = scene.camera.open_space() else panic("it's no phone")
+  for _ in 0..60 * 60 {
+    turn = if game.ticks < routes.first_tick { Turn.neither } else { routes.next_turn(route, game) }
+    for _ in 0..4 {
+      game.wind(turn)
+      _ = game.tick()
+    }
+
+    scene.advance(game, 1.0 / 60.0)
+    pixel = (point(game.marble.position) - scene.camera.center) * scene.camera.zoom()
+      + Point { x: F64(width), y: F64(height) } / 2.0
+    radius = 11.0 * scene.camera.zoom()
+    expect from.x + radius < pixel.x < to.x - radius and from.y + radius < pixel.y < to.y - radius
+  }
 }

@@ -49,7 +49,7 @@ table turn_of(sign: Char) -> Turn? {
   else => none
 }
 
-const first_tick = 384
+pub const first_tick = 384
 
 // How to wind for the coming tenth of a second. Past its end, a route leaves the keys alone.
 pub fn next_turn(route: Str, game: Game) -> Turn {

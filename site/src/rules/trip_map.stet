@@ -6,7 +6,8 @@ import ./stickers { Sticker }
 import ./tricks { Trick }
 import ./vector { Vector }
 
-// All that a sheet shows of a trip. Only `notes` has a default, so part of a map is never read as one.
+// All that a sheet shows of a trip. Only `notes` has a default, so part of a map is never read as
+// one.
 pub data TripMap {
   journal: Journal,
   line: List<Vector>,
