@@ -32,12 +32,24 @@ pub type Notes { places: List<Place> }
   claim @places.size == Errand.all.size
   claim Errand.all.count(errand => @places[Int(errand)] == :carried) <= 2
   // Only the reply is ever unwritten, and that's until the chef's note is delivered.
-  claim every errand: Errand {
+  claim every errand in Errand.all {
     (@places[Int(errand)] == :unwritten)
       == (errand == :dev and @places[Int(Errand.bruno)] is not :delivered(_))
   }
+  // A note is only delivered from the marble, and then it stays delivered.
+  claim every pub method { only_delivers_from_the_marble(self, old self) }
 
 pub Notes is Json
+
+spec fn only_delivers_from_the_marble(after: Notes, before: Notes) -> Bool {
+  every errand: Errand {
+    match before.place(errand) {
+      :delivered(_) => after.place(errand) == before.place(errand)
+      :unwritten | :waiting => after.place(errand) is not :delivered(_)
+      :carried => true
+    }
+  }
+}
 
 pub fn Notes.new() -> Notes {
   claim every errand: Errand { result.place(errand) is :unwritten | :waiting }
@@ -61,8 +73,30 @@ pub fn Notes.marks(self, person: Person) -> List<Mark> {
   marks
 }
 
+// Where each note is once `person` has met the marble at `at`, or has started to lift it.
+pub spec fn follows(
+  after: Notes,
+  before: Notes,
+  person: Person,
+  at: Vector,
+  is_lift: Bool,
+) -> Bool {
+  staying_on = Errand.all.count(it => before.place(it) == :carried and it.to != person)
+  every errand: Errand {
+    after.place(errand) == match before.place(errand) {
+      :carried if errand.to == person => :delivered(at)
+      :carried if is_lift and errand.from != person => :waiting
+      :waiting if errand.from == person and (is_lift or staying_on < 2) => :carried
+      :unwritten if person == :dev and before.place(:bruno) == :carried => :carried
+      else => before.place(errand)
+    }
+  }
+}
+
 // The marble has bounced off the thing that `person` holds, or Milo has caught it.
 pub fn Notes.meet(edit self, person: Person, at: Vector) -> List<News> {
+  claim follows(self, old self, person, at, false)
+
   var news = List<News>()
   @deliver_to(person, at, edit news)
   @collect_from(person, edit news)
@@ -71,16 +105,18 @@ pub fn Notes.meet(edit self, person: Person, at: Vector) -> List<News> {
 
 // `rescuer` is starting to lift the marble.
 pub fn Notes.lift(edit self, rescuer: Person, at: Vector) -> List<News> {
-  var news = List<News>()
-  @deliver_to(rescuer, at, edit news)
-  for errand in Errand.all {
-    if @place(errand) != :carried { continue }
-    @places[Int(errand)] = :waiting
+  claim follows(self, old self, rescuer, at, true)
 
-    // The rescuer's own is about to go on again.
-    if errand.from != rescuer { news.push(:lost(errand)) }
+  // The notes that are said to be lost are just those that go from the marble back to their
+  // senders.
+  claim every errand: Errand {
+    result.has(:lost(errand))
+      == ((old self).place(errand) == :carried and @place(errand) == :waiting)
   }
 
+  var news = List<News>()
+  @deliver_to(rescuer, at, edit news)
+  @send_back(rescuer, edit news)
   @collect_from(rescuer, edit news)
   news
 }
@@ -90,6 +126,24 @@ fn Notes.deliver_to(edit self, person: Person, at: Vector, edit news: List<News>
   @places[Int(errand)] = :delivered(at)
   if errand == :bruno { @places[Int(reply)] = :waiting }
   news.push(:delivered(errand))
+}
+
+// The rescuer's own note isn't said to be lost, since it's about to go on again.
+fn Notes.send_back(edit self, rescuer: Person, edit news: List<News>) {
+  claim every errand: Errand {
+    was_carried = (old self).place(errand) == :carried
+    is_lost = was_carried and errand.from != rescuer
+    @place(errand) == (if was_carried { :waiting } else { (old self).place(errand) })
+      and news.has(:lost(errand)) == (is_lost or (old news).has(:lost(errand)))
+  }
+
+  news += Errand.all.filter_map(it => if @place(it) == :carried and it.from != rescuer {
+    News.lost(it)
+  } else {
+    none
+  })
+
+  @places = @places.map(place => if place == :carried { Place.waiting } else { place })
 }
 
 fn Notes.collect_from(edit self, person: Person, edit news: List<News>) {

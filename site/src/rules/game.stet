@@ -1,7 +1,7 @@
 // One trip from the top floor to the basement.
 import ./bounce { Motion }
 import ./building
-import ./errands { News, Notes }
+import ./errands { Errand, News, Notes }
 import ./journal { Journal }
 import ./marble { Impact, Marble, Turn }
 import ./people { Person }
@@ -78,6 +78,7 @@ spec fn is_on(level: Level, position: Vector) -> Bool {
 // A trip begins as a rescue ends, with Juno about to throw.
 pub fn Game.new() -> Game {
   claim result.journal.rooms == [result.room()] and result.journal.apartments == [0]
+  claim result.notes == Notes()
 
   residents = Person.all.map(person => Resident(person))
   juno = Int(Person.juno)
@@ -219,6 +220,31 @@ pub fn Game.tick(edit self) -> List<Event> {
 
   claim if result.has(:answered(:bruno)) { old @residents[chef].flips < 3 }
 
+  // Whatever else happens, no note goes to the wrong person, or is taken back from the right one.
+  claim every errand: Errand {
+    (before, after) = ((old @notes).place(errand), @notes.place(errand))
+    has_marble = result.has(:answered(errand.to))
+      or lifter(self, old self) == errand.to
+      or (errand.to == :milo and @status == :delivered)
+    if before is :delivered(_) { after == before } else { after is not :delivered(_) or has_marble }
+  }
+
+  // Notes move at a meeting and as a lift begins. Short of Milo's catch, nothing else moves one.
+  claim if old @status != :loose or @status != :delivered {
+    if lifter(self, old self) is some(person) {
+      errands.follows(@notes, old @notes, person, old @marble.position, true)
+    } else {
+      follows_meeting(@notes, old @notes, result, old @marble.position)
+    }
+  }
+
+  // Milo's catch delivers Rosa's note.
+  claim if old @status == :loose
+      and @status == :delivered
+      and (old @notes).place(:rosa) == :carried {
+    @notes.place(:rosa) is :delivered(_)
+  }
+
   // The claims above let off a delivery, so there's only one way to make one.
   claim if old @status != :delivered and @status == :delivered { Game.deliver called }
 
@@ -233,7 +259,7 @@ pub fn Game.tick(edit self) -> List<Event> {
   var events = List<Event>()
   last_room = @room()
   @ticks += 1
-  @move_residents()
+  move_residents(edit @residents, @status, @ticks)
   if @status is :helped(help) {
     @go_on_helping(help, edit events)
   } else {
@@ -246,10 +272,65 @@ pub fn Game.tick(edit self) -> List<Event> {
     }
   }
 
+  prove counts_flip(@residents[chef], old @residents[chef], events.has(:answered(:bruno)))
   if @room() != last_room or events.has(:thrown) { @residents[chef].flips = 0 }
   @journal.enter(@room())
   @trail.extend(@marble.position)
   events
+}
+
+// Nothing calls these three. Each takes the same step in two games that differ only in their notes,
+// and is proved to leave all the rest the same.
+pub fn notes_weigh_nothing_when_loose(game: Game, notes: Notes) -> ProofOnly<Bool> {
+  claim result
+
+  if game.status != :loose { return proof_only(true) }
+  var one = copy game, other = Game { ..game, notes }
+  var events = List<Event>(), other_events = List<Event>()
+  one.move_marble(edit events)
+  other.move_marble(edit other_events)
+  proof_only(differs_only_in_notes(one, other))
+}
+
+pub fn notes_weigh_nothing_at_a_stop(game: Game, notes: Notes) -> ProofOnly<Bool> {
+  claim result
+
+  var one = copy game, other = Game { ..game, notes }
+  is_same_call = one.call_for_help() == other.call_for_help()
+  proof_only(is_same_call and differs_only_in_notes(one, other))
+}
+
+pub fn notes_weigh_nothing_in_a_rescue(game: Game, notes: Notes) -> ProofOnly<Bool> {
+  claim result
+
+  :helped(help) = game.status else return proof_only(true)
+  var one = copy game, other = Game { ..game, notes }
+  var events = List<Event>(), other_events = List<Event>()
+  one.go_on_helping(help, edit events)
+  other.go_on_helping(help, edit other_events)
+  proof_only(differs_only_in_notes(one, other))
+}
+
+spec fn differs_only_in_notes(one: Game, other: Game) -> Bool {
+  identical(one, Game { ..other, notes: one.notes })
+}
+
+// The rescuer who got to the marble between these two, and so is starting to lift it.
+spec fn lifter(after: Game, before: Game) -> Person? {
+  :helped(Rescue { rescuer, stage: :fetching(_) }) = before.status else return none
+  if after.status is :helped(Rescue { stage: :lifting(_), .. }) {
+    before.residents[rescuer].person
+  } else {
+    none
+  }
+}
+
+spec fn follows_meeting(after: Notes, before: Notes, events: [Event], at: Vector) -> Bool {
+  if events.first() is some(:answered(person)) {
+    errands.follows(after, before, person, at, false)
+  } else {
+    after == before
+  }
 }
 
 spec fn counts_still_ticks(after: Marble, before: Marble) -> Bool {
@@ -266,13 +347,16 @@ spec fn can_swing_at(residents: [Resident], person: Person, marble: Marble) -> B
   }
 }
 
-fn Game.move_residents(edit self) {
-  claim if @status is :helped(help) { @residents[help.rescuer] == old @residents[help.rescuer] }
-  claim @residents[chef].flips == old @residents[chef].flips
+fn move_residents(edit residents: List<Resident>, status: Status, ticks: Int) {
+  proved require is_everyone(residents)
+  proved require if status is :helped(help) { 0 <= help.rescuer < residents.size }
+  claim is_everyone(residents)
+  claim if status is :helped(help) { residents[help.rescuer] == old residents[help.rescuer] }
+  claim residents[chef].flips == old residents[chef].flips
 
-  busy = if @status is :helped(help) { some(help.rescuer) } else { none }
-  for index in 0..@residents.size {
-    if index != busy { @residents[index].go_about_day(@ticks) }
+  busy = if status is :helped(help) { some(help.rescuer) } else { none }
+  for index in 0..residents.size {
+    if index != busy { residents[index].go_about_day(ticks) }
   }
 }
 
@@ -285,8 +369,9 @@ fn Game.move_marble(edit self, edit events: List<Event>) {
   claim counts_still_ticks(@marble, old @marble)
   claim counts_flip(@residents[chef], old @residents[chef], events.has(:answered(:bruno)))
   claim not events.has(:thrown)
+  claim follows_meeting(@notes, old @notes, events, old @marble.position)
 
-  if @meet_residents() is some(person) {
+  if meet_residents(edit @marble, edit @residents) is some(person) {
     events.push(:answered(person))
     report(@notes.meet(person, @marble.position), edit events)
   }
@@ -307,16 +392,18 @@ fn Game.move_marble(edit self, edit events: List<Event>) {
   }
 }
 
-fn Game.meet_residents(edit self) -> Person? {
-  claim @marble == Marble { ..old @marble, motion: @marble.motion }
-  claim if @marble.motion.energy() > (old @marble.motion).energy() {
-    result is some(person) and can_swing_at(@residents, person, @marble)
+fn meet_residents(edit ball: Marble, edit residents: List<Resident>) -> Person? {
+  proved require is_everyone(residents)
+  claim is_everyone(residents)
+  claim ball == Marble { ..old ball, motion: ball.motion }
+  claim if ball.motion.energy() > (old ball.motion).energy() {
+    result is some(person) and can_swing_at(residents, person, ball)
   }
 
-  claim counts_flip(@residents[chef], old @residents[chef], result == :bruno)
+  claim counts_flip(residents[chef], old residents[chef], result == :bruno)
 
-  for edit resident in @residents {
-    @marble.motion = resident.answer(@marble) else continue
+  for edit resident in residents {
+    ball.motion = resident.answer(ball) else continue
     resident.ticks_since_touch = 0
     if resident.person == :bruno { resident.flips += 1 }
     return resident.person
@@ -335,6 +422,9 @@ fn Game.call_for_help(edit self) -> Event {
 
 fn Game.go_on_helping(edit self, help: Rescue, edit events: List<Event>) {
   proved require @status == :helped(help)
+  claim if @status is :helped(_) {
+    rescue.is_within_5_cm(@marble.position, old @marble.position)
+  }
 
   // If Milo picks the marble up, he keeps it.
   if @residents[help.rescuer].person == :milo and help.stage is :carrying(_) {
@@ -356,6 +446,10 @@ fn Game.go_on_helping(edit self, help: Rescue, edit events: List<Event>) {
 }
 
 fn report(news: [News], edit events: List<Event>) {
+  claim every event: Event {
+    event is :passed_notes(_) or events.has(event) == (old events).has(event)
+  }
+
   if not news.is_empty() { events.push(:passed_notes(news)) }
 }
 
