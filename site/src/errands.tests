@@ -172,7 +172,7 @@ test "Milo's sheet has only Rosa's note delivered, in his den, and so has his la
   ]
 
   // His den is from 760 to 1180 across, and from 1070 to 1350 down.
-  expect envelopes(run.tab) == ["translate(879 1289) scale(2.6)"]
+  expect envelopes(run.tab) == ["translate(884 1311) scale(2.6)"]
   delivered = app.sheet(run.tab)
   run.tab.reload()
   expect app.last_map(run.tab) == delivered

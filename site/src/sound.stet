@@ -41,6 +41,7 @@ pub fn react_to(event: Event) {
       if loudness > 0.05 { ring(note_of(impact.solid.material), loudness) }
     }
     :answered(person) => ring(note_of(person.prop.material), 1.0)
+    :woke(_) => return
     :stopped(_, _) => tune([392, 330])
     :thrown => ring(Note { pitch: 300, seconds: 0.2, slide: 2.0 }, 0.4)
     :collected(_) => tune([784, 988, 1319])

@@ -63,7 +63,7 @@ fn kinds_for(event: Event) -> List<Kind> {
     :collected(_) => [:burst]
     :performed(trick) => [:cheer("{trick.title}!")]
     :passed_notes(items) => items.filter_map(remark_on)
-    :thrown => []
+    :thrown | :woke(_) => []
   }
 }
 

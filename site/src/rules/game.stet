@@ -26,6 +26,7 @@ pub type Status = loose | helped(Rescue) | delivered
 pub type Event =
   | bounced(Impact)
   | answered(Person)
+  | woke(Person)
   | stopped(rescuer: Person, walk: Int)
   | thrown
   | caught
@@ -268,7 +269,7 @@ pub fn Game.tick(edit self) -> List<Event> {
       report(@notes.meet(:milo, @marble.position), edit events)
       events.push(@deliver())
     } else if @marble.has_stopped() {
-      events.push(@call_for_help())
+      @call_for_help(edit events)
     }
   }
 
@@ -296,8 +297,10 @@ pub fn notes_weigh_nothing_at_a_stop(game: Game, notes: Notes) -> ProofOnly<Bool
   claim result
 
   var one = copy game, other = Game { ..game, notes }
-  is_same_call = one.call_for_help() == other.call_for_help()
-  proof_only(is_same_call and differs_only_in_notes(one, other))
+  var events = List<Event>(), other_events = List<Event>()
+  one.call_for_help(edit events)
+  other.call_for_help(edit other_events)
+  proof_only(events == other_events and differs_only_in_notes(one, other))
 }
 
 pub fn notes_weigh_nothing_in_a_rescue(game: Game, notes: Notes) -> ProofOnly<Bool> {
@@ -373,6 +376,7 @@ fn Game.move_marble(edit self, edit events: List<Event>) {
 
   if meet_residents(edit @marble, edit @residents) is some(person) {
     events.push(:answered(person))
+    wake(edit @residents[Int(person)], edit events)
     report(@notes.meet(person, @marble.position), edit events)
   }
 
@@ -412,12 +416,18 @@ fn meet_residents(edit ball: Marble, edit residents: List<Resident>) -> Person? 
   none
 }
 
-fn Game.call_for_help(edit self) -> Event {
+fn Game.call_for_help(edit self, edit events: List<Event>) {
   goal = @marble_spot()
   rescuer = rescue.nearest(@residents, goal)
+  wake(edit @residents[rescuer], edit events)
   @status = :helped(Rescue { rescuer, stage: :fetching(goal) })
   @rescuers.push(@residents[rescuer].person)
-  :stopped(@residents[rescuer].person, @residents[rescuer].spot.walk_to(goal))
+  events.push(:stopped(@residents[rescuer].person, @residents[rescuer].spot.walk_to(goal)))
+}
+
+fn wake(edit resident: Resident, edit events: List<Event>) {
+  if resident.is_asleep { events.push(:woke(resident.person)) }
+  resident.is_asleep = false
 }
 
 fn Game.go_on_helping(edit self, help: Rescue, edit events: List<Event>) {

@@ -9,6 +9,8 @@ pub fn dropped(level: Level, inward: Int, height: Int) -> Game {
   Game { ..Game(), level, status: :loose, journal: Journal(), marble: Marble { position } }
 }
 
+const lund = Int(Person.lund)
+
 // Plays like someone mashing the keys, and stops early if `is_done` says so.
 pub fn mash(edit game: Game, seed: Int, seconds: Int, is_done: fn(Game) -> Bool) -> Bool {
   var rng = random.new(seed), turn = Turn.neither
@@ -77,7 +79,7 @@ test "the shortest walk wins, and not the shortest straight line" {
   // With Dev sent upstairs, the chef is 3 m overhead, but Mr. Lund is one flight away.
   var game = lying_at(3, 720)
   game.residents[Int(Person.dev)].spot = Spot.on(0, 900)
-  expect game.tick() == [:stopped(:lund, 310 + 335 + 720)]
+  expect game.tick() == [:woke(:lund), :stopped(:lund, 310 + 335 + 720)]
 }
 
 test "a tie sends just one resident" {
@@ -144,8 +146,9 @@ test "a marble that's left anywhere is fetched on foot" {
 type Speed = Int where -400 <= it <= 400
 
 // The marble is let go over someone's hands, at some moment of the first minute of their day.
-fn dropped_on(person: Person, tick: u16, height: u8) -> Game {
+fn dropped_on(person: Person, tick: u16, height: u8, is_lund_asleep: Bool) -> Game {
   var game = dropped(0, 0, 0)
+  game.residents[lund].is_asleep = is_lund_asleep
   for now in 0..Int(tick) / 4 {
     for edit resident in game.residents { resident.go_about_day(now) }
   }
@@ -162,8 +165,8 @@ test "nobody keeps a marble going for ever, whenever and however it falls on the
   speed: Speed,
 ) {
   set_time_limit(3m)
-  for person in Person.all {
-    var game = dropped_on(person, tick, height)
+  for (person, is_lund_asleep) in Person.all.map(it => (it, it != :lund)) + [(Person.lund, true)] {
+    var game = dropped_on(person, tick, height, is_lund_asleep)
     if not building.solids(game.level).all(it => game.marble.is_clear_of(it)) { continue }
     game.marble.motion.velocity.x = cm_per_second(speed)
     expect leave_alone(edit game).last() is some(:thrown | :caught)
@@ -265,7 +268,7 @@ test "a marble that lies on any floor, step or piece of furniture is fetched" {
   for start in places {
     var game = copy start, first: Event? = none
     while first is none and game.ticks < 120 {
-      first = game.tick().first_where(it => it is not :collected(_))
+      first = game.tick().first_where(it => it is not :collected(_) | :woke(_))
     }
 
     // Dev's drum, for one, knocks it off his speaker before it counts as stopped.
@@ -311,16 +314,19 @@ test "wherever it lay, a marble that a child or an adult holds never jumps, or e
   }
 }
 
-// Plays like someone who only ever winds toward Milo, and looks up every `glance` ticks.
+// Plays like someone who only ever winds toward Milo, and looks up every `glance` ticks. A held key
+// can keep the marble bouncing between the boiler and the floor, so after a minute in that room,
+// they let go for five seconds.
 pub fn head_for_milo(edit game: Game, glance: Int) {
-  var turn = Turn.neither
+  var turn = Turn.neither, ticks_by_boiler = 0
   for tick in 0..600 * units.ticks_per_second {
     if game.status == :delivered { return }
     if tick % glance == 0 {
       turn = if plan.way_on(game.level) > 0 { :clockwise } else { :counterclockwise }
     }
 
-    game.wind(turn)
+    if game.room() == Room { level: plan.basement, part: :front } { ticks_by_boiler += 1 }
+    if ticks_by_boiler / units.ticks_per_second % 65 < 60 { game.wind(turn) }
     _ = game.tick()
   }
 }
@@ -338,11 +344,11 @@ test "the arrow turns round for a marble that has flown over Milo to his sofa" {
   expect dropped(plan.basement, 945, 200).way_to_milo() == -1
 }
 
-test "everyone but Milo goes about their day while the marble is loose" {
+test "everyone but Milo and Mr. Lund goes about their day while the marble is loose" {
   var game = dropped(0, 100, 200)
   for _ in 0..units.ticks_per_second { _ = game.tick() }
   expect game.residents.map(it => it.spot.walk_to(it.person.near))
-    == Person.all.map(person => if person == :milo { 0 } else { 60 })
+    == Person.all.map(person => if person is :milo | :lund { 0 } else { 60 })
 }
 
 test "a fall down a light well skips the apartment in between" {
@@ -426,7 +432,7 @@ test "picking up a marble beside a wall or a door doesn't visit what's beyond it
 test "a marble at the bottom of a light well is carried out under the wall over the hatch" {
   (level, rescuer, walk) = each(
     (3, Person.dev, 640),
-    (4, Person.lund, 760),
+    (4, Person.lund, 790),
     (7, Person.okafor, 620),
     (8, Person.rosa, 430),
   )
@@ -438,7 +444,8 @@ test "a marble at the bottom of a light well is carried out under the wall over 
   }
 
   notes: List<Event> = if rescuer == :rosa { [:passed_notes([:collected(:rosa)])] } else { [] }
-  expect events == [Event.stopped(rescuer, walk)] + notes + [:thrown]
+  waking: List<Event> = if rescuer == :lund { [:woke(:lund)] } else { [] }
+  expect events == waking + [Event.stopped(rescuer, walk)] + notes + [:thrown]
   expect game.journal.apartments == [level]
 }
 
@@ -666,6 +673,7 @@ test "however long any trip goes on, its line keeps the same rooms in the same o
 // Sums up where the marble and everyone else are, on every tick of two minutes of mashing.
 fn fingerprint(level: Level) -> Int {
   var game = dropped(level, 660, 200), sum = 0
+  game.residents[lund].is_asleep = false
   _ = mash(edit game, level, 120, now => {
     ball = now.marble
     for number in [ball.position.x, ball.position.y, ball.motion.spin] {
@@ -684,7 +692,7 @@ fn fingerprint(level: Level) -> Int {
   sum
 }
 
-test "the marble and the residents move just as they did before there were notes" {
+test "with Mr. Lund awake, everything moves just as it did before there were notes or he slept" {
   set_time_limit(2m)
   expect List.filled_by(plan.basement + 1, level => fingerprint(level)) == [
     270642114, 944376527, 674100650, 301266908, 162677034, 693408993, 789093535, 722884145,
@@ -776,4 +784,89 @@ test "whichever notes it has, the same winding makes the same trip" (
   _ = mash(edit one, seed, 20, _ => false)
   _ = mash(edit other, seed, 20, _ => false)
   expect Game { ..other, notes: one.notes } == one
+}
+
+test "Mr. Lund sleeps on the spot beside his bed, while the others stroll as they would anyway" {
+  var game = Game(), twin = Game()
+  twin.residents[lund].is_asleep = false
+  for _ in 0..20 * units.ticks_per_second {
+    sleeper = game.residents[lund]
+    expect game.residents.filter(it => it.is_asleep) == [sleeper]
+    expect sleeper.spot == Spot.on(4, 310) and sleeper.facing == 1
+    expect sleeper.prop_position() == dropped(4, 270, 88).marble.position
+    expect game.residents.all(it => it.person == :lund or it == twin.residents[Int(it.person)])
+    _ = game.tick()
+    _ = twin.tick()
+  }
+
+  expect game.level == 0
+}
+
+test "he sleeps through a marble that flies past him, and bounces off his wall" {
+  var game = dropped(4, 220, 170), hit = List<bounce.Material>()
+  game.marble.motion.velocity = Vector { x: cm_per_second(-500), y: cm_per_second(-340) }
+  while not hit.has(:wall) {
+    for event in game.tick() {
+      if event is :bounced(impact) { hit.push(impact.solid.material) }
+    }
+  }
+
+  expect game.marble_spot().inward > 310 and game.residents[lund] == Resident(:lund)
+}
+
+// Lets the marble fall straight onto Mr. Lund's pillow, and returns all that happens as it lands.
+fn fall_on_pillow(edit game: Game) -> List<Event> {
+  game.marble = dropped(4, 270, 230).marble
+  loop {
+    expect game.residents[lund].is_asleep
+    before = game.marble.energy()
+    events = game.tick()
+    expect game.marble.energy() <= before
+    if not events.is_empty() { return events }
+  }
+}
+
+test "a fall on his pillow wakes him, and he strolls off toward his bathroom" {
+  var game = dropped(4, 0, 0)
+  expect fall_on_pillow(edit game) == [:answered(:lund), :woke(:lund)]
+  expect game.marble.motion.velocity.y < 0 and not game.residents[lund].is_asleep
+  for _ in 0..units.ticks_per_second { _ = game.tick() }
+  expect game.residents[lund].spot == Spot.on(4, 370) and game.residents[lund].facing == -1
+  expect game.notes == Notes()
+}
+
+test "the bounce that wakes him delivers Mrs. Pereira's note" {
+  var game = dropped(4, 0, 0)
+  game.notes = errands.after_meeting([:pereira])
+  expect fall_on_pillow(edit game)
+    == [:answered(:lund), :woke(:lund), :passed_notes([:delivered(:pereira)])]
+  expect game.notes.delivered_count() == 1
+}
+
+test "a minute after the marble has gone downstairs, he's still awake and strolling" {
+  var game = dropped(4, 0, 0), spots = Set<Spot>()
+  _ = fall_on_pillow(edit game)
+  for _ in 0..80 * units.ticks_per_second {
+    game.marble = dropped(7, 100, 200).marble
+    expect not game.tick().has(:woke(:lund)) and not game.residents[lund].is_asleep
+    if game.ticks > 60 * units.ticks_per_second { spots.add(game.residents[lund].spot) }
+  }
+
+  expect spots.has(Person.lund.near) and spots.has(Person.lund.far)
+}
+
+test "a marble that stops in his bedroom wakes him to rescue it, and he gets his note as he lifts" {
+  var game = lying_at(4, 220)
+  game.notes = errands.after_meeting([:pereira])
+  expect game.tick() == [:woke(:lund), :stopped(:lund, 90)]
+  expect game.residents[lund] == Resident { ..Resident(:lund), is_asleep: false }
+  expect leave_alone(edit game) == [:passed_notes([:delivered(:pereira)]), :thrown]
+  expect not game.residents[lund].is_asleep
+}
+
+test "he sleeps through a rescue from his bedroom by someone who's nearer" {
+  var game = lying_at(4, 200)
+  game.residents[Int(Person.priya)].spot = Person.priya.far
+  expect leave_alone(edit game) == [:stopped(:priya, 80), :thrown]
+  expect game.residents[lund] == Resident(:lund)
 }

@@ -28,10 +28,17 @@ pub data Resident {
   ticks_since_touch: Int = ticks_to_recover,
   // How often the chef has flipped the marble since it last changed rooms or was tossed.
   flips: Int = 0,
+  is_asleep: Bool = false,
 }
 
 pub fn Resident.new(person: Person) -> Resident {
-  Resident { person, spot: person.near, goal: person.far, facing: -person.near.x().sign() }
+  Resident {
+    person,
+    spot: person.near,
+    goal: person.far,
+    facing: -person.near.x().sign(),
+    is_asleep: person == :lund,
+  }
 }
 
 pub fn Resident.prop_height(self) -> Int {
@@ -58,6 +65,7 @@ pub fn Resident.step_toward(edit self, goal: Spot) {
 }
 
 pub fn Resident.go_about_day(edit self, tick: Int) {
+  if @is_asleep { return }
   @ticks_since_touch += 1
   if @spot == @goal or tick % ticks_per_stroll == 0 { @step_toward(@goal) }
   if @spot == @goal and @ticks_standing >= ticks_to_linger {
@@ -82,7 +90,8 @@ pub fn Resident.answer(self, marble: Marble) -> Motion? {
 
   prop = @person.prop
   normal = Vector { x: @facing * prop.lean, y: -100 }.direction()
-  swing = Parts { along: 0, away: cm_per_second(prop.swing) }.join(normal)
+  speed = if @is_asleep { 0 } else { prop.swing }
+  swing = Parts { along: 0, away: cm_per_second(speed) }.join(normal)
   if marble.motion.velocity.minus(swing).split(normal).away >= 0 { return none }
   marble.motion.off_moving(normal, prop.material, swing)
 }

@@ -4,7 +4,7 @@ fn falling_on(resident: Resident) -> Marble {
 }
 
 fn answer_of(person: Person) -> Motion {
-  resident = Resident { ..Resident(person), facing: 1 }
+  resident = Resident { ..Resident(person), facing: 1, is_asleep: false }
   resident.answer(falling_on(resident)) else panic("the marble was ignored")
 }
 
@@ -16,6 +16,19 @@ test "the chef flips the marble, and the knitting swallows it" {
   // The pan rises at 190, so they meet at 490, and 95% of that is kept.
   expect answer_of(:bruno).velocity.y == -(cm_per_second(490) * 95 / 100 + cm_per_second(190))
   expect answer_of(:pereira).velocity.y == cm_per_second(-165)
+}
+
+test "Mr. Lund's pillow is a still cushion while he sleeps, and is swung once he's awake" {
+  sleeper = Resident(:lund)
+  ball = falling_on(sleeper)
+  normal = Vector { x: 60, y: -100 }.direction()
+  expect sleeper.answer(ball) == ball.motion.off_still(normal, :cushion)
+  expect answer_of(:lund).velocity.y < ball.motion.off_still(normal, :cushion).velocity.y
+
+  // Only a swing could catch up with a marble that's drifting away from it.
+  leaving = Marble { ..ball, motion: Motion { velocity: Vector { y: cm_per_second(-20) } } }
+  expect sleeper.answer(leaving) is none
+  expect Resident { ..sleeper, is_asleep: false }.answer(leaving) is not none
 }
 
 test "a marble that's out of reach, or has just been touched, is left alone" {
@@ -34,8 +47,8 @@ test "people duck at a hatch, and not at a window or anywhere on their rounds" (
   expect Resident { ..Resident(person), spot: person.far }.duck() == 0
 }
 
-test "everyone strolls to their far spot and back" (person: Person) {
-  var resident = Resident(person), has_been_far = false
+test "everyone who's awake strolls to their far spot and back" (person: Person) {
+  var resident = Resident { ..Resident(person), is_asleep: false }, has_been_far = false
   for tick in 0..60 * ticks_per_second {
     resident.go_about_day(tick)
     if resident.spot == person.far { has_been_far = true }

@@ -1,14 +1,16 @@
 // Ways to wind the marble from Juno's throw, which a search found. Each sign is held for a fifth of
 // a second: "<" is counterclockwise, ">" is clockwise, and "." is neither.
+import ./bounce
 import ./game { Event, Game }
 import ./marble { Turn }
 import ./people { Person }
+import ./plan { Room }
 
 // The chef, Dev, the chef, Mrs. Pereira, Mr. Lund, Coach Amara, Ms. Tanaka, Dr. Okafor, Rosa, Milo.
 pub const all_six = """
   <>.>><<<>>>.<<<>>><<>>><.>>.>.<<<<>><<>>>>.<>>.<<<>>>>>><<<.>><.>>>.>><<<<><<<<<<<<<<<<<<<
-  <<><<<<<<<<<>>>..<<<>>>>><<<>>><<<<>>>..>.<<<><<<<<<<<<<<<<<<<<<>.>>>>>.>><>><>>..>><<<<>>
-  ><<<<<><<<<<<<>>><<<<<>>.>>><<>>>><<>>><<<>>>.<.>>.<<>>.
+  <<><<<<<<<><>>><>><<<<>><<<.>>>.>.<>.><>..<.>><<<>><>>..<>>>>>>.>>.....><><<<<<<><.>..<.>>
+  >><<.>>><><.>><>.<><.<
   """
 
 // Dev, and then Mr. Lund.
@@ -29,17 +31,22 @@ pub const stopped_at_devs = """
 
 // Coach Amara, Rosa and Milo.
 pub const one_for_milo = """
-  <>.>><<>>>><<<<<<<<<<<<<<<<>>>>.<<<<<<<>>.<<<<<<<<<.>>><.>.<<.>.>><<<<>>><<<>>><<.>>..>><.
-  ><<<<.<.>..><>><.>>.<<>>>.<<<<<
+  <>.>><<>>>><<<<<<<<<<<<<<<<>>>>.<<<<<<<>>.<..>>>>..>.<><.>>>>..<<.>><<.<<<.<..<>><>.<<.<..
+  .<..<>..<.>.>>><>>...>.>.<<
   """
 
 // Mrs. Pereira, Mr. Lund, Rosa and Milo, with no stickers.
 pub const two_in_80_seconds = """
-  <>.>><<>>>><<<<<<<<<<<<<<<<>>.<<<<<<<<<>>>.<<<><<.>.>.<.>>><<.>>><<<.<.><<<<<<<<<<<.<<>><.
-  ><<<<<<<<><<><<>>>.<<<<<<>>.><<<<<<>.><<><<><>>>>>.<<<<<<<<<<<<><<><<<<<<.><<<<<>>.><.>.>.
-  ><>.><>>>>.<>>>..><<<>>><<<>>><<<<<<<<>.>>..>><<.><<<<<>>>.>.<>>><<<<<<<<<<<<>>>>.>><<<.<.
-  >>>..>>>.>><<.>.>.>><<<>>..>><<<<<<<<<<>.>.><.>><<<<<<<<><<>..>>>.>><><><<<<.<.><>.>..<>>>
-  <<<<<<<<<<<<<<<<.><><<>.><>>>.<.
+  <>.>><<>>>><<<<<<<<<<<<<<<<>>.<<<<<<<<<>>>>>><<<>><<>>>>>>>.>...<.><<<.<..><.><>.>.>>..><<
+  >..<<<<<<<><.><>>>....><<.>.>...<<.<.>.<>.>><<......><<.>...><<.><<<<<.<<<<<.>...<<<.....<
+  .>><<<<<<<<<<.<<<>>..<<>>.><.<>><<<<<<<<<<>>....><<>>><<<<<<<<<<<<<<>><.<<<<>>><..><.<..<<
+  <<<.<<<.>>.><<<<>><>..<<<<><<<<<<<.......<<>......<<<<<<><<<<<<<>>..<<<<<>..<..>.<.<<<<<<<
+  <.>><<>>>>><..<.<.<.><<>>>>.<>>>
+  """
+
+// Mrs. Pereira, and then Mr. Lund's floor and bed, and out to the stairs without waking him.
+pub const past_the_sleeper = """
+  <>.>><<>>>><<<<<<<<<<<<<<<<>>.<<<<<<<<<>>>>>><<.>.<<<>>.><
   """
 
 table turn_of(sign: Char) -> Turn? {
@@ -75,9 +82,9 @@ test "all six errands can be run in one trip, by winding alone and with no rescu
     turn = next_turn(all_six, game)
     for _ in 0..24 {
       game.wind(turn)
-      for event in game.tick() {
-        if event is :answered(person) { met.push(person) }
-      }
+      events = game.tick()
+      if events.first() is some(:answered(person)) { met.push(person) }
+      expect events.has(:woke(:lund)) == events.has(:passed_notes([:delivered(:pereira)]))
     }
 
     // The reply goes up the light well, and not by the stairs.
@@ -87,4 +94,20 @@ test "all six errands can be run in one trip, by winding alone and with no rescu
   expect met == [:bruno, :dev, :bruno, :pereira, :lund, :amara, :tanaka, :okafor, :rosa]
   expect game.status == :delivered and game.rescuers == []
   expect game.notes.delivered_count() == 6
+}
+
+test "Mr. Lund sleeps through a marble that bounces on his floor and his bed, and goes out again" {
+  var game = thrown(), hit = Set<bounce.Material>()
+  while hit.is_empty() or game.marble_spot().inward > 0 {
+    game.wind(next_turn(past_the_sleeper, game))
+    for event in game.tick() {
+      if event is :bounced(impact) and game.room() == Room { level: 4, part: :front } {
+        hit.add(impact.solid.material)
+      }
+    }
+  }
+
+  expect hit.has(:wood) and hit.has(:springs)
+  expect game.residents[Int(Person.lund)] == Game().residents[Int(Person.lund)]
+  expect game.notes.carried() == [:pereira] and game.rescuers == []
 }
