@@ -57,6 +57,8 @@ pub table progress(place: Place, is_trip_over: Bool) -> Str {
 
 pub const had_enough = "Phew! I've had enough."
 
+pub const on_waking = "I was only resting my eyes!"
+
 pub data Remarks { on_touch: Text, on_rescue: Text }
 
 fn Remarks.new(on_touch: Str, on_rescue: Str) -> Remarks { Remarks { on_touch, on_rescue } }

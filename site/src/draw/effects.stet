@@ -10,7 +10,13 @@ import ./figures
 import ./pen { Pen, Point, ink, paper, point }
 import ./stars
 
-type Kind = ripple(size: F64) | burst | cheer(Text) | speech(Person, Text) | reading(Errand)
+type Kind =
+  | ripple(size: F64)
+  | burst
+  | cheer(Text)
+  | speech(Person, Text)
+  | waking(Person)
+  | reading(Errand)
 
 data Effect { kind: Kind, at: Point, age: F64 = 0.0 }
 
@@ -19,12 +25,13 @@ table seconds_for(kind: Kind) -> F64 {
   :burst        => 0.8
   :cheer(_)     => 1.6
   :speech(_, _) => 2.0
+  :waking(_)    => 2.0
   :reading(_)   => 4.0
 }
 
 fn Kind.speaker(self) -> Person? {
   match self {
-    :speech(person, _) => person
+    :speech(person, _) | :waking(person) => person
     :reading(errand) => errand.to
     else => none
   }
@@ -46,6 +53,11 @@ pub fn Effects.react_to(edit self, event: Event, game: Game) {
         continue
       }
 
+      // Whoever has just woken only breaks off to read a note.
+      if kind is :speech(_, _) and @showing.any(effect => effect.kind == :waking(person)) {
+        continue
+      }
+
       // A new remark takes the place of the last, so that they never overlap.
       @showing.retain(effect => effect.kind.speaker() is none)
     }
@@ -58,12 +70,13 @@ fn kinds_for(event: Event) -> List<Kind> {
   match event {
     :bounced(impact) => [:ripple(F64(impact.speed) / F64(cm_per_second(20)))]
     :answered(person) => [:speech(person, words.remarks(person).on_touch)]
+    :woke(person) => [:waking(person)]
     :stopped(rescuer, _) => [:speech(rescuer, words.remarks(rescuer).on_rescue)]
     :caught => [:burst, :speech(:milo, words.remarks(:milo).on_touch)]
     :collected(_) => [:burst]
     :performed(trick) => [:cheer("{trick.title}!")]
     :passed_notes(items) => items.filter_map(remark_on)
-    :thrown | :woke(_) => []
+    :thrown => []
   }
 }
 
@@ -113,6 +126,7 @@ fn draw_effect(pen: Pen, effect: Effect, progress: F64, game: Game) {
     }
     :cheer(text) => label(pen, "#ffd23f", x, y - 40.0 - 50.0 * progress, text)
     :speech(person, text) => bubble(pen, game.residents[Int(person)], text)
+    :waking(person) => bubble(pen, game.residents[Int(person)], words.on_waking)
     :reading(errand) => bubble(pen, game.residents[Int(errand.to)], "“{words.message(errand)}”")
   }
 }
@@ -144,4 +158,12 @@ test "a note is read out in place of its addressee's usual remarks, but gives wa
   expect said_after([:stopped(:milo, 10), read_out, :caught]) == [:reading(:rosa)]
   expect said_after([read_out, :answered(:amara), :passed_notes([:kept(:amara)])])
     == [:speech(:amara, "The marble is full!")]
+}
+
+test "Mr. Lund says that he was only resting, whatever wakes him, unless he has a note to read" {
+  read_out = Event.passed_notes([:delivered(:pereira)])
+  expect said_after([:answered(:lund), :woke(:lund)]) == [:waking(:lund)]
+  expect said_after([:woke(:lund), :stopped(:lund, 90)]) == [:waking(:lund)]
+  expect said_after([:answered(:lund), :woke(:lund), read_out]) == [:reading(:pereira)]
+  expect said_after([:answered(:lund)]) == [:speech(:lund, "Five more minutes…")]
 }
