@@ -196,6 +196,24 @@ test "all six errands make a record, which a later trip with one doesn't lower" 
   expect run.tab.texts(css(".records dd"))[0].ends_with(" · 6 errands")
 }
 
+test "Mr. Lund is woken on one trip, and sending another puts him back beside his bed" {
+  set_time_limit(10m)
+  var run = Run(routes.all_six)
+  run.until_met(:lund)
+  expect run.panel() == ["3 of 6"]
+  expect run.news() == "Mr. Lund reads Mrs. Pereira's note: “Your bedsocks are done, dear.”"
+  run.to_milo()
+
+  run.tab.click("Send another")
+  wait(1600ms)
+  run = Run { tab: run.tab, route: routes.past_the_sleeper, twin: routes.thrown() }
+  run.until_met(:pereira)
+
+  // The stairs' edge is at -150, and he's 310 in from it.
+  expect run.marked("addressee") == ["Mr. Lund"]
+  expect run.tab.attribute(css(".addressee"), "transform") == "translate(-460 460) scale(5.5)"
+}
+
 test "records from before there were errands are kept, and gain them when a trip reaches Milo" {
   set_time_limit(10m)
   tab = open_blank_tab()

@@ -7,6 +7,7 @@ import ./pen { Pen, Point, ink }
 import ./props
 
 const ticks_to_swing = 80.0
+const seconds_for_a_z = 3.0
 
 type Hairdo = plain | pigtails | bun | curls | cap | chef_hat | nightcap
 
@@ -33,7 +34,7 @@ table look_of(person: Person) -> Look {
 
 pub fn bounds(resident: Resident) -> Area {
   (x, y) = (resident.spot.x(), resident.spot.y())
-  Area(x - 100, x + 100, y - 200, y)
+  Area(x - 100, x + 100, y - if resident.is_asleep { 250 } else { 200 }, y)
 }
 
 // The middle of a bubble or a mark over their head.
@@ -65,20 +66,42 @@ fn size_of(resident: Resident) -> F64 {
 
 fn shoulder(resident: Resident) -> Point { Stance(resident).spine(46) * size_of(resident) }
 
+// How far their head has bobbed down. A sleeper doesn't stir even that much.
+fn breath(resident: Resident, seconds: F64) -> F64 {
+  if resident.is_asleep { 0.0 } else { (seconds * 2.2 + F64(Int(resident.person))).sin() }
+}
+
+expect breath(Resident(:lund), 1.0) == 0.0 and breath(Resident(:dev), 1.0) != 0.0
+
 pub fn draw(pen: Pen, resident: Resident, seconds: F64) {
   (look, size, stance) = (look_of(resident.person), size_of(resident), Stance(resident))
   walked = F64(resident.spot.down + resident.spot.inward)
   stride = if resident.ticks_standing == 0 { (walked / 11.0).sin() } else { 0.0 }
-  breath = (seconds * 2.2 + F64(Int(resident.person))).sin()
   neck = stance.spine(60) * size
   pen.at(F64(resident.spot.x()), F64(resident.spot.y()), () => {
     pen.at(0, 0, () => body(pen, look, stance, stride), size: size)
     pen.at(neck.x, neck.y, () => {
-      pen.at(2, breath - 17.0, () => head(pen, look, resident.ticks_since_touch < 160))
+      pen.at(2, breath(resident, seconds) - 17.0, () => head(pen, look, resident))
     }, tilt: stance.bow)
 
     arm(pen, resident, look)
   }, facing: F64(resident.facing))
+
+  if resident.is_asleep { snores(pen, resident, seconds) }
+}
+
+// Three z's drift up and back from the nightcap, which keeps them clear of a mark over his head.
+fn snores(pen: Pen, sleeper: Resident, seconds: F64) {
+  for index in 0..3 {
+    risen = (seconds / seconds_for_a_z + F64(index) / 3.0) % 1.0
+    x = F64(sleeper.spot.x()) - F64(sleeper.facing) * (28.0 + 30.0 * risen)
+    y = F64(sleeper.spot.y()) - 178.0 - 58.0 * risen
+    pen.faded(
+      6.0 * min(risen, 1.0 - risen),
+      () => pen.at(x, y, () => { pen.line(ink, 3, [(-5, -5), (5, -5), (-5, 5), (5, 5)]) }, size: 0.7
+        + 0.7 * risen),
+    )
+  }
 }
 
 // The free arm, stretched out to the marble.
@@ -102,17 +125,22 @@ fn body(pen: Pen, look: Look, stance: Stance, stride: F64) {
   pen.at(hip.x, hip.y, () => pen.box(look.top, -20, -62, 40, 70, round: 15), tilt: stance.bow)
 }
 
-fn head(pen: Pen, look: Look, is_surprised: Bool) {
+fn head(pen: Pen, look: Look, resident: Resident) {
   hair_behind(pen, look)
   pen.disc(look.skin, 1, 1, 19)
   pen.oval(look.hair, -3, -12, 18, 9, tilt: -0.25)
   hat(pen, look)
 
-  // The man in the nightcap is sleepwalking.
-  eye = if look.hairdo == :nightcap and not is_surprised { 0.7 } else { 2.6 }
-  for x in [4.0, 14.0] { pen.oval(ink, x, 1, 2, eye) }
+  for x in [4.0, 14.0] {
+    if resident.is_asleep {
+      pen.arc(ink, 1.4, x, 0, 3.2, from: 0.3, to: pi - 0.3)
+    } else {
+      pen.oval(ink, x, 1, 2, 2.6)
+    }
+  }
+
   pen.disc("#e8506a44", -3, 8, 4)
-  if is_surprised {
+  if resident.ticks_since_touch < 160 {
     pen.oval(ink, 9, 11, 3, 4)
   } else {
     pen.arc(ink, 1.6, 9, 7, 5, from: 0.5, to: pi - 0.5)

@@ -16,11 +16,9 @@ fn Viewing.new(moves: [(Turn, Int)]) -> Viewing {
   var viewing = Viewing { tab: open_tab("/") }
   viewing.tab.resize(640, 660)
   viewing.scene.resize(640, 660)
-  viewing.scene.reset()
   viewing.tab.set_frame_rate(10)
   wait(300ms)
-  viewing.tab.click("Send the marble")
-  for _ in 0..16 { viewing.pass_frame() }
+  viewing.begin_by("Send the marble")
   for (turn, frames) in moves {
     key = routes.key_for(turn)
     viewing.tab.key_down(key)
@@ -29,6 +27,13 @@ fn Viewing.new(moves: [(Turn, Int)]) -> Viewing {
   }
 
   viewing
+}
+
+fn Viewing.begin_by(edit self, button: Str) {
+  @game = Game()
+  @scene.reset()
+  @tab.click(button)
+  for _ in 0..16 { @pass_frame() }
 }
 
 fn Viewing.pass_frame(edit self, turn: Turn = :neither) {
@@ -177,6 +182,54 @@ test "senders and addressees are marked, and notes show beside the marble and ar
   )
   expect viewing.color_on(:amara, 0, 242) == mail.manila
   expect viewing.color_on(:amara, 72, 223) == pen.paper
+}
+
+fn lund(game: Game) -> Resident { game.residents[Int(Person.lund)] }
+
+// The middle of an open eye is dark, and a shut one is just a curve beneath that.
+fn Viewing.lunds_open_eyes(self) -> Int {
+  (spot, facing) = (lund(@game).spot, lund(@game).facing)
+  [6, 16].count(ahead => {
+    @pixel_at(Point { x: F64(spot.x() + facing * ahead), y: F64(spot.y()) - 142.5 }).r < 150
+  })
+}
+
+// The heights at which there's ink, along the way that z's go from Mr. Lund's nightcap.
+fn Viewing.snores(self) -> List<Int> {
+  List
+    .filled_by(15, step => 186 + 3 * step)
+    .filter(up => @color_on(:lund, -28 - (up - 178) * 30 / 58, up) == pen.ink)
+}
+
+test "Mr. Lund wakes with a remark, and after starting over he's asleep under z's and the arrow" {
+  set_time_limit(10m)
+  var viewing = Viewing([])
+  viewing.follow_until(routes.empty_handed, game => not lund(game).is_asleep)
+  viewing.pass_frame()
+  expect viewing.lunds_open_eyes() == 2
+
+  // This end of the bubble is beyond the reach of his shorter "Five more minutes…".
+  expect viewing.color_on(:lund, 112, 223) == pen.paper
+
+  // His eyes stay open after the surprise, and there are no z's where the bubble was.
+  viewing.play_until(game => lund(game).ticks_since_touch > 216)
+  expect viewing.lunds_open_eyes() == 2
+  viewing.play_until(game => lund(game).ticks_since_touch > 480)
+  expect viewing.snores() == []
+
+  viewing.tab.click("Pause")
+  viewing.begin_by("Start over")
+  viewing.follow_until(
+    routes.past_the_sleeper,
+    game => game.room() == Room { level: 4, part: :front },
+  )
+  first_snores = viewing.snores()
+  viewing.follow_until(routes.past_the_sleeper, game => game.room().part == :landing)
+  expect first_snores != [] and viewing.snores() != [] and viewing.snores() != first_snores
+  expect viewing.lunds_open_eyes() == 0 and viewing.notes_on_marble() == 1
+  for (ahead, up) in [(-11, 211), (11, 211), (0, 222), (0, 202)] {
+    expect viewing.color_on(:lund, ahead, up) == mail.green
+  }
 }
 
 test "on a phone, the marble is in the space between the panels on every frame of a trip" {

@@ -44,9 +44,9 @@ pub const two_in_80_seconds = """
   <.>><<>>>>><..<.<.<.><<>>>>.<>>>
   """
 
-// Mrs. Pereira, and then Mr. Lund's floor and bed, and out to the stairs without waking him.
+// Mrs. Pereira, the stairs, Mr. Lund's floor and bed, and the stairs again, without waking him.
 pub const past_the_sleeper = """
-  <>.>><<>>>><<<<<<<<<<<<<<<<>>.<<<<<<<<<>>>>>><<.>.<<<>>.><
+  <>.>><<>>>><<<<<<<<<<<<<<<<>>.<<<<<<<<>>>>>>>.<>>>>.>>>><<..><.<<<<.<....<<..<<.<.><
   """
 
 table turn_of(sign: Char) -> Turn? {
