@@ -20,6 +20,7 @@ import ./walk { Spot }
 const first_aim = 350
 const catching_distance = cm(62)
 const chef = Int(Person.bruno)
+const lund = Int(Person.lund)
 
 pub type Status = loose | helped(Rescue) | delivered
 
@@ -59,6 +60,9 @@ pub type Game {
   claim if @status is :helped(Rescue { stage: :fetching(goal), .. }) {
     goal == Spot.beside(@level, @marble.position.x / units_per_cm)
   }
+  // Only Mr. Lund sleeps, and never while he's rescuing the marble.
+  claim only_lund_sleeps(@residents)
+  claim if @status is :helped(help) { not @residents[help.rescuer].is_asleep }
   // Whichever method a key or a button calls, it can change nothing but the spin.
   claim every pub method except [tick] { differs_only_in_spin(self, old self) }
 
@@ -72,6 +76,10 @@ spec fn is_everyone(residents: [Resident]) -> Bool {
     and every index in 0..residents.size { Int(residents[index].person) == index }
 }
 
+spec fn only_lund_sleeps(residents: [Resident]) -> Bool {
+  every index in 0..residents.size { index == lund or not residents[index].is_asleep }
+}
+
 spec fn is_on(level: Level, position: Vector) -> Bool {
   plan.is_on(level, position.x / units_per_cm, position.y / units_per_cm)
 }
@@ -80,6 +88,7 @@ spec fn is_on(level: Level, position: Vector) -> Bool {
 pub fn Game.new() -> Game {
   claim result.journal.rooms == [result.room()] and result.journal.apartments == [0]
   claim result.notes == Notes()
+  claim result.residents[lund].is_asleep and result.residents[lund].spot == Spot.on(4, 310)
 
   residents = Person.all.map(person => Resident(person))
   juno = Int(Person.juno)
@@ -211,6 +220,24 @@ pub fn Game.tick(edit self) -> List<Event> {
       and @marble.energy() > (old @marble).energy() {
     result.first() is some(:answered(person)) and can_swing_at(@residents, person, old @marble)
   }
+
+  // While Mr. Lund sleeps, neither he nor his pillow moves, and so it gives the marble no energy.
+  claim if old @residents[lund].is_asleep { keeps_still(@residents[lund], old @residents[lund]) }
+  claim if old @residents[lund].is_asleep
+      and result.has(:answered(:lund))
+      and @status != :delivered {
+    @marble.energy() <= (old @marble).energy()
+  }
+
+  // He sleeps until his pillow is hit or he's called to a rescue, and then he stays awake.
+  claim if result.has(:answered(:lund)) or (@status is :helped(help) and help.rescuer == lund) {
+    not @residents[lund].is_asleep
+  } else {
+    @residents[lund].is_asleep == old @residents[lund].is_asleep
+  }
+
+  // The page is told as he wakes, and only then.
+  claim result.has(:woke(:lund)) == (@residents[lund].is_asleep != old @residents[lund].is_asleep)
 
   // The chef flips the marble at most three times, until it changes rooms or is tossed.
   claim if @room() != (old self).room() or result.has(:thrown) {
@@ -344,6 +371,12 @@ spec fn counts_flip(after: Resident, before: Resident, has_flipped: Bool) -> Boo
   if has_flipped { after.flips == before.flips + 1 <= 3 } else { after.flips == before.flips }
 }
 
+spec fn keeps_still(after: Resident, before: Resident) -> Bool {
+  after.spot == before.spot
+    and after.facing == before.facing
+    and after.prop_position() == before.prop_position()
+}
+
 spec fn can_swing_at(residents: [Resident], person: Person, marble: Marble) -> Bool {
   person.prop.swing > 0 and any resident in residents {
     resident.person == person and resident.can_reach(marble.position)
@@ -356,6 +389,11 @@ fn move_residents(edit residents: List<Resident>, status: Status, ticks: Int) {
   claim is_everyone(residents)
   claim if status is :helped(help) { residents[help.rescuer] == old residents[help.rescuer] }
   claim residents[chef].flips == old residents[chef].flips
+  claim every index in 0..residents.size {
+    residents[index].is_asleep == old residents[index].is_asleep
+  }
+
+  claim if residents[lund].is_asleep { residents[lund] == old residents[lund] }
 
   busy = if status is :helped(help) { some(help.rescuer) } else { none }
   for index in 0..residents.size {
@@ -372,6 +410,14 @@ fn Game.move_marble(edit self, edit events: List<Event>) {
   claim counts_still_ticks(@marble, old @marble)
   claim counts_flip(@residents[chef], old @residents[chef], events.has(:answered(:bruno)))
   claim not events.has(:thrown)
+  claim keeps_still(@residents[lund], old @residents[lund])
+  claim if old @residents[lund].is_asleep and events.has(:answered(:lund)) {
+    @marble.energy() <= (old @marble).energy()
+  }
+
+  claim @residents[lund].is_asleep
+    == (old @residents[lund].is_asleep and not events.has(:answered(:lund)))
+  claim events.has(:woke(:lund)) == (@residents[lund].is_asleep != old @residents[lund].is_asleep)
   claim follows_meeting(@notes, old @notes, events, old @marble.position)
 
   if meet_residents(edit @marble, edit @residents) is some(person) {
@@ -405,6 +451,14 @@ fn meet_residents(edit ball: Marble, edit residents: List<Resident>) -> Person? 
   }
 
   claim counts_flip(residents[chef], old residents[chef], result == :bruno)
+  claim every index in 0..residents.size {
+    residents[index].is_asleep == old residents[index].is_asleep
+  }
+
+  claim keeps_still(residents[lund], old residents[lund])
+  claim if result == :lund and residents[lund].is_asleep {
+    ball.motion.energy() <= (old ball.motion).energy()
+  }
 
   for edit resident in residents {
     ball.motion = resident.answer(ball) else continue

@@ -9,8 +9,6 @@ pub fn dropped(level: Level, inward: Int, height: Int) -> Game {
   Game { ..Game(), level, status: :loose, journal: Journal(), marble: Marble { position } }
 }
 
-const lund = Int(Person.lund)
-
 // Plays like someone mashing the keys, and stops early if `is_done` says so.
 pub fn mash(edit game: Game, seed: Int, seconds: Int, is_done: fn(Game) -> Bool) -> Bool {
   var rng = random.new(seed), turn = Turn.neither

@@ -64,6 +64,7 @@ spec fn ticks_to_walk(from: Spot, to: Spot) -> Int { max(walk.steps_between(from
 // One tick of a rescue. It returns the stage that comes next, or none once the marble is thrown.
 pub fn Stage.advance(self, edit rescuer: Resident, edit marble: Marble) -> Stage? {
   claim rescuer.person == old rescuer.person and rescuer.flips == old rescuer.flips
+  claim rescuer.is_asleep == old rescuer.is_asleep
   claim if result is some(next) {
     next.ticks_to_go(rescuer.spot) == @ticks_to_go(old rescuer.spot) - 1
   }

@@ -81,7 +81,7 @@ pub fn Resident.can_reach(self, position: Vector) -> Bool {
 
 // How the marble leaves whatever this resident is holding, or none if it doesn't meet it.
 pub fn Resident.answer(self, marble: Marble) -> Motion? {
-  claim if result is some(motion) and @person.prop.swing == 0 {
+  claim if result is some(motion) and (@is_asleep or @person.prop.swing == 0) {
     motion.energy() <= marble.motion.energy()
   }
 
