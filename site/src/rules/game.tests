@@ -868,3 +868,57 @@ test "he sleeps through a rescue from his bedroom by someone who's nearer" {
   expect leave_alone(edit game) == [:stopped(:priya, 80), :thrown]
   expect game.residents[lund] == Resident(:lund)
 }
+
+// Mr. Lund is asleep, and the marble has Mrs. Pereira's note. It's so far in front of the middle of
+// his pillow and above it, and is flying forward and upward at so many centimeters a second.
+fn by_the_pillow(ahead: Int, above: Int, forward: Int, upward: Int) -> Game {
+  var game = dropped(4, 270 - ahead, 88 + above)
+  game.marble.motion.velocity = Vector { x: cm_per_second(forward), y: cm_per_second(-upward) }
+  game.notes = errands.after_meeting([:pereira])
+  game
+}
+
+// Ticks until the marble hits something, which mustn't give it energy, and returns what happens.
+fn first_hit(edit game: Game) -> List<Event> {
+  loop {
+    before = game.marble.energy()
+    events = game.tick()
+    expect game.marble.energy() <= before
+    if not events.is_empty() { return events }
+  }
+}
+
+const waking_with_note: List<Event> = [
+  :answered(:lund),
+  :woke(:lund),
+  :passed_notes([:delivered(:pereira)]),
+]
+
+test "a marble that comes up off the floor at his pillow bounces off it, and wakes him" {
+  var game = by_the_pillow(53, -42, -380, 360)
+  expect first_hit(edit game) == waking_with_note
+  expect game.notes.delivered_count() == 1 and not game.residents[lund].is_asleep
+}
+
+test "a marble from straight below bounces down off the pillow's underside" {
+  var game = by_the_pillow(0, -60, 0, 500)
+  expect first_hit(edit game) == waking_with_note
+  expect game.notes.delivered_count() == 1 and game.marble.motion.velocity.y > 0
+  while game.tick().is_empty() { expect game.marble.position.y > cm(600 - 88 + 12) }
+}
+
+test "a marble that passes under the pillow reaches the floor untouched" {
+  var game = by_the_pillow(-11, -28, 140, -70)
+  [:bounced(impact)] = first_hit(edit game) else panic("it met someone")
+  expect impact.solid.area.top == plan.floor_y(4)
+  expect game.notes.delivered_count() == 0 and game.residents[lund].is_asleep
+}
+
+test "a marble that falls on the pillow bounces within 3 cm of its top" {
+  var game = by_the_pillow(0, 60, 0, 0), center = game.marble.position
+  while not game.tick().has(:answered(:lund)) { center = game.marble.position }
+
+  // The top is 12 cm from the middle and slopes at 18.6 degrees, and the marble's radius is 11.
+  above = F64(cm(600 - 88) - center.y) / F64(units_per_cm)
+  expect 0.0 <= above * 0.948 - 12.0 - 11.0 <= 3.0
+}
