@@ -1,4 +1,5 @@
 import test_tabs { BrowserTab, TestColor, css, open_tab, wait }
+import ../rules/drawn
 import ../rules/marble { Turn }
 import ../rules/people { Person }
 import ../rules/plan { Room }
@@ -230,6 +231,40 @@ test "Mr. Lund wakes with a remark, and after starting over he's asleep under z'
   for (ahead, up) in [(-11, 211), (11, 211), (0, 222), (0, 202)] {
     expect viewing.color_on(:lund, ahead, up) == mail.green
   }
+}
+
+// Whether there's ink where the outline was measured to be, on seven ways out from the middle of
+// what someone holds. None goes straight back, where their hand is.
+fn Viewing.shows_outline(self, holder: Resident) -> Bool {
+  ways = [(-1.0, 1.5), (0.0, 1.0), (2.0, 1.0), (1.0, 0.0), (3.0, -1.0), (0.0, -1.0), (-1.0, -1.5)]
+  ways.all(((ahead, down)) => {
+    var place = point(holder.prop_position())
+    while drawn.distance(holder, place) < 0.0 {
+      place += Point { x: ahead * F64(holder.facing), y: down } / 20.0
+    }
+
+    pixel = @pixel_at(place)
+    [pixel.r - 51, pixel.g - 36, pixel.b - 58].all(it => it.abs() <= 40)
+  })
+}
+
+test "what each neighbor holds is outlined where it was measured to be" {
+  set_time_limit(10m)
+  var viewing = Viewing([]), unseen = Person.all.filter(it => it != :milo)
+  while viewing.game.status != :delivered and not unseen.is_empty() {
+    ticks = viewing.game.ticks
+    viewing.follow_until(
+      routes.all_six,
+      game => game.ticks > ticks + 48 or game.status == :delivered,
+    )
+    unseen.retain(person => {
+      holder = viewing.game.residents[Int(person)]
+      way = point(holder.prop_position()) - viewing.scene.camera.center
+      way.x.abs() > 280.0 or way.y.abs() > 290.0 or not viewing.shows_outline(holder)
+    })
+  }
+
+  expect unseen == []
 }
 
 test "on a phone, the marble is in the space between the panels on every frame of a trip" {

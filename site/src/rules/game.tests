@@ -1,5 +1,6 @@
 import random
 import ./bounce
+import ./drawn
 import ./solid { Area }
 import ./units { cm_per_second }
 
@@ -921,4 +922,56 @@ test "a marble that falls on the pillow bounces within 3 cm of its top" {
   // The top is 12 cm from the middle and slopes at 18.6 degrees, and the marble's radius is 11.
   above = F64(cm(600 - 88) - center.y) / F64(units_per_cm)
   expect 0.0 <= above * 0.948 - 12.0 - 11.0 <= 3.0
+}
+
+// Takes a tick, and judges by the picture whether `person` should have met the marble in it.
+fn watch_for_a_hit(edit game: Game, person: Person) -> Bool {
+  (before, was_ready) = (game.marble, game.residents[Int(person)].ticks_since_touch >= 480)
+  events = game.tick()
+  holder = game.residents[Int(person)]
+  clear = drawn.clearance(holder, before.position)
+  closing = -drawn.speed_away(holder, before.position, before.motion.velocity)
+
+  // The picture can't settle a path that's within three degrees of running along the outline.
+  doubt = F64(before.motion.velocity.length_squared().isqrt() / cm_per_second(1)) / 20.0 + 1.0
+  if not events.has(:answered(person)) {
+    is_on_the_outline = -10.5 <= clear <= 1.0
+    is_left_alone = not was_ready or holder.is_resting() or events.first() is some(:answered(_))
+    expect is_left_alone or not (is_on_the_outline and closing > doubt)
+    return false
+  }
+
+  expect clear <= 3.0 and closing > -doubt
+  if not events.any(it => it is :bounced(_)) {
+    // A tick of gravity is worth 3 cm a second.
+    expect drawn.speed_away(holder, before.position, game.marble.motion.velocity) > -doubt - 3.0
+  }
+
+  true
+}
+
+test "from any side, at any time of day, the marble meets a neighbor just when it's seen to hit" (
+  tick: u16,
+  seed: u32,
+) {
+  set_time_limit(3m)
+  var rng = random.new(seed), hits = 0, misses = 0
+  day = dropped_on(:juno, tick, 0, rng.below(2) == 0)
+  for holder in day.residents.filter(it => it.person != :milo) {
+    for _ in 0..12 {
+      // Most are aimed at the thing or just past it, and some begin on top of it.
+      var game = copy day
+      from = Vector { x: cm(rng.below(121) - 60), y: cm(rng.below(121) - 60) }
+      aim = Vector { x: cm(rng.below(81) - 40), y: cm(rng.below(81) - 40) }.minus(from).direction()
+      velocity = vector.Parts { along: 0, away: cm_per_second(rng.below(1200)) }.join(aim)
+      motion = Motion { velocity, spin: cm_per_second(rng.below(1401) - 700) }
+      game.marble = Marble { position: holder.prop_position().plus(from), motion }
+      game.level = building.level_of(game.marble.position, holder.spot.level())
+      if not building.solids(game.level).all(it => game.marble.is_clear_of(it)) { continue }
+      is_hit = (50).any_below(_ => watch_for_a_hit(edit game, holder.person))
+      if is_hit { hits += 1 } else { misses += 1 }
+    }
+  }
+
+  expect hits > 20 and misses > 5
 }
