@@ -135,7 +135,7 @@ test "the reply takes the place of the chef's note, and Coach Amara finds the ma
     == ["1 of 6", "delivered", "on the marble", "on the marble", "waiting", "waiting", "waiting"]
 
   // That's just over Dev's drum.
-  expect envelopes(run.tab) == ["translate(513 342) scale(2.6)"]
+  expect envelopes(run.tab) == ["translate(513 340) scale(2.6)"]
 }
 
 test "the page says which note a rescue lost, for seven seconds" {
@@ -172,7 +172,7 @@ test "Milo's sheet has only Rosa's note delivered, in his den, and so has his la
   ]
 
   // His den is from 760 to 1180 across, and from 1070 to 1350 down.
-  expect envelopes(run.tab) == ["translate(884 1311) scale(2.6)"]
+  expect envelopes(run.tab) == ["translate(892 1325) scale(2.6)"]
   delivered = app.sheet(run.tab)
   run.tab.reload()
   expect app.last_map(run.tab) == delivered

@@ -193,7 +193,7 @@ fn arm(pen: Pen, resident: Resident, look: Look) {
 
   // A lowered pan hangs from its handle.
   pen.at(x - 22.0, y, () => {
-    pen.at(22, 0, () => props.draw(pen, prop), tilt: lean * 0.6)
+    pen.at(22, 0, () => props.draw(pen, prop), tilt: prop.tilt())
   }, tilt: lowered * 1.35)
 
   pen.disc(look.skin, x - 22.0, y + 1.0, 6)

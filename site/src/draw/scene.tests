@@ -89,17 +89,19 @@ const pan = "#6a5f78"
 
 test "a tired chef lowers his pan and speaks up for as long as he rests" {
   set_time_limit(3m)
-  var viewing =
-    Viewing([(:clockwise, 32), (:neither, 17), (:clockwise, 17), (:counterclockwise, 12)])
+  var viewing = Viewing([])
 
   // This end of the bubble is beyond the reach of his shorter "And… flip!".
-  viewing.play_until(game => chef(game).flips == 2 and chef(game).ticks_since_touch > 100)
+  viewing.follow_until(
+    routes.tiring_the_chef,
+    game => chef(game).flips == 2 and chef(game).ticks_since_touch > 100,
+  )
   expect viewing.color_on(:bruno, 50, 87) == pan and viewing.color_on(:bruno, 25, 30) != pan
   expect viewing.color_on(:bruno, 80, 223) != pen.paper
 
-  viewing.play_until(game => chef(game).is_resting())
+  viewing.follow_until(routes.tiring_the_chef, game => chef(game).is_resting())
   expect viewing.color_on(:bruno, 80, 223) == pen.paper
-  viewing.play_until(game => chef(game).ticks_since_touch > 720)
+  viewing.follow_until(routes.tiring_the_chef, game => chef(game).ticks_since_touch > 720)
   expect viewing.color_on(:bruno, 50, 87) != pan and viewing.color_on(:bruno, 25, 30) == pan
   expect viewing.color_on(:bruno, 80, 223) == pen.paper
 }
@@ -213,9 +215,9 @@ test "Mr. Lund wakes with a remark, and after starting over he's asleep under z'
   expect viewing.color_on(:lund, 112, 223) == pen.paper
 
   // His eyes stay open after the surprise, and there are no z's where the bubble was.
-  viewing.play_until(game => lund(game).ticks_since_touch > 216)
+  viewing.follow_until(routes.empty_handed, game => lund(game).ticks_since_touch > 216)
   expect viewing.lunds_open_eyes() == 2
-  viewing.play_until(game => lund(game).ticks_since_touch > 480)
+  viewing.follow_until(routes.empty_handed, game => lund(game).ticks_since_touch > 480)
   expect viewing.snores() == []
 
   viewing.tab.click("Pause")
@@ -237,12 +239,15 @@ test "Mr. Lund wakes with a remark, and after starting over he's asleep under z'
 // what someone holds. None goes straight back, where their hand is.
 fn Viewing.shows_outline(self, holder: Resident) -> Bool {
   ways = [(-1.0, 1.5), (0.0, 1.0), (2.0, 1.0), (1.0, 0.0), (3.0, -1.0), (0.0, -1.0), (-1.0, -1.5)]
+  dots = forecast.dots(@game.marble, @game.level, @game.ticks).map(point)
   ways.all(((ahead, down)) => {
     var place = point(holder.prop_position())
     while drawn.distance(holder, place) < 0.0 {
       place += Point { x: ahead * F64(holder.facing), y: down } / 20.0
     }
 
+    // The forecast's dots are painted over it.
+    if dots.any(dot => (dot.x - place.x).hypot(dot.y - place.y) < 4.5) { return true }
     pixel = @pixel_at(place)
     [pixel.r - 51, pixel.g - 36, pixel.b - 58].all(it => it.abs() <= 40)
   })
@@ -253,10 +258,7 @@ test "what each neighbor holds is outlined where it was measured to be" {
   var viewing = Viewing([]), unseen = Person.all.filter(it => it != :milo)
   while viewing.game.status != :delivered and not unseen.is_empty() {
     ticks = viewing.game.ticks
-    viewing.follow_until(
-      routes.all_six,
-      game => game.ticks > ticks + 48 or game.status == :delivered,
-    )
+    viewing.follow_until(routes.all_six, game => game.ticks > ticks)
     unseen.retain(person => {
       holder = viewing.game.residents[Int(person)]
       way = point(holder.prop_position()) - viewing.scene.camera.center

@@ -4,6 +4,7 @@ import math { tau }
 import ../draw/pen { Point, point }
 import ./people { Prop }
 import ./resident { Resident }
+import ./units { cm }
 import ./vector { Vector }
 
 // The width and the height in centimeters, the corners' radius unless it's an oval, and the degrees
@@ -36,13 +37,16 @@ pub fn distance(holder: Resident, place: Point) -> F64 {
 }
 
 fn from_oval(x: F64, y: F64, across: F64, down: F64) -> F64 {
-  var least = x.hypot(y) + across
-  for step in 0..=200 {
-    angle = F64(step) * tau / 800.0
-    least = min(least, (x - across * angle.cos()).hypot(y - down * angle.sin()))
+  // This closes in on the angle of the nearest point.
+  var angle = tau / 8.0, step = tau / 16.0
+  for _ in 0..30 {
+    (dx, dy) = (x - across * angle.cos(), y - down * angle.sin())
+    angle += step * (dy * down * angle.cos() - dx * across * angle.sin()).sign()
+    step /= 2.0
   }
 
-  if (x / across).hypot(y / down) < 1.0 { -least } else { least }
+  gap = (x - across * angle.cos()).hypot(y - down * angle.sin())
+  if (x / across).hypot(y / down) < 1.0 { -gap } else { gap }
 }
 
 // How far the rim of a marble at `center` is clear of that outline.
@@ -50,6 +54,13 @@ pub fn clearance(holder: Resident, center: Vector) -> F64 { distance(holder, poi
 
 // The part of a velocity that leads away from the nearest side, in centimeters a second.
 pub fn speed_away(holder: Resident, center: Vector, velocity: Vector) -> F64 {
-  (here, step) = (point(center), point(velocity) / 100.0)
-  (distance(holder, here + step) - distance(holder, here)) * 100.0 * 240.0
+  (here, step) = (point(center), point(velocity) / 1000.0)
+  (distance(holder, here + step) - distance(holder, here)) * 1000.0 * 240.0
+}
+
+// Where a marble that falls toward the middle of what someone holds first touches it.
+pub fn on_top(holder: Resident) -> Vector {
+  var center = holder.prop_position()
+  while clearance(holder, center) < 0.0 { center.y -= cm(1) }
+  center
 }

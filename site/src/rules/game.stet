@@ -213,7 +213,7 @@ pub fn Game.tick(edit self) -> List<Event> {
     rescue.is_within_5_cm(@marble.position, old @marble.position)
   }
 
-  // A loose marble only gains energy from something that's swung at it from within reach. So no
+  // A loose marble only gains energy from something that it touches and that's swung. So no
   // corner is a perpetual motion machine, and nor is the knitting, the watering can or the parcel.
   claim if old @status == :loose
       and @status != :delivered
@@ -379,7 +379,7 @@ spec fn keeps_still(after: Resident, before: Resident) -> Bool {
 
 spec fn can_swing_at(residents: [Resident], person: Person, marble: Marble) -> Bool {
   person.prop.swing > 0 and any resident in residents {
-    resident.person == person and resident.can_reach(marble.position)
+    resident.person == person and resident.side_touched(marble.position) is not none
   }
 }
 

@@ -30,6 +30,7 @@ fn is_indoors(game: Game) -> Bool {
   area.left <= x <= area.right and area.top <= y <= area.bottom
 }
 
+const boiler_room = Room { level: plan.basement, part: :front }
 const shells = List.filled_by(plan.basement + 1, level => building.shell(level))
 const flights = List.filled_by(plan.basement + 1, level => building.flight(level))
 
@@ -197,7 +198,7 @@ fn hover(edit game: Game, inward: Int, ticks: Int) {
 
 fn is_flipped_from_his_pan(edit game: Game) -> Bool {
   motion = Motion { velocity: Vector { y: cm_per_second(300) } }
-  game.marble = Marble { position: game.residents[chef].prop_position(), motion }
+  game.marble = Marble { position: drawn.on_top(game.residents[chef]), motion }
   game.tick().has(:answered(:bruno))
 }
 
@@ -270,10 +271,7 @@ test "a marble that lies on any floor, step or piece of furniture is fetched" {
       first = game.tick().first_where(it => it is not :collected(_) | :woke(_))
     }
 
-    // Dev's drum, for one, knocks it off his speaker before it counts as stopped.
-    if game.residents.any(it => it.person.prop.swing > 0 and it.can_reach(start.marble.position)) {
-      expect first is some(:answered(_))
-    } else if first == :caught {
+    if first == :caught {
       expect start.room() == Room { level: plan.basement, part: :back }
     } else {
       expect first is some(:stopped(_, _))
@@ -484,6 +482,7 @@ test "the knitting, the watering can and the parcel take energy, and the pan add
     (Person.bruno, true),
   )
   var game = dropped(person.near.down / walk.flight_length, person.near.inward - 40, 100)
+  game.marble.position = drawn.on_top(game.residents[Int(person)])
   game.marble.motion = Motion { velocity: Vector { y: cm_per_second(300) }, spin: marble.top_spin }
   before = game.marble.energy()
   own_note = errands.Errand.from_name(person.name).map(it => Event.passed_notes([:collected(it)]))
@@ -669,33 +668,39 @@ test "however long any trip goes on, its line keeps the same rooms in the same o
   expect game.trail.points.size < 6000
 }
 
-// Sums up where the marble and everyone else are, on every tick of two minutes of mashing.
+// Sums up where the marble and everyone else are, on every tick of two minutes of mashing, or until
+// it's in the boiler room. Everyone has always just touched it, so nobody meets it.
 fn fingerprint(level: Level) -> Int {
   var game = dropped(level, 660, 200), sum = 0
   game.residents[lund].is_asleep = false
-  _ = mash(edit game, level, 120, now => {
-    ball = now.marble
-    for number in [ball.position.x, ball.position.y, ball.motion.spin] {
-      sum = (31 * sum + number).floor_mod(1_000_000_007)
-    }
+  for second in 0..120 {
+    for edit resident in game.residents { resident.ticks_since_touch = 0 }
+    has_ended = mash(edit game, 120 * level + second, 1, now => {
+      ball = now.marble
+      for number in [ball.position.x, ball.position.y, ball.motion.spin] {
+        sum = (31 * sum + number).floor_mod(1_000_000_007)
+      }
 
-    for resident in now.residents {
-      sum = (31 * sum + resident.facing * resident.spot.x() + resident.spot.y()).floor_mod(
-        1_000_000_007
-      )
-    }
+      for resident in now.residents {
+        sum = (31 * sum + resident.facing * resident.spot.x() + resident.spot.y()).floor_mod(
+          1_000_000_007
+        )
+      }
 
-    false
-  })
+      now.room() == boiler_room
+    })
+
+    if has_ended { break }
+  }
 
   sum
 }
 
-test "with Mr. Lund awake, everything moves just as it did before there were notes or he slept" {
+test "with Mr. Lund awake and no meetings, everything moves just as it did before there were notes" {
   set_time_limit(2m)
   expect List.filled_by(plan.basement + 1, level => fingerprint(level)) == [
-    270642114, 944376527, 674100650, 301266908, 162677034, 693408993, 789093535, 722884145,
-    426265687, 432391745,
+    20876708, 67611050, 239441770, 912963099, 732843393, 123509473, 772133065, 58826369, 557748793,
+    62783812,
   ]
 }
 
@@ -924,6 +929,11 @@ test "a marble that falls on the pillow bounces within 3 cm of its top" {
   expect 0.0 <= above * 0.948 - 12.0 - 11.0 <= 3.0
 }
 
+// The picture can't settle a path that's within three degrees of running along the outline.
+fn doubt(ball: Marble) -> F64 {
+  F64(ball.motion.velocity.length_squared().isqrt() / cm_per_second(1)) / 20.0 + 1.0
+}
+
 // Takes a tick, and judges by the picture whether `person` should have met the marble in it.
 fn watch_for_a_hit(edit game: Game, person: Person) -> Bool {
   (before, was_ready) = (game.marble, game.residents[Int(person)].ticks_since_touch >= 480)
@@ -931,20 +941,19 @@ fn watch_for_a_hit(edit game: Game, person: Person) -> Bool {
   holder = game.residents[Int(person)]
   clear = drawn.clearance(holder, before.position)
   closing = -drawn.speed_away(holder, before.position, before.motion.velocity)
-
-  // The picture can't settle a path that's within three degrees of running along the outline.
-  doubt = F64(before.motion.velocity.length_squared().isqrt() / cm_per_second(1)) / 20.0 + 1.0
   if not events.has(:answered(person)) {
     is_on_the_outline = -10.5 <= clear <= 1.0
     is_left_alone = not was_ready or holder.is_resting() or events.first() is some(:answered(_))
-    expect is_left_alone or not (is_on_the_outline and closing > doubt)
+    expect is_left_alone or not (is_on_the_outline and closing > doubt(before))
     return false
   }
 
-  expect clear <= 3.0 and closing > -doubt
-  if not events.any(it => it is :bounced(_)) {
-    // A tick of gravity is worth 3 cm a second.
-    expect drawn.speed_away(holder, before.position, game.marble.motion.velocity) > -doubt - 3.0
+  expect clear <= 3.0 and closing > -doubt(before)
+
+  // Furniture may turn it again in the same tick, and a tick of gravity is worth 3 cm a second.
+  if not game.marble.is_rolling and not events.any(it => it is :bounced(_)) {
+    leaving = drawn.speed_away(holder, before.position, game.marble.motion.velocity)
+    expect leaving > -doubt(game.marble) - 3.0
   }
 
   true
@@ -974,4 +983,29 @@ test "from any side, at any time of day, the marble meets a neighbor just when i
   }
 
   expect hits > 20 and misses > 5
+}
+
+test "a neighbor who walks onto a marble that's lying still doesn't push it, or meet it" {
+  // Dev's drum goes right through the place where it lies, on top of his speaker.
+  var game = dropped(3, 520, 77), has_covered = false
+  game.residents[Int(Person.dev)].spot = Spot.on(3, 430)
+  lying = game.marble.position
+  for _ in 0..units.ticks_per_second {
+    game.marble.still_ticks = 0
+    expect game.tick() == [] and game.marble.position == lying
+    if drawn.clearance(game.residents[Int(Person.dev)], lying) < -11.0 { has_covered = true }
+  }
+
+  expect has_covered
+}
+
+test "when a neighbor turns onto the marble, it bounces only if it's heading in from outside" {
+  (above, downward, is_met) = each((15, 200, true), (15, -200, false), (0, 200, false))
+
+  // Mrs. Pereira is about to turn away from the stairs, which puts her knitting 410 cm in.
+  var game = dropped(2, 410, 88 + above)
+  game.ticks = 3
+  game.marble.motion.velocity.y = cm_per_second(downward)
+  expect drawn.clearance(game.residents[Int(Person.pereira)], game.marble.position) > 40.0
+  expect (20).any_below(_ => game.tick().has(:answered(:pereira))) == is_met
 }

@@ -1,23 +1,27 @@
 // Who lives in the block, where they spend their day, and how each one answers the marble.
 import ./bounce { Material }
+import ./outline { Shape }
 import ./walk { Spot }
 
 // `swing` is how fast the thing is moved to meet the marble, in centimeters a second, and `lean` is
-// how far it's tipped forward: 0 sends the marble straight up, and 100 sends it off at 45 degrees.
-pub table Prop | material: Material | swing: Int | lean: Int {
-  paddle       | :veneer            | 110        | 25
-  pan          | :metal             | 190        | 0
-  knitting     | :cushion           | 0          | 0
-  drum         | :springs           | 90         | 0
-  pillow       | :cushion           | 60         | 60
-  racket       | :springs           | 230        | 130
-  watering_can | :metal             | 0          | 50
-  book         | :veneer            | 120        | 220
-  basket       | :rug               | 150        | -30
-  broom        | :rug               | 200        | 70
-  parcel       | :wood              | 0          | 0
-  jar          | :tile              | 0          | 0
+// which way: 0 is straight up, and 100 is forward at 45 degrees.
+pub table Prop | material: Material | swing: Int | lean: Int | shape: Shape {
+  paddle       | :veneer            | 110        | 25        | :oval(32, 14)
+  pan          | :metal             | 190        | 0         | :box(46, 10, 4)
+  knitting     | :cushion           | 0          | 0         | :box(44, 18, 4)
+  drum         | :springs           | 90         | 0         | :box(46, 24, 4)
+  pillow       | :cushion           | 60         | 60        | :box(48, 24, 11)
+  racket       | :springs           | 230        | 130       | :oval(46, 14)
+  watering_can | :metal             | 0          | 50        | :box(34, 26, 4)
+  book         | :veneer            | 120        | 220       | :box(44, 14, 4)
+  basket       | :rug               | 150        | -30       | :box(50, 20, 4)
+  broom        | :rug               | 200        | 70        | :box(42, 16, 4)
+  parcel       | :wood              | 0          | 0         | :box(44, 28, 4)
+  jar          | :tile              | 0          | 0         | :box(36, 42, 9)
 }
+
+// How far it's tipped forward, in radians. That's most of the way toward its swing.
+pub fn Prop.tilt(self) -> F64 { (F64(@lean) / 100.0).atan() * 0.6 }
 
 // These are held still, so the rule about energy covers them as it does a floor.
 claim every prop: Prop {

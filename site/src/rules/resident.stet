@@ -1,14 +1,21 @@
 import ./bounce { Motion, Percent }
 import ./marble { Marble }
-import ./people { Person }
+import ./outline { Outline }
+import ./people { Person, Prop }
 import ./plan { Level, Part }
 import ./units { cm, cm_per_second, ticks_per_second }
-import ./vector { Parts, Vector }
+import ./vector { Direction, Parts, Vector }
 import ./walk { Spot }
 
 pub const arm_length = 40
 
-const reach = cm(34)
+const outlines = Prop.all.map(prop => Outline(prop.shape, prop.tilt()))
+
+// The ink on the marble and on an outline each stand out by a centimeter, so this is a touch.
+const touching = marble.radius + cm(2)
+
+// A marble that's farther than this from the middle of a thing can't be touching it.
+const reach = cm(40)
 const ticks_per_stroll = 4
 const ticks_to_linger = 3 * ticks_per_second
 const ticks_to_recover = 2 * ticks_per_second
@@ -75,23 +82,31 @@ pub fn Resident.go_about_day(edit self, tick: Int) {
 
 pub fn Resident.is_resting(self) -> Bool { @flips >= flips_to_tire }
 
-pub fn Resident.can_reach(self, position: Vector) -> Bool {
-  position.minus(@prop_position()).length_squared() <= reach * reach
+// Which way their thing's outline faces, where a marble at `center` touches it from outside.
+pub fn Resident.side_touched(self, center: Vector) -> Direction? {
+  way = center.minus(@prop_position())
+  if way.length_squared() > reach * reach { return none }
+  offset = try outlines[Int(@person.prop)].offset_to(Vector { ..way, x: @facing * way.x })
+  if offset.length_squared() > touching * touching { return none }
+  Vector { ..offset, x: @facing * offset.x }.direction()
 }
 
 // How the marble leaves whatever this resident is holding, or none if it doesn't meet it.
-pub fn Resident.answer(self, marble: Marble) -> Motion? {
+pub fn Resident.answer(self, ball: Marble) -> Motion? {
   claim if result is some(motion) and (@is_asleep or @person.prop.swing == 0) {
-    motion.energy() <= marble.motion.energy()
+    motion.energy() <= ball.motion.energy()
   }
 
   if @is_resting() or @ticks_since_touch < ticks_to_recover { return none }
-  if not @can_reach(marble.position) { return none }
+  normal = try @side_touched(ball.position)
+  if ball.motion.velocity.split(normal).away >= 0 { return none }
+  ball.motion.off_moving(normal, @person.prop.material, @swing_along(normal))
+}
 
-  prop = @person.prop
-  normal = Vector { x: @facing * prop.lean, y: -100 }.direction()
-  speed = if @is_asleep { 0 } else { prop.swing }
-  swing = Parts { along: 0, away: cm_per_second(speed) }.join(normal)
-  if marble.motion.velocity.minus(swing).split(normal).away >= 0 { return none }
-  marble.motion.off_moving(normal, prop.material, swing)
+// The part of their swing that pushes this side outward. The back of a thing gets none of it.
+fn Resident.swing_along(self, normal: Direction) -> Vector {
+  if @is_asleep or @person.prop.swing == 0 { return Vector {} }
+  way = Vector { x: @facing * @person.prop.lean, y: -100 }.direction()
+  swing = Parts { along: 0, away: cm_per_second(@person.prop.swing) }.join(way)
+  Parts { along: 0, away: max(swing.split(normal).away, 0) }.join(normal)
 }

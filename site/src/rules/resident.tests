@@ -1,6 +1,8 @@
+import ./drawn
+
 fn falling_on(resident: Resident) -> Marble {
   motion = Motion { velocity: Vector { y: cm_per_second(300) }, spin: cm_per_second(200) }
-  Marble { position: resident.prop_position(), motion }
+  Marble { position: drawn.on_top(resident), motion }
 }
 
 fn answer_of(person: Person) -> Motion {
@@ -21,19 +23,26 @@ test "the chef flips the marble, and the knitting swallows it" {
 test "Mr. Lund's pillow is a still cushion while he sleeps, and is swung once he's awake" {
   sleeper = Resident(:lund)
   ball = falling_on(sleeper)
-  normal = Vector { x: 60, y: -100 }.direction()
+  normal = sleeper.side_touched(ball.position) else panic("it isn't on his pillow")
   expect sleeper.answer(ball) == ball.motion.off_still(normal, :cushion)
   expect answer_of(:lund).velocity.y < ball.motion.off_still(normal, :cushion).velocity.y
 
-  // Only a swing could catch up with a marble that's drifting away from it.
+  // Not even a swing catches up with a marble that's drifting away from it.
   leaving = Marble { ..ball, motion: Motion { velocity: Vector { y: cm_per_second(-20) } } }
   expect sleeper.answer(leaving) is none
-  expect Resident { ..sleeper, is_asleep: false }.answer(leaving) is not none
+  expect Resident { ..sleeper, is_asleep: false }.answer(leaving) is none
+}
+
+test "the back of a thing gets none of its swing" {
+  chef = Resident(:bruno)
+  motion = Motion { velocity: Vector { y: cm_per_second(-300) } }
+  rising = Marble { position: chef.prop_position().plus(Vector { y: cm(16) }), motion }
+  expect chef.answer(rising) == Motion { velocity: Vector { y: cm_per_second(285) } }
 }
 
 test "a marble that's out of reach, or has just been touched, is left alone" {
   chef = Resident(:bruno)
-  overhead = chef.prop_position().minus(Vector { y: cm(35) })
+  overhead = chef.prop_position().minus(Vector { y: cm(19) })
   expect chef.answer(Marble { ..falling_on(chef), position: overhead }) is none
   expect Resident { ..chef, ticks_since_touch: 0 }.answer(falling_on(chef)) is none
 }

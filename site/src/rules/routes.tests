@@ -8,45 +8,50 @@ import ./plan { Room }
 
 // The chef, Dev, the chef, Mrs. Pereira, Mr. Lund, Coach Amara, Ms. Tanaka, Dr. Okafor, Rosa, Milo.
 pub const all_six = """
-  <>.>><<<>>>.<<<>>><<>>><.>>.>.<<<<>><<>>>>.<>>.<<<>>>>>><<<.>><.>>>.>><<<<><<<<<<<<<<<<<<<
-  <<><<<<<<<><>>><>><<<<>><<<.>>>.>.<>.><>..<.>><<<>><>>..<>>>>>>.>>.....><><<<<<<><.>..<.>>
-  >><<.>>><><.>><>.<><.<
+  .>.>.><>..<>....>>><>>....<<<<>><<.>>>>>..>>....><.<><>.>><<<>>><<>.>><<>>..<><.><..<.<<.>
+  .<<.<<.<>.<.>...<<<<>>>>>.>>>...<<<<<<<<.><.<.<.>>.<>.><>.>.<>..><<<<>...<><>>..<<<<<>>.>.
+  <>><>...><<<><...<><.<<<><>...>.<>>.<>.>>.<>>.<<
   """
 
 // Dev, and then Mr. Lund.
 pub const empty_handed = """
-  <>.>><<<>>>.<<>>><<.>>><<>>>.<.>><<<<>..>>>><<<<>>><<.<<<<<<<<<<<<<
+  .<>>>..>><.<...><><<<<..><<<.<>>>>>.<...>>>.>..>.><.<.<.<<<..>.<
   """
 
 // The chef, Mrs. Pereira, Dev and Coach Amara.
 pub const overloaded = """
-  <>.>><<<>>>.<<<>>><<>>><.>>.>.>.<<<<<<<<<><<<<<<<>>>>>>>..>>.<.>>.<.>>.<.><<<<<<<<<<<.>>.>
-  >><<<>>><<<<<
+  .>.>.><>..<>....>>><>>....<..<<<<<.<<.......><>>>>>..>>..<>><>>.<<.>>>>.>..<><>>>>>>>>.<>>
+  ><
   """
 
 // The chef and Mrs. Pereira, and then a stop that Dev is called to.
 pub const stopped_at_devs = """
-  <>.>><<>>>><<<>>>><<<>>>.<.>><<><>><<<<<<<<<<<<><<>>>>>>>>.>><>><<<>><<.>><><<<<<
+  .>.>.><>..<>....>>><>>....<<<.<<<<><.>.<<>>>.>>>..>><.<<>><...<.><><<.<<
   """
 
 // Coach Amara, Rosa and Milo.
 pub const one_for_milo = """
-  <>.>><<>>>><<<<<<<<<<<<<<<<>>>>.<<<<<<<>>.<..>>>>..>.<><.>>>>..<<.>><<.<<<.<..<>><>.<<.<..
-  .<..<>..<.>.>>><>>...>.>.<<
+  .<>>>..>>>><>..<<<.<><><<.<...>..><.<><<><<..>>><.<<<.<>>>.<<<<<.<<><>.><.<<>><<.>>><<<.<.
+  .><>>>.><<>>>>.>..>.>>.><>>>><
   """
 
 // Mrs. Pereira, Mr. Lund, Rosa and Milo, with no stickers.
 pub const two_in_80_seconds = """
-  <>.>><<>>>><<<<<<<<<<<<<<<<>>.<<<<<<<<<>>>>>><<<>><<>>>>>>>.>...<.><<<.<..><.><>.>.>>..><<
-  >..<<<<<<<><.><>>>....><<.>.>...<<.<.>.<>.>><<......><<.>...><<.><<<<<.<<<<<.>...<<<.....<
-  .>><<<<<<<<<<.<<<>>..<<>>.><.<>><<<<<<<<<<>>....><<>>><<<<<<<<<<<<<<>><.<<<<>>><..><.<..<<
-  <<<.<<<.>>.><<<<>><>..<<<<><<<<<<<.......<<>......<<<<<<><<<<<<<>>..<<<<<>..<..>.<.<<<<<<<
-  <.>><<>>>>><..<.<.<.><<>>>>.<>>>
+  .>.>.><>..><<><.<..<<<><<.>>>><<<.<<><<>><>.<<<<>><>..>..<...<<<.<.<<<<.<.>>..>><.<...>.<.
+  >.>.<<<<<<><><..>.>.<.><.>><.<<>.>>...<..<><>..<<><<.>><<><>.<..><><.<<<>><<..<<<<<><>.<>.
+  <<><.<>.<..<><.>.<<.>.<><<<<<.<>.<><<.>>><<..>>.<..<<><.<<<<<.>>.<<<>.<>....<...<<<<...<<<
+  >>.<<..><><<<<<.<<><><<><<>><.<<.<<..><.>.<.<>>.<.<..<.<<>><<<<.<...>..<.<><..<><<><<<><<>
+  ><<<>.<.<<.><>>...>><<.>.><>.>.<
   """
 
 // Mrs. Pereira, the stairs, Mr. Lund's floor and bed, and the stairs again, without waking him.
 pub const past_the_sleeper = """
-  <>.>><<>>>><<<<<<<<<<<<<<<<>>.<<<<<<<<>>>>>>>.<>>>>.>>>><<..><.<<<<.<....<<..<<.<.><
+  .>.>.><>..><<><.<..<<><<><>>.><<<>>..<>>>>>><.<<>><.<>>..<<.>><.><<<<>>>><<<
+  """
+
+// The chef three times, without leaving his kitchen.
+pub const tiring_the_chef = """
+  .<>.>>><>>>>><>>..<>>.>.<.><>..<.><<><.<>.>>.>><
   """
 
 table turn_of(sign: Char) -> Turn? {
