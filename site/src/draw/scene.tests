@@ -1,5 +1,6 @@
 import test_tabs { BrowserTab, TestColor, css, open_tab, wait }
 import ../rules/drawn
+import ../rules/game { sent_up_the_stairwell }
 import ../rules/marble { Turn }
 import ../rules/people { Person }
 import ../rules/plan { Room }
@@ -290,4 +291,36 @@ test "on a phone, the marble is in the space between the panels on every frame o
     radius = 11.0 * scene.camera.zoom()
     expect from.x + radius < pixel.x < to.x - radius and from.y + radius < pixel.y < to.y - radius
   }
+}
+
+// A picture that has had time to settle on the marble.
+fn settled_on(game: Game, width: Int, height: Int) -> Scene {
+  var scene = Scene()
+  scene.resize(width, height)
+  scene.reset()
+  for _ in 0..100 { scene.advance(game, 0.1) }
+  scene
+}
+
+// Where in the window a place in the building is painted.
+fn Scene.pixel_for(self, place: Point) -> Point {
+  (place - @camera.center) * @camera.zoom() + Point { x: @camera.width, y: @camera.height } / 2.0
+}
+
+fn Scene.has_all_of_marble(self, game: Game) -> Bool {
+  (pixel, radius) = (@pixel_for(point(game.marble.position)), 11.9 * @camera.zoom())
+  radius <= pixel.x <= @camera.width - radius and radius <= pixel.y <= @camera.height - radius
+}
+
+test "on a desktop, a marble that Otto sends up the stairwell is in the window, up and down" {
+  (width, height) = each((1280, 720), (1920, 1080))
+  var game = sent_up_the_stairwell(each(850, 1100)), scene = settled_on(game, width, height)
+  start = game.marble.position
+  while game.marble.position.y <= start.y {
+    for _ in 0..4 { _ = game.tick() }
+    scene.advance(game, 1.0 / 60.0)
+    expect scene.has_all_of_marble(game)
+  }
+
+  expect game.ticks > 2 * 240
 }

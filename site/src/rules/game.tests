@@ -1009,3 +1009,12 @@ test "when a neighbor turns onto the marble, it bounces only if it's heading in 
   expect drawn.clearance(game.residents[Int(Person.pereira)], game.marble.position) > 40.0
   expect (20).any_below(_ => game.tick().has(:answered(:pereira))) == is_met
 }
+
+// The marble is beside Otto, over the middle of the last flight that he sweeps, and is going
+// straight up at so many centimeters a second.
+pub fn sent_up_the_stairwell(speed: Int) -> Game {
+  var game = dropped(7, -150, 30)
+  game.residents[Int(Person.otto)].spot = Spot.beside(7, -90)
+  game.marble.motion.velocity.y = cm_per_second(-speed)
+  game
+}
