@@ -1,9 +1,9 @@
 import test_tabs { BrowserTab, TestColor, css, open_tab, wait }
 import ../rules/drawn
-import ../rules/game { sent_up_the_stairwell }
+import ../rules/game { dropped, sent_up_the_stairwell }
 import ../rules/marble { Turn }
 import ../rules/people { Person }
-import ../rules/plan { Room }
+import ../rules/plan { Level, Room }
 import ../rules/resident { Resident }
 import ../rules/routes
 
@@ -62,7 +62,7 @@ fn Viewing.follow_until(edit self, route: Str, is_done: fn(Game) -> Bool) {
 }
 
 fn Viewing.pixel_at(self, place: Point) -> TestColor {
-  pixel = place - @scene.camera.center + Point { x: 320, y: 330 }
+  pixel = @scene.pixel_for(place)
   @tab.color_at(css("canvas"), pixel.x, pixel.y)
 }
 
@@ -286,8 +286,7 @@ test "on a phone, the marble is in the space between the panels on every frame o
     }
 
     scene.advance(game, 1.0 / 60.0)
-    pixel = (point(game.marble.position) - scene.camera.center) * scene.camera.zoom()
-      + Point { x: F64(width), y: F64(height) } / 2.0
+    pixel = scene.pixel_for(point(game.marble.position))
     radius = 11.0 * scene.camera.zoom()
     expect from.x + radius < pixel.x < to.x - radius and from.y + radius < pixel.y < to.y - radius
   }
@@ -323,4 +322,33 @@ test "on a desktop, a marble that Otto sends up the stairwell is in the window, 
   }
 
   expect game.ticks > 2 * 240
+}
+
+type Pixels = Int where 1 <= it <= 8000
+type Inward = Int where -300 <= it <= 1190
+type Height = Int where -300 <= it <= 1650
+data Frame { width: Pixels, height: Pixels, level: Level, inward: Inward, up: Height, ms: u8 }
+
+test "wherever the marble goes and however the window changes, all of it is in every frame" (
+  frames: List<Frame>,
+) {
+  var scene = Scene()
+  scene.reset()
+  for frame in frames {
+    game = dropped(frame.level, frame.inward, frame.up)
+    scene.resize(frame.width, frame.height)
+    scene.advance(game, F64(frame.ms) / 1000.0)
+    expect scene.has_all_of_marble(game)
+  }
+}
+
+test "on a desktop, an ordinary bounce moves the picture by a sixth of its height at most" {
+  (width, height) = each((641, 561), (1280, 720), (1920, 1080), (768, 1024))
+  var game = dropped(0, 100, each(60, 260)), scene = settled_on(game, width, height)
+  (top, first) = (point(game.marble.position).y, scene.camera.center.y)
+  for _ in 0..4 * 60 {
+    for _ in 0..4 { _ = game.tick() }
+    scene.advance(game, 1.0 / 60.0)
+    expect (scene.camera.center.y - first).abs() <= top.abs() / 6.0
+  }
 }
