@@ -233,15 +233,18 @@ test "records from before there were errands are kept, and gain them when a trip
   expect figures[4] == "0:50 · 1 sticker · 2 errands"
 }
 
-// Every panel has to be inside the window, apart from the others, and out of the marble's space.
-fn check_phones(tab: BrowserTab) {
-  for (width, height) in [(320, 568), (360, 640), (390, 700), (568, 320), (667, 375), (800, 370)] {
+const phones = [(320, 568), (360, 640), (390, 700), (568, 320), (667, 375), (800, 370)]
+const desktops = [(641, 561), (768, 1024), (1280, 720), (1920, 1080)]
+
+// Every panel, and each of these other parts, has to be inside the window, apart from the others,
+// and out of the marble's space.
+fn check_panels(tab: BrowserTab, sizes: [(Int, Int)], parts: Str) {
+  for (width, height) in sizes {
     tab.resize(width, height)
     wait(100ms)
-    (from, to) =
-      Camera { width: F64(width), height: F64(height) }.open_space() else panic("it's no phone")
+    (from, to) = Camera { width: F64(width), height: F64(height) }.open_space()
     open = BoundingBox { x: from.x, y: from.y, width: to.x - from.x, height: to.y - from.y }
-    panels = tab.bounding_boxes(css(".panel, .notices span, .spin-controls > *"))
+    panels = tab.bounding_boxes(css(".panel, .spin-controls > *, {parts}"))
     for index, panel in panels {
       expect panel.x >= 0.0 and panel.x + panel.width <= F64(width)
       expect panel.y >= 0.0 and panel.y + panel.height <= F64(height)
@@ -252,7 +255,7 @@ fn check_phones(tab: BrowserTab) {
   }
 }
 
-test "on a phone, the fullest panels and the longest notices keep apart, and off the marble" {
+test "the fullest panels, and on a phone the longest notices, keep apart, and off the marble" {
   set_time_limit(5m)
   tab = open_blank_tab()
   tab.add_touch_screen()
@@ -262,7 +265,8 @@ test "on a phone, the fullest panels and the longest notices keep apart, and off
   route = if is_rescued { routes.stopped_at_devs } else { routes.overloaded }
   var run = Run { tab, route, twin: routes.thrown() }
   run.until(game => game.notes.delivered_count() == 1)
-  check_phones(tab)
+  check_panels(tab, desktops, ".notice span")
+  check_panels(tab, phones, ".notices span")
   expect run.news() != "" and run.panel().size == if is_rescued { 2 } else { 3 }
   expect tab.has_text(css(".notice"), "shortest walk") == is_rescued
 

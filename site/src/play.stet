@@ -73,12 +73,14 @@ pub fn animate(canvas: HTMLCanvasElement) {
     // A hidden tab gets no frames, so a long gap counts as a short one.
     seconds = min(now - last_frame, 100.0) / 1000.0
     last_frame = now
+
+    // The camera has to know the window's size before it follows the marble.
+    was_wiped = fit_to_window(canvas)
     if @phase == :playing {
       advance(if saved.settings.is_slow { seconds * slow_motion } else { seconds })
     }
 
     // Outside of play the picture is still, so it's painted only once.
-    was_wiped = fit_to_window(canvas)
     if @phase != :playing and painted == @phase and not was_wiped { continue }
     painted = @phase
     if @phase == :ready { @picture.reset() }

@@ -39,23 +39,35 @@ pub fn Camera.follow(edit self, marble: Point, ground: F64, seconds: F64) {
   @center = @uncovering(marble, @center)
 }
 
-// The corners of the part of a phone's window that style.css keeps free of panels, in pixels.
-pub fn Camera.open_space(self) -> (Point, Point)? {
+// The corners of the part of the window that style.css keeps free of panels, in pixels.
+pub fn Camera.open_space(self) -> (Point, Point) {
   if @height <= 560.0 and @width > @height {
     return (Point { x: 190 }, Point { x: @width - 190.0, y: @height - 165.0 })
   }
 
-  if @width > 640.0 { return none }
-  (Point { y: 190 }, Point { x: @width, y: @height - 245.0 })
+  if @width <= 640.0 {
+    return (Point { y: 190 }, Point { x: @width, y: @height - 245.0 })
+  }
+
+  side = max(240.0, 0.2 * @width)
+  (Point { x: side, y: 40 }, Point { x: @width - side, y: @height - 170.0 })
 }
 
-// The nearest center to `wanted` from which no panel would hide a marble at `place`.
+// The nearest center to `wanted` from which all of a marble at `place` can be seen. A tiny window
+// has no open space, so the window's own edges have the last word.
 fn Camera.uncovering(self, place: Point, wanted: Point) -> Point {
-  (from, to) = @open_space() else return wanted
-  (middle, margin) = (Point { x: @width, y: @height } / 2.0, Point { x: 12, y: 12 })
-  least = place - (to - middle) / @zoom() + margin
-  most = place - (from - middle) / @zoom() - margin
-  Point { x: max(min(wanted.x, most.x), least.x), y: max(min(wanted.y, most.y), least.y) }
+  (size, margin) = (Point { x: @width, y: @height }, Point { x: 12, y: 12 })
+  var center = wanted
+  for (from, to) in [@open_space(), (Point {}, size)] {
+    least = place - (to - size / 2.0) / @zoom() + margin
+    most = place - (from - size / 2.0) / @zoom() - margin
+    center = Point {
+      x: max(min(center.x, most.x), least.x),
+      y: max(min(center.y, most.y), least.y),
+    }
+  }
+
+  center
 }
 
 pub fn Camera.seen(self) -> Area {

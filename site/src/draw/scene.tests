@@ -270,14 +270,14 @@ test "what each neighbor holds is outlined where it was measured to be" {
   expect unseen == []
 }
 
-test "on a phone, the marble is in the space between the panels on every frame of a trip" {
+test "the marble is in the space between the panels on every frame of a trip" {
   set_time_limit(2m)
-  (width, height) = each((320, 568), (390, 700), (568, 320), (800, 370))
+  (width, height) = each((320, 568), (390, 700), (568, 320), (800, 370), (641, 561), (1280, 720))
   route = each(routes.all_six, routes.stopped_at_devs)
   var game = Game(), scene = Scene()
   scene.resize(width, height)
   scene.reset()
-  (from, to) = scene.camera.open_space() else panic("it's no phone")
+  (from, to) = scene.camera.open_space()
   for _ in 0..60 * 60 {
     turn = if game.ticks < routes.first_tick { Turn.neither } else { routes.next_turn(route, game) }
     for _ in 0..4 {
