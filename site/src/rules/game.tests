@@ -311,19 +311,25 @@ test "wherever it lay, a marble that a child or an adult holds never jumps, or e
   }
 }
 
-// Plays like someone who only ever winds toward Milo, and looks up every `glance` ticks. A held key
-// can keep the marble bouncing between the boiler and the floor, so after a minute in that room,
-// they let go for five seconds.
+// Plays like someone who only ever winds toward Milo, and looks up every `glance` ticks.
 pub fn head_for_milo(edit game: Game, glance: Int) {
-  var turn = Turn.neither, ticks_by_boiler = 0
+  wind_for_ten_minutes(edit game, glance, now => plan.way_on(now.level))
+}
+
+// The arrow only differs from the way on once the marble has gone past Milo.
+fn hold_the_arrows_key(edit game: Game, glance: Int) {
+  wind_for_ten_minutes(edit game, glance, now => now.way_to_milo())
+}
+
+fn wind_for_ten_minutes(edit game: Game, glance: Int, way: fn(Game) -> Int) {
+  var turn = Turn.neither
   for tick in 0..600 * units.ticks_per_second {
     if game.status == :delivered { return }
     if tick % glance == 0 {
-      turn = if plan.way_on(game.level) > 0 { :clockwise } else { :counterclockwise }
+      turn = if way(game) > 0 { :clockwise } else { :counterclockwise }
     }
 
-    if game.room() == Room { level: plan.basement, part: :front } { ticks_by_boiler += 1 }
-    if ticks_by_boiler / units.ticks_per_second % 65 < 60 { game.wind(turn) }
+    game.wind(turn)
     _ = game.tick()
   }
 }
@@ -334,6 +340,13 @@ test "winding toward the way on delivers the marble, however slow the player" {
   head_for_milo(edit game, each(30, 90, 200, 500))
   expect game.status == :delivered
   expect game.journal.apartments.first() == 0 and game.journal.apartments.last() == plan.basement
+}
+
+test "a player who holds the arrow's key, and never lets go, gets past the boiler" {
+  set_time_limit(2m)
+  var game = Game()
+  hold_the_arrows_key(edit game, each(35, 50, 80, 100, 200))
+  expect game.room() != boiler_room
 }
 
 test "the arrow turns round for a marble that has flown over Milo to his sofa" {
