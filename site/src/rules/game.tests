@@ -349,6 +349,33 @@ test "a player who holds the arrow's key, and never lets go, gets past the boile
   expect game.room() != boiler_room
 }
 
+test "none of 600 players who only hold the arrow's key is left in the boiler room" {
+  set_time_limit(5m)
+  tens = each(0..60)
+  for glance in 10 * tens + 1..=10 * tens + 10 {
+    var game = Game()
+    hold_the_arrows_key(edit game, glance)
+    expect game.room() != boiler_room
+  }
+}
+
+fn any_speed(edit rng: random.Rng) -> Int { cm_per_second(rng.below(1401) - 700) }
+
+test "however the marble is moving in the boiler room, holding the arrow's key delivers it" (
+  seed: u32,
+) {
+  set_time_limit(3m)
+  var rng = random.new(seed)
+  for _ in 0..10 {
+    var game = dropped(plan.basement, 190 + rng.below(420), 11 + rng.below(259))
+    velocity = Vector { x: any_speed(edit rng), y: any_speed(edit rng) }
+    game.marble.motion = Motion { velocity, spin: any_speed(edit rng) }
+    if not building.solids(game.level).all(it => game.marble.is_clear_of(it)) { continue }
+    hold_the_arrows_key(edit game, 1 + rng.below(600))
+    expect game.status == :delivered
+  }
+}
+
 test "the arrow turns round for a marble that has flown over Milo to his sofa" {
   expect dropped(plan.basement, 660, 200).way_to_milo() == 1
   expect dropped(plan.basement, 945, 200).way_to_milo() == -1
@@ -986,7 +1013,7 @@ test "from any side, at any time of day, the marble meets a neighbor just when i
       from = Vector { x: cm(rng.below(121) - 60), y: cm(rng.below(121) - 60) }
       aim = Vector { x: cm(rng.below(81) - 40), y: cm(rng.below(81) - 40) }.minus(from).direction()
       velocity = vector.Parts { along: 0, away: cm_per_second(rng.below(1200)) }.join(aim)
-      motion = Motion { velocity, spin: cm_per_second(rng.below(1401) - 700) }
+      motion = Motion { velocity, spin: any_speed(edit rng) }
       game.marble = Marble { position: holder.prop_position().plus(from), motion }
       game.level = building.level_of(game.marble.position, holder.spot.level())
       if not building.solids(game.level).all(it => game.marble.is_clear_of(it)) { continue }
