@@ -43,7 +43,8 @@ pub fn blocks(kind: Kind) -> List<Block> {
     :trampoline => [centered(110, 26, :springs)]
     :planter => [centered(84, 38, :cushion)]
     :washer => [centered(64, 74, :metal)]
-    :boiler => [centered(110, 280, :metal, low: 115)]
+    // Everyone has to pass under it, and a surface with more grip would keep sending them back.
+    :boiler => [centered(110, 280, :tile, low: 115)]
     :books => [centered(48, 52, :veneer)]
   }
 }
