@@ -38,6 +38,9 @@ view Page() {
         <p class="notice" role="status">
           if not play.notice.is_empty() { <span>{play.notice}</span> }
         </p>
+        <p class="hint" role="status">
+          if play.is_circling { <span>"Going round in circles? Let go for a moment."</span> }
+        </p>
       </div>
       <hud.Progress/>
       <hud.SpinControls/>

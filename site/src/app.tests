@@ -74,7 +74,7 @@ fn shown_position(tab: BrowserTab) -> Point {
 }
 
 // Lets a frame pass, in which the page's marble has to go just where its twin is wound to.
-fn keep_pace(tab: BrowserTab, edit twin: Game, turn: Turn) {
+pub fn keep_pace(tab: BrowserTab, edit twin: Game, turn: Turn) {
   wait(100ms)
   for _ in 0..24 {
     twin.wind(turn)

@@ -233,12 +233,12 @@ test "records from before there were errands are kept, and gain them when a trip
   expect figures[4] == "0:50 · 1 sticker · 2 errands"
 }
 
-const phones = [(320, 568), (360, 640), (390, 700), (568, 320), (667, 375), (800, 370)]
-const desktops = [(641, 561), (768, 1024), (1280, 720), (1920, 1080)]
+pub const phones = [(320, 568), (360, 640), (390, 700), (568, 320), (667, 375), (800, 370)]
+pub const desktops = [(641, 561), (768, 1024), (1280, 720), (1920, 1080)]
 
 // Every panel, and each of these other parts, has to be inside the window, apart from the others,
 // and out of the marble's space.
-fn check_panels(tab: BrowserTab, sizes: [(Int, Int)], parts: Str) {
+pub fn check_panels(tab: BrowserTab, sizes: [(Int, Int)], parts: Str) {
   for (width, height) in sizes {
     tab.resize(width, height)
     wait(100ms)

@@ -4,6 +4,7 @@ import ./controls
 import ./draw/pen { Pen }
 import ./draw/scene { Scene }
 import ./rules/game { Event, Game }
+import ./rules/streak { Streak }
 import ./rules/units { ticks_per_second }
 import ./saved
 import ./sound
@@ -24,6 +25,9 @@ var last_news = ""
 var last_news_tick = 0
 pub live news = if @trip.ticks < @last_news_tick + ticks_to_read_news { @last_news } else { "" }
 
+var winding = Streak()
+pub live is_circling = @winding.calls_for_hint(controls.turn)
+
 // The part of a tick that the last frame left over.
 var ticks_owed = 0.0
 
@@ -31,6 +35,7 @@ pub fn start() {
   @trip = Game()
   @notice = ""
   @last_news = ""
+  @winding = Streak()
   @picture.reset()
   sound.wake()
   resume()
@@ -94,6 +99,7 @@ fn advance(seconds: F64) {
     @ticks_owed -= 1.0
     @trip.wind(controls.turn)
     for event in @trip.tick() { react_to(event) }
+    @winding.watch(controls.turn, @trip)
   }
 
   @picture.advance(@trip, seconds)

@@ -54,6 +54,9 @@ pub const tiring_the_chef = """
   .<>.>>><>>>>><>>..<>>.>.<.><>..<.><<><.<>.>>.>><
   """
 
+// Down to the chef's level, where winding clockwise then keeps the marble loose for a long time.
+pub const to_a_circle = ">>>>>>>>>>>><<<>."
+
 table turn_of(sign: Char) -> Turn? {
   '<'  => :counterclockwise
   '.'  => :neither
