@@ -1058,3 +1058,25 @@ pub fn sent_up_the_stairwell(speed: Int) -> Game {
   game.marble.motion.velocity.y = cm_per_second(-speed)
   game
 }
+
+// Sees a rescue through to its toss, which has to be smooth, clear, and the way that the arrow
+// points.
+fn watch_the_toss(edit game: Game) {
+  loop {
+    (before, arrow) = (game.marble.position, game.way_to_milo())
+    has_thrown = game.tick().has(:thrown)
+    expect not is_a_jump(before, game.marble.position)
+    if has_thrown {
+      expect game.marble.motion.velocity.x.sign() == arrow == game.way_to_milo()
+      expect building.solids(game.level).all(it => game.marble.is_clear_of(it))
+      return
+    }
+  }
+}
+
+test "a marble that stops on any flight's bottom step is tossed the way that the arrow points" {
+  var game = on_bottom_step(each(0..plan.basement))
+  game.residents[Int(Person.otto)].spot = Person.otto.far
+  watch_the_toss(edit game)
+  expect game.rescuers.size == 1
+}
