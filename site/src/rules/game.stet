@@ -208,6 +208,11 @@ pub fn Game.tick(edit self) -> List<Event> {
     }
   }
 
+  // Every toss goes the way that the arrow points as the marble leaves the hand.
+  claim if old @status != :loose and @status == :loose {
+    @marble.motion.velocity.x.sign() == @way_to_milo()
+  }
+
   // A held marble never jumps.
   claim if old @status is :helped(_) and @status is :helped(_) {
     rescue.is_within_5_cm(@marble.position, old @marble.position)

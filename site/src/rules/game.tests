@@ -308,6 +308,10 @@ test "wherever it lay, a marble that a child or an adult holds never jumps, or e
       expect not is_a_jump(before, game.marble.position)
       if game.marble.position != before { expect is_clear_of_the_building(game) }
     }
+
+    // They've turned to face the way that it goes.
+    expect game.residents[rescuer].facing == game.way_to_milo()
+    expect building.solids(game.level).all(it => game.marble.is_clear_of(it))
   }
 }
 
