@@ -501,7 +501,8 @@ fn Game.go_on_helping(edit self, help: Rescue, edit events: List<Event>) {
     return
   }
 
-  next = help.stage.advance(edit @residents[help.rescuer], edit @marble)
+  arrow = @way_to_milo()
+  next = help.stage.advance(edit @residents[help.rescuer], edit @marble, arrow)
   @level = building.level_of(@marble.position, @level)
   if next is some(stage) {
     @status = :helped(Rescue { ..help, stage })
@@ -509,6 +510,7 @@ fn Game.go_on_helping(edit self, help: Rescue, edit events: List<Event>) {
       report(@notes.lift(@residents[help.rescuer].person, @marble.position), edit events)
     }
   } else {
+    @marble.motion = rescue.toss(@way_to_milo())
     @status = :loose
     events.push(:thrown)
   }

@@ -561,8 +561,8 @@ test "a marble that's lifted from a bottom step over the next landing is on that
   // it.
   game.residents[Int(Person.otto)].spot = Person.otto.far
   wait_for_throw(edit game)
-  expect game.marble.position.x * plan.side(level + 1) > cm(150)
-  expect game.marble.motion.velocity.x.sign() == plan.side(level + 1)
+  expect game.level == level + 1
+  expect game.marble.motion.velocity.x.sign() == plan.way_on(level + 1)
   expect game.journal.rooms
     == [Room { level, part: :landing }, Room { level: level + 1, part: :landing }]
 }

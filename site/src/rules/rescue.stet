@@ -61,8 +61,9 @@ spec fn ticks_once_lifted(spot: Spot) -> Int {
 
 spec fn ticks_to_walk(from: Spot, to: Spot) -> Int { max(walk.steps_between(from, to), 1) }
 
-// One tick of a rescue. It returns the stage that comes next, or none once the marble is thrown.
-pub fn Stage.advance(self, edit rescuer: Resident, edit marble: Marble) -> Stage? {
+// One tick of a rescue. It returns the stage that comes next, or none when it's time to toss.
+// `arrow` is the way to Milo from the marble, which may be a level below the rescuer.
+pub fn Stage.advance(self, edit rescuer: Resident, edit marble: Marble, arrow: Int) -> Stage? {
   claim rescuer.person == old rescuer.person and rescuer.flips == old rescuer.flips
   claim rescuer.is_asleep == old rescuer.is_asleep
   claim if result is some(next) {
@@ -70,7 +71,7 @@ pub fn Stage.advance(self, edit rescuer: Resident, edit marble: Marble) -> Stage
   }
 
   claim (result is none) == (self == :aiming(0))
-  claim if result is none { is_thrown(marble, rescuer) }
+  claim if result is none { marble == Marble { position: hand(rescuer) } }
   claim if result is not none { is_within_5_cm(marble.position, old marble.position) }
 
   match self {
@@ -92,12 +93,13 @@ pub fn Stage.advance(self, edit rescuer: Resident, edit marble: Marble) -> Stage
       if rescuer.spot == goal { :aiming(ticks_to_aim) } else { self }
     }
     :aiming(0) => {
-      throw(edit rescuer, edit marble)
+      marble = Marble { position: hand(rescuer) }
+      rescuer.ticks_since_touch = 0
       none
     }
     :aiming(ticks_left) => {
       rescuer.ticks_standing += 1
-      rescuer.facing = plan.way_on(rescuer.spot.level())
+      rescuer.facing = arrow
       carry(edit marble, hand(rescuer).minus(marble.position))
       :aiming(ticks_left - 1)
     }
@@ -137,8 +139,7 @@ fn face_open_floor(edit rescuer: Resident) {
   rescuer.facing = if way == 0 { plan.way_on(rescuer.spot.level()) } else { way }
 }
 
-fn throw(edit rescuer: Resident, edit marble: Marble) {
-  velocity = Vector { x: cm_per_second(60 * rescuer.facing), y: cm_per_second(-280) }
-  marble = Marble { position: hand(rescuer), motion: Motion { velocity } }
-  rescuer.ticks_since_touch = 0
+// `way` is 1 for the right, and -1 for the left.
+pub fn toss(way: Int) -> Motion {
+  Motion { velocity: Vector { x: cm_per_second(60 * way), y: cm_per_second(-280) } }
 }
