@@ -490,7 +490,8 @@ fn wake(edit resident: Resident, edit events: List<Event>) {
 }
 
 fn Game.go_on_helping(edit self, help: Rescue, edit events: List<Event>) {
-  proved require @status == :helped(help)
+  proved require @status == :helped(help) and events.is_empty()
+  claim every person: Person { not events.has(:answered(person)) }
   claim if @status is :helped(_) {
     rescue.is_within_5_cm(@marble.position, old @marble.position)
   }
