@@ -1,34 +1,13 @@
 import random
 import test_tabs { BrowserTab, becomes_true, css, open_blank_tab, open_tab, role, wait }
-import ./draw/pen { Point, point }
-import ./rules/game { Game }
 import ./rules/homes
 import ./rules/marble { Turn }
+import ./run { Run }
 
 with test_tabs
 
-pub fn started() -> BrowserTab {
-  tab = open_tab("/")
-  start(tab)
-  tab
-}
-
-pub fn start(tab: BrowserTab) {
-  tab.resize(390, 700)
-  tab.set_frame_rate(10)
-  wait(300ms)
-  tab.click("Send the marble")
-
-  // Juno takes aim before she throws.
-  wait(1600ms)
-}
-
-// The same trip as `started` gives, played by the rules alone.
-fn started_twin() -> Game {
-  var twin = Game()
-  for _ in 0..384 { _ = twin.tick() }
-  twin
-}
+// A trip just after Juno's throw, for a test that has no use for its twin.
+fn started() -> BrowserTab { Run().tab }
 
 fn spin(tab: BrowserTab) -> Int {
   tab.attribute(css(".gauge"), "aria-valuenow")?.to_int() else panic("the gauge has no value")
@@ -67,35 +46,13 @@ test "a button winds until the pointer lets go, even somewhere else" {
   expect held(tab) == []
 }
 
-fn shown_position(tab: BrowserTab) -> Point {
-  [x, y] = ["cx", "cy"].filter_map(it => tab.attribute(css(".progress .marble"), it)?.to_float())
-    else panic("the marble isn't on the little map")
-  Point { x, y }
-}
-
-// Lets a frame pass, in which the page's marble has to go just where its twin is wound to.
-pub fn keep_pace(tab: BrowserTab, edit twin: Game, turn: Turn) {
-  wait(100ms)
-  for _ in 0..24 {
-    twin.wind(turn)
-    _ = twin.tick()
-  }
-
-  expect shown_position(tab) == point(twin.marble.position)
-}
-
-fn wait_for_midair(tab: BrowserTab, edit twin: Game) {
-  while not twin.is_in_midair() { keep_pace(tab, edit twin, :neither) }
-}
-
 test "the down arrow, the up arrow, W and S don't change a wound marble's path" {
-  tab = started()
-  var twin = started_twin()
-  tab.key_down("right")
+  var run = Run()
+  run.hold(:clockwise)
   for key in ["down", "up", "w", "s"] {
-    expect twin.is_in_midair()
-    tab.press(key)
-    for _ in 0..5 { keep_pace(tab, edit twin, :clockwise) }
+    expect run.twin.is_in_midair()
+    run.tab.press(key)
+    run.play(:clockwise, frames: 5)
   }
 }
 
@@ -112,36 +69,36 @@ table way_of(control: Str) -> Turn {
 
 test "no key on the keyboard does anything to the marble but wind it" {
   set_time_limit(3m)
-  tab = started()
-  var twin = started_twin()
+  var run = Run()
+  tab = run.tab
   characters = "abcdefghijklmnopqrstuvwxyz0123456789`-=[]\\;',./".chars.map(it => "{it}")
   for key in characters + named_keys.words().map(it => "{it}") {
-    wait_for_midair(tab, edit twin)
+    run.play_until(game => game.is_in_midair())
     tab.key_down(key)
     tab.key_repeat(key)
     if key == "p" { tab.click("Keep going") }
-    keep_pace(tab, edit twin, way_of(key))
+    run.keep_pace(way_of(key))
     tab.key_up(key)
   }
 
-  keep_pace(tab, edit twin, :neither)
+  run.keep_pace(:neither)
 }
 
 test "no button does anything to the marble but wind it, and nor does the picture" {
   set_time_limit(2m)
-  tab = started()
-  var twin = started_twin()
+  var run = Run()
+  tab = run.tab
   buttons = ["Slow motion", "Sound", "Pause", "Wind counterclockwise", "Wind clockwise"]
   expect tab.count(css("button")) == buttons.size
   for target in buttons.map(it => "{it}") + [css("canvas")] {
-    expect twin.is_in_midair()
+    expect run.twin.is_in_midair()
     tab.hover(target)
     tab.pointer_down()
-    keep_pace(tab, edit twin, way_of(target))
+    run.keep_pace(way_of(target))
     tab.pointer_up()
     if target == "Slow motion" { tab.click(target) }
     if target == "Pause" { tab.click("Keep going") }
-    keep_pace(tab, edit twin, :neither)
+    run.keep_pace(:neither)
   }
 }
 
@@ -187,36 +144,17 @@ test "starting over in the middle of a rescue leaves nothing behind" {
   expect tab.texts(css(".figures dd")) == ["0:00", "1 of 20", "0 of 12", "Nobody"]
 }
 
-// Follows the arrow to the end, and returns each door and room in the order that they were entered.
-// The marble can dip into a room between two frames, so a twin of the trip is watched on every
-// tick.
-fn follow_the_arrow(tab: BrowserTab) -> (List<Text>, List<Text>) {
-  var twin = started_twin(), doors = Set<Text>(), rooms = Set<Text>()
-  while twin.status != :delivered {
-    expect twin.ticks < 240 * 300
-    is_right = tab.has_text(css(".way-on"), "→")
-    key = if is_right { "right" } else { "left" }
-    tab.key_down(key)
-    wait(500ms)
-    tab.key_up(key)
-    for _ in 0..120 {
-      twin.wind(if is_right { :clockwise } else { :counterclockwise })
-      _ = twin.tick()
-      rooms.add(homes.interior(twin.room())?.name else continue)
-      doors.add(homes.homes[twin.level].number)
-    }
-  }
-
-  wait(2s)
-  (doors.keys(), rooms.keys())
-}
-
 test "Milo gets the marble with a map of just the places that it went, in order" {
   set_time_limit(5m)
-  tab = started()
+  var run = Run()
+  tab = run.tab
   tab.store(:local, "records", `{"fewest_ticks":144000,"most_stickers":11}`)
   tab.store(:local, "last_map", "This can't be read.")
-  (doors, rooms) = follow_the_arrow(tab)
+  run.follow_the_arrow()
+  wait(2s)
+  indoors = run.rooms.keys().filter(room => homes.interior(room) is not none)
+  doors = Set.of(indoors.map(room => homes.homes[room.level].number)).keys()
+  rooms = indoors.filter_map(room => homes.interior(room)?.name)
   expect tab.is_visible("For Milo, with love from Juno")
   expect tab.texts(css(".itinerary .door")) == doors
   expect tab.texts(css(".room-name")) == rooms
@@ -277,8 +215,9 @@ test "Milo's last map is the one that he was shown, after Escape and after a rel
   set_time_limit(5m)
   tab = open_tab("/")
   expect tab.texts(css("button")) == ["Send the marble"]
-  start(tab)
-  _ = follow_the_arrow(tab)
+  var run = Run.in_tab(tab)
+  run.follow_the_arrow()
+  wait(2s)
   (delivered, records) = (sheet(tab), tab.stored(:local, "records"))
   expect tab.is_visible("Your records") and records is not none
   tab.press("escape")
@@ -326,21 +265,16 @@ test "only the next delivery replaces the map, and it does from the moment of th
   set_time_limit(5m)
   tab = opened_with(kept_map)
   first = last_map(tab)
-  start(tab)
+  _ = Run.in_tab(tab)
   tab.click("Pause")
   tab.click("Start over")
   wait(2s)
   tab.reload()
   expect last_map(tab) == first
 
-  start(tab)
-  while not tab.has_text(css(".notice"), "Milo has the marble.") {
-    key = if tab.has_text(css(".way-on"), "→") { "right" } else { "left" }
-    tab.key_down(key)
-    wait(500ms)
-    tab.key_up(key)
-  }
-
+  var run = Run.in_tab(tab)
+  run.follow_the_arrow()
+  expect tab.has_text(css(".notice"), "Milo has the marble.")
   expect tab.count(css("dialog")) == 0
   time = tab.texts(role(:timer))[0]
   tab.reload()
@@ -367,7 +301,7 @@ test "a map that can't be read has no button, and spoils neither the game nor it
     )
   )
   expect tab.texts(css("button")) == ["Send the marble"]
-  start(tab)
+  _ = Run.in_tab(tab)
   tab.click("Pause")
   expect tab.texts(css(".figures dd"))
     == ["0:01", "1 of 20", "0 of 12", "Nobody", "0:10 · 11 stickers"]

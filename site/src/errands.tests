@@ -1,42 +1,13 @@
 // The errands, as the page tells of them.
-import test_tabs { BoundingBox, BrowserTab, css, open_blank_tab, wait }
+import test_tabs { BrowserTab, css, open_blank_tab, wait }
 import ./app
-import ./draw/camera { Camera }
-import ./rules/errands { Errand }
-import ./rules/game { Game }
-import ./rules/marble { Turn }
+import ./layout
 import ./rules/people { Person }
 import ./rules/routes
+import ./rules/units { ticks_per_second }
+import ./run { Run }
 
 with test_tabs
-
-// A route that's being followed in a tab, beside a twin that says how far it has got.
-type Run { tab: BrowserTab, route: Text, twin: Game, held: Turn = :neither }
-
-fn Run.new(route: Str) -> Run { Run { tab: app.started(), route, twin: routes.thrown() } }
-
-fn Run.until(edit self, is_done: fn(Game) -> Bool) {
-  while not is_done(@twin) {
-    turn = routes.next_turn(@route, @twin)
-    if turn != @held {
-      if @held != :neither { @tab.key_up(routes.key_for(@held)) }
-      if turn != :neither { @tab.key_down(routes.key_for(turn)) }
-      @held = turn
-    }
-
-    wait(100ms)
-    for _ in 0..24 {
-      @twin.wind(turn)
-      _ = @twin.tick()
-    }
-  }
-}
-
-fn Run.until_carrying(edit self, notes: [Errand]) { @until(game => game.notes.carried() == notes) }
-
-fn Run.until_met(edit self, person: Person) {
-  @until(game => game.residents[Int(person)].ticks_since_touch < 24)
-}
 
 fn Run.panel(self) -> List<Text> { @tab.texts(css(".errands p, .errands li")) }
 
@@ -49,9 +20,10 @@ fn Run.marked(self, mark: Str) -> List<Text> {
 
 const later_senders: List<Text> = ["Mrs. Pereira", "Coach Amara", "Ms. Tanaka", "Rosa"]
 
-fn Run.to_milo(edit self) {
-  @until(game => game.status == :delivered)
-  if @held != :neither { @tab.key_up(routes.key_for(@held)) }
+// Follows a route to its end, and waits for Milo's sheet.
+fn Run.follow_to_milo(edit self, route: Str) {
+  @follow(route, game => game.status == :delivered)
+  @hold(:neither)
   wait(2s)
 }
 
@@ -70,13 +42,13 @@ fn Run.news(self) -> Text { @tab.texts(css(".news[role=status]")).join("") }
 
 test "the chef's note goes to Dev, the reply comes back, and starting over undoes it all" {
   set_time_limit(5m)
-  var run = Run(routes.all_six)
+  var run = Run()
   expect run.panel() == ["0 of 6"] and run.news() == ""
   first_senders = run.marked("sender")
   expect first_senders[0] == "Chef Bruno" and first_senders[1..] == later_senders
   expect run.marked("addressee") == []
 
-  run.until_met(:bruno)
+  run.follow_to_meeting(routes.all_six, :bruno)
   expect run.panel() == ["0 of 6", "3B Dev"]
   expect run.news() == "Chef Bruno's note for Dev is on the marble."
   expect run.marked("sender") == later_senders and run.marked("addressee") == ["Dev"]
@@ -86,12 +58,12 @@ test "the chef's note goes to Dev, the reply comes back, and starting over undoe
   expect dev != Person.dev.near
   expect run.tab.attribute(css(".addressee"), "transform") == "translate({dev.x()} 310) scale(5.5)"
 
-  run.until_met(:dev)
+  run.follow_to_meeting(routes.all_six, :dev)
   expect run.panel() == ["1 of 6", "4B Chef Bruno Climb the light well"]
   expect run.news()
     == "Dev reads Chef Bruno's note: “Less drum! My soufflé fell.” Dev's note for Chef Bruno is on the marble."
 
-  run.until_met(:bruno)
+  run.follow_to_meeting(routes.all_six, :bruno)
   expect run.panel() == ["2 of 6"]
   expect run.news() == "Chef Bruno reads Dev's note: “Sorry! Can I beat your eggs?”"
   expect run.marked("sender") == later_senders and run.marked("addressee") == []
@@ -103,9 +75,9 @@ test "the chef's note goes to Dev, the reply comes back, and starting over undoe
 
 test "an empty marble collects nothing from Dev or Mr. Lund" {
   set_time_limit(5m)
-  var run = Run(routes.empty_handed)
+  var run = Run()
   for person in [Person.dev, :lund] {
-    run.until_met(person)
+    run.follow_to_meeting(routes.empty_handed, person)
     expect run.panel() == ["0 of 6"] and run.news() == ""
   }
 
@@ -123,10 +95,10 @@ test "an empty marble collects nothing from Dev or Mr. Lund" {
 
 test "the reply takes the place of the chef's note, and Coach Amara finds the marble full" {
   set_time_limit(5m)
-  var run = Run(routes.overloaded)
-  run.until_met(:pereira)
+  var run = Run()
+  run.follow_to_meeting(routes.overloaded, :pereira)
   expect run.panel() == ["0 of 6", "3B Dev", "3A Mr. Lund"]
-  run.until_met(:amara)
+  run.follow_to_meeting(routes.overloaded, :amara)
   expect run.panel() == ["1 of 6", "4B Chef Bruno Climb the light well", "3A Mr. Lund"]
   expect run.news() == "Coach Amara keeps a note for later: “The marble is full!”"
 
@@ -140,15 +112,15 @@ test "the reply takes the place of the chef's note, and Coach Amara finds the ma
 
 test "the page says which note a rescue lost, for seven seconds" {
   set_time_limit(5m)
-  var run = Run(routes.stopped_at_devs)
-  run.until(game => game.rescuers == [:dev])
+  var run = Run()
+  run.follow(routes.stopped_at_devs, game => game.rescuers == [:dev])
   expect run.panel() == ["0 of 6", "3B Dev", "3A Mr. Lund"]
-  run.until_carrying([:dev])
+  run.follow(routes.stopped_at_devs, game => game.notes.carried() == [:dev])
   expect run.panel() == ["1 of 6", "4B Chef Bruno Climb the light well"]
   expect run.marked("sender") == later_senders and run.marked("addressee") == ["Chef Bruno"]
   expect run.tab.has_text(css(".notice"), "Dev has the shortest walk")
   lifted = run.twin.ticks
-  run.until(game => game.ticks >= lifted + 6 * 240)
+  run.follow(routes.stopped_at_devs, game => game.ticks >= lifted + 6 * ticks_per_second)
   expect run.news()
     == [
       "Dev reads Chef Bruno's note: “Less drum! My soufflé fell.”",
@@ -161,10 +133,10 @@ test "the page says which note a rescue lost, for seven seconds" {
 
 test "Milo's sheet has only Rosa's note delivered, in his den, and so has his last map" {
   set_time_limit(5m)
-  var run = Run(routes.one_for_milo)
-  run.until_met(:rosa)
+  var run = Run()
+  run.follow_to_meeting(routes.one_for_milo, :rosa)
   expect run.panel() == ["0 of 6", "1B Dr. Okafor", "B Milo"]
-  run.to_milo()
+  run.follow_to_milo(routes.one_for_milo)
   expect run.news() == "Milo reads Rosa's note: “Empty your pockets, Milo!”"
   expect errands_on_sheet(run.tab) == [
     "1 of 6", "not delivered", "not delivered", "not delivered", "not delivered", "not delivered",
@@ -180,34 +152,30 @@ test "Milo's sheet has only Rosa's note delivered, in his den, and so has his la
 
 test "all six errands make a record, which a later trip with one doesn't lower" {
   set_time_limit(10m)
-  var run = Run(routes.all_six)
-  run.until_met(:okafor)
+  var run = Run()
+  run.follow_to_meeting(routes.all_six, :okafor)
   expect run.marked("sender") == ["Rosa"] and run.marked("addressee") == ["Rosa"]
-  run.to_milo()
+  run.follow_to_milo(routes.all_six)
   expect errands_on_sheet(run.tab) == ["6 of 6"] + List<Text>.filled(6, "delivered")
   expect Set.of(envelopes(run.tab)).size == 6
   expect run.tab.texts(css(".records dd"))[0].ends_with(" · 6 errands")
 
-  run.tab.click("Send another")
-  wait(1600ms)
-  run = Run { tab: run.tab, route: routes.one_for_milo, twin: routes.thrown() }
-  run.to_milo()
+  run.begin_by("Send another")
+  run.follow_to_milo(routes.one_for_milo)
   expect errands_on_sheet(run.tab)[0] == "1 of 6"
   expect run.tab.texts(css(".records dd"))[0].ends_with(" · 6 errands")
 }
 
 test "Mr. Lund is woken on one trip, and sending another puts him back beside his bed" {
   set_time_limit(10m)
-  var run = Run(routes.all_six)
-  run.until_met(:lund)
+  var run = Run()
+  run.follow_to_meeting(routes.all_six, :lund)
   expect run.panel() == ["3 of 6"]
   expect run.news() == "Mr. Lund reads Mrs. Pereira's note: “Your bedsocks are done, dear.”"
-  run.to_milo()
+  run.follow_to_milo(routes.all_six)
 
-  run.tab.click("Send another")
-  wait(1600ms)
-  run = Run { tab: run.tab, route: routes.past_the_sleeper, twin: routes.thrown() }
-  run.until_met(:pereira)
+  run.begin_by("Send another")
+  run.follow_to_meeting(routes.past_the_sleeper, :pereira)
 
   // The stairs' edge is at -150, and he's 310 in from it.
   expect run.marked("addressee") == ["Mr. Lund"]
@@ -225,34 +193,11 @@ test "records from before there were errands are kept, and gain them when a trip
     == ["1:05", "3 of 20", "1 of 12", "Dev ×2, Otto", "0:50 · 1 sticker"]
   tab.click("Close")
 
-  app.start(tab)
-  var run = Run { tab, route: routes.two_in_80_seconds, twin: routes.thrown() }
-  run.to_milo()
+  var run = Run.in_tab(tab)
+  run.follow_to_milo(routes.two_in_80_seconds)
   figures = tab.texts(css(".figures dd"))
   expect figures[0] == "1:20" and figures[2] == "0 of 12" and errands_on_sheet(tab)[0] == "2 of 6"
   expect figures[4] == "0:50 · 1 sticker · 2 errands"
-}
-
-pub const phones = [(320, 568), (360, 640), (390, 700), (568, 320), (667, 375), (800, 370)]
-pub const desktops = [(641, 561), (768, 1024), (1280, 720), (1920, 1080)]
-
-// Every panel, and each of these other parts, has to be inside the window, apart from the others,
-// and out of the marble's space.
-pub fn check_panels(tab: BrowserTab, sizes: [(Int, Int)], parts: Str) {
-  for (width, height) in sizes {
-    tab.resize(width, height)
-    wait(100ms)
-    (from, to) = Camera { width: F64(width), height: F64(height) }.open_space()
-    open = BoundingBox { x: from.x, y: from.y, width: to.x - from.x, height: to.y - from.y }
-    panels = tab.bounding_boxes(css(".panel, .spin-controls > *, {parts}"))
-    for index, panel in panels {
-      expect panel.x >= 0.0 and panel.x + panel.width <= F64(width)
-      expect panel.y >= 0.0 and panel.y + panel.height <= F64(height)
-      expect not panel.overlaps(open) and not panels[..index].any(other => other.overlaps(panel))
-    }
-
-    expect not tab.overflows_horizontally(css(".panel, .notices"))
-  }
 }
 
 test "the fullest panels, and on a phone the longest notices, keep apart, and off the marble" {
@@ -260,13 +205,12 @@ test "the fullest panels, and on a phone the longest notices, keep apart, and of
   tab = open_blank_tab()
   tab.add_touch_screen()
   tab.visit("/")
-  app.start(tab)
+  var run = Run.in_tab(tab)
   is_rescued = each(true, false)
   route = if is_rescued { routes.stopped_at_devs } else { routes.overloaded }
-  var run = Run { tab, route, twin: routes.thrown() }
-  run.until(game => game.notes.delivered_count() == 1)
-  check_panels(tab, desktops, ".notice span")
-  check_panels(tab, phones, ".notices span")
+  run.follow(route, game => game.notes.delivered_count() == 1)
+  layout.check_panels(tab, layout.desktops, ".notice span")
+  layout.check_panels(tab, layout.phones, ".notices span")
   expect run.news() != "" and run.panel().size == if is_rescued { 2 } else { 3 }
   expect tab.has_text(css(".notice"), "shortest walk") == is_rescued
 

@@ -5,6 +5,7 @@ import ./game { Event, Game }
 import ./marble { Turn }
 import ./people { Person }
 import ./plan { Room }
+import ./units
 
 // The chef, Dev, the chef, Mrs. Pereira, Mr. Lund, Coach Amara, Ms. Tanaka, Dr. Okafor, Rosa, Milo.
 pub const all_six = """
@@ -64,17 +65,26 @@ table turn_of(sign: Char) -> Turn? {
   else => none
 }
 
+// Juno has just thrown the marble by then.
 pub const first_tick = 384
+const ticks_per_sign = units.ticks_per_second / 5
 
-// How to wind for the coming tenth of a second. Past its end, a route leaves the keys alone.
-pub fn next_turn(route: Str, game: Game) -> Turn {
-  route.chars.filter_map(turn_of).get((game.ticks - first_tick) / 48) else :neither
+// The tick on which a route's last sign has been played.
+pub fn last_tick(route: Str) -> Int {
+  first_tick + ticks_per_sign * route.chars.filter_map(turn_of).size
 }
 
-pub table key_for(turn: Turn) -> Str {
-  :counterclockwise => "left"
-  :neither          => "shift"
-  :clockwise        => "right"
+// How to wind for the coming tick. Before its start and past its end, a route leaves the keys
+// alone.
+pub fn next_turn(route: Str, game: Game) -> Turn {
+  sign = (game.ticks - first_tick).floor_div(ticks_per_sign)
+  route.chars.filter_map(turn_of).get(sign) else :neither
+}
+
+// One tick of a route, by the rules alone.
+pub fn follow(edit game: Game, route: Str) -> List<Event> {
+  game.wind(next_turn(route, game))
+  game.tick()
 }
 
 // A trip as it is when a route begins, just after Juno's throw.
@@ -87,13 +97,9 @@ pub fn thrown() -> Game {
 test "all six errands can be run in one trip, by winding alone and with no rescue" {
   var game = thrown(), met = List<Person>()
   while game.status == :loose {
-    turn = next_turn(all_six, game)
-    for _ in 0..24 {
-      game.wind(turn)
-      events = game.tick()
-      if events.first() is some(:answered(person)) { met.push(person) }
-      expect events.has(:woke(:lund)) == events.has(:passed_notes([:delivered(:pereira)]))
-    }
+    events = follow(edit game, all_six)
+    if events.first() is some(:answered(person)) { met.push(person) }
+    expect events.has(:woke(:lund)) == events.has(:passed_notes([:delivered(:pereira)]))
 
     // The reply goes up the light well, and not by the stairs.
     if game.notes.place(:dev) == :carried { expect game.room().part != :landing }
@@ -107,8 +113,7 @@ test "all six errands can be run in one trip, by winding alone and with no rescu
 test "Mr. Lund sleeps through a marble that bounces on his floor and his bed, and goes out again" {
   var game = thrown(), hit = Set<bounce.Material>()
   while hit.is_empty() or game.marble_spot().inward > 0 {
-    game.wind(next_turn(past_the_sleeper, game))
-    for event in game.tick() {
+    for event in follow(edit game, past_the_sleeper) {
       if event is :bounced(impact) and game.room() == Room { level: 4, part: :front } {
         hit.add(impact.solid.material)
       }
