@@ -34,6 +34,11 @@ const boiler_room = Room { level: plan.basement, part: :front }
 const shells = List.filled_by(plan.basement + 1, level => building.shell(level))
 const flights = List.filled_by(plan.basement + 1, level => building.flight(level))
 
+// Whatever it could bounce off from its own level counts, furniture included.
+fn is_clear_of_solids(game: Game) -> Bool {
+  building.solids(game.level).all(it => game.marble.is_clear_of(it))
+}
+
 // Every wall, floor and ceiling counts, and so does the one flight of stairs that's solid.
 fn is_clear_of_the_building(game: Game) -> Bool {
   shells.all(shell => shell.all(it => game.marble.is_clear_of(it)))
@@ -68,9 +73,10 @@ test "a marble that rolls fast through a doorway stays on the floor" {
   }
 }
 
-// The marble is lying on the floor, and is a tick away from counting as stopped.
-fn lying_at(level: Level, inward: Int) -> Game {
-  var game = dropped(level, inward, 11)
+// The marble is lying on something so high above the floor, and is a tick away from counting as
+// stopped.
+fn lying_at(level: Level, inward: Int, height: Int = 0) -> Game {
+  var game = dropped(level, inward, height + 11)
   game.marble.still_ticks = 119
   game
 }
@@ -124,7 +130,7 @@ fn leave_alone(edit game: Game) -> List<Event> {
 
     if events.last() == :caught { break }
     if events.last() == :thrown {
-      expect building.solids(game.level).all(it => game.marble.is_clear_of(it))
+      expect is_clear_of_solids(game)
       expect game.marble.motion.velocity.y < 0 and not game.marble.has_stopped()
       break
     }
@@ -167,7 +173,7 @@ test "nobody keeps a marble going for ever, whenever and however it falls on the
   set_time_limit(3m)
   for (person, is_lund_asleep) in Person.all.map(it => (it, it != :lund)) + [(Person.lund, true)] {
     var game = dropped_on(person, tick, height, is_lund_asleep)
-    if not building.solids(game.level).all(it => game.marble.is_clear_of(it)) { continue }
+    if not is_clear_of_solids(game) { continue }
     game.marble.motion.velocity.x = cm_per_second(speed)
     expect leave_alone(edit game).last() is some(:thrown | :caught)
   }
@@ -251,9 +257,7 @@ fn resting_places(level: Level, pick: fn(Area) -> List<Int>) -> List<Game> {
       inward = x * plan.side(level) - plan.flight_width / 2
       game = dropped(level, inward, plan.floor_y(level) - area.top + 11)
       is_here = is_indoors(game) and building.level_of(game.marble.position, level) == level
-      if is_here and building.solids(level).all(it => game.marble.is_clear_of(it)) {
-        found.push(game)
-      }
+      if is_here and is_clear_of_solids(game) { found.push(game) }
     }
   }
 
@@ -311,7 +315,7 @@ test "wherever it lay, a marble that a child or an adult holds never jumps, or e
 
     // They've turned to face the way that it goes.
     expect game.residents[rescuer].facing == game.way_to_milo()
-    expect building.solids(game.level).all(it => game.marble.is_clear_of(it))
+    expect is_clear_of_solids(game)
   }
 }
 
@@ -346,13 +350,6 @@ test "winding toward the way on delivers the marble, however slow the player" {
   expect game.journal.apartments.first() == 0 and game.journal.apartments.last() == plan.basement
 }
 
-test "a player who holds the arrow's key, and never lets go, gets past the boiler" {
-  set_time_limit(2m)
-  var game = Game()
-  hold_the_arrows_key(edit game, each(35, 50, 80, 100, 200))
-  expect game.room() != boiler_room
-}
-
 test "none of 600 players who only hold the arrow's key is left in the boiler room" {
   set_time_limit(5m)
   tens = each(0..60)
@@ -374,7 +371,7 @@ test "however the marble is moving in the boiler room, holding the arrow's key d
     var game = dropped(plan.basement, 190 + rng.below(420), 11 + rng.below(259))
     velocity = Vector { x: any_speed(edit rng), y: any_speed(edit rng) }
     game.marble.motion = Motion { velocity, spin: any_speed(edit rng) }
-    if not building.solids(game.level).all(it => game.marble.is_clear_of(it)) { continue }
+    if not is_clear_of_solids(game) { continue }
     hold_the_arrows_key(edit game, 1 + rng.below(600))
     expect game.status == :delivered
   }
@@ -455,9 +452,18 @@ test "a light well is climbed by spinning toward each wall, and a fall down it i
   expect tricks_after(dropped(3, 1100, 290), 600, 0, 170, 0) == []
 }
 
-fn wait_for_throw(edit game: Game) {
+// Sees a rescue through to its toss, which has to be smooth, clear, and the way that the arrow
+// points.
+fn watch_the_toss(edit game: Game) {
   for _ in 0..30 * units.ticks_per_second {
-    if game.tick().has(:thrown) { return }
+    (before, arrow) = (game.marble.position, game.way_to_milo())
+    has_thrown = game.tick().has(:thrown)
+    expect not is_a_jump(before, game.marble.position)
+    if has_thrown {
+      expect game.marble.motion.velocity.x.sign() == arrow == game.way_to_milo()
+      expect is_clear_of_solids(game)
+      return
+    }
   }
 
   panic("nobody threw it")
@@ -466,7 +472,7 @@ fn wait_for_throw(edit game: Game) {
 test "picking up a marble beside a wall or a door doesn't visit what's beyond it" {
   (level, inward) = (each(0..plan.basement), each(185, 605, 615, 1010))
   var game = lying_at(level, inward)
-  wait_for_throw(edit game)
+  watch_the_toss(edit game)
   expect game.journal.rooms == [lying_at(level, inward).room()]
 }
 
@@ -547,21 +553,17 @@ test "help is called half a second after the marble last moved, in each rescue o
 }
 
 // The marble is on the last step of the flight below `level`, a hand's reach from the next landing.
-fn on_bottom_step(level: Level) -> Game {
-  var game = dropped(level, -280, 11 - 125)
-  game.marble.still_ticks = 119
-  game
-}
+fn on_bottom_step(level: Level) -> Game { lying_at(level, -280, height: -125) }
 
-test "a marble that's lifted from a bottom step over the next landing is on that landing" {
+test "a marble that's lifted from a bottom step is on the next landing, and is tossed the arrow's way" {
   level = each(0..plan.basement)
   var game = on_bottom_step(level)
 
   // Otto is at the far end of his round, or else Milo would get to the last flight first, and keep
   // it.
   game.residents[Int(Person.otto)].spot = Person.otto.far
-  wait_for_throw(edit game)
-  expect game.level == level + 1
+  watch_the_toss(edit game)
+  expect game.level == level + 1 and game.rescuers.size == 1
   expect game.marble.motion.velocity.x.sign() == plan.way_on(level + 1)
   expect game.journal.rooms
     == [Room { level, part: :landing }, Room { level: level + 1, part: :landing }]
@@ -607,7 +609,7 @@ test "a rescue takes as long as its walk, its lift, its carry and its aim" {
   // Juno walks 180 cm to the marble, and carries it 55 cm to the door.
   var game = lying_at(0, 300)
   expect game.tick() == [:stopped(:juno, 180)]
-  wait_for_throw(edit game)
+  watch_the_toss(edit game)
   expect game.ticks == 1 + 180 + 91 + 55 + 111
 }
 
@@ -862,9 +864,12 @@ test "he sleeps through a marble that flies past him, and bounces off his wall" 
   expect game.marble_spot().inward > 310 and game.residents[lund] == Resident(:lund)
 }
 
-// Lets the marble fall straight onto Mr. Lund's pillow, and returns all that happens as it lands.
-fn fall_on_pillow(edit game: Game) -> List<Event> {
-  game.marble = dropped(4, 270, 230).marble
+// Mr. Lund is asleep, and the marble is about to fall straight onto his pillow.
+fn over_the_pillow() -> Game { dropped(4, 270, 230) }
+
+// Ticks until the marble hits something, and returns what happens. Mr. Lund has to sleep until
+// then, and the hit mustn't give it energy.
+fn first_hit(edit game: Game) -> List<Event> {
   loop {
     expect game.residents[lund].is_asleep
     before = game.marble.energy()
@@ -875,8 +880,8 @@ fn fall_on_pillow(edit game: Game) -> List<Event> {
 }
 
 test "a fall on his pillow wakes him, and he strolls off toward his bathroom" {
-  var game = dropped(4, 0, 0)
-  expect fall_on_pillow(edit game) == [:answered(:lund), :woke(:lund)]
+  var game = over_the_pillow()
+  expect first_hit(edit game) == [:answered(:lund), :woke(:lund)]
   expect game.marble.motion.velocity.y < 0 and not game.residents[lund].is_asleep
   for _ in 0..units.ticks_per_second { _ = game.tick() }
   expect game.residents[lund].spot == Spot.on(4, 370) and game.residents[lund].facing == -1
@@ -884,16 +889,16 @@ test "a fall on his pillow wakes him, and he strolls off toward his bathroom" {
 }
 
 test "the bounce that wakes him delivers Mrs. Pereira's note" {
-  var game = dropped(4, 0, 0)
+  var game = over_the_pillow()
   game.notes = errands.after_meeting([:pereira])
-  expect fall_on_pillow(edit game)
+  expect first_hit(edit game)
     == [:answered(:lund), :woke(:lund), :passed_notes([:delivered(:pereira)])]
   expect game.notes.delivered_count() == 1
 }
 
 test "a minute after the marble has gone downstairs, he's still awake and strolling" {
-  var game = dropped(4, 0, 0), spots = Set<Spot>()
-  _ = fall_on_pillow(edit game)
+  var game = over_the_pillow(), spots = Set<Spot>()
+  _ = first_hit(edit game)
   for _ in 0..80 * units.ticks_per_second {
     game.marble = dropped(7, 100, 200).marble
     expect not game.tick().has(:woke(:lund)) and not game.residents[lund].is_asleep
@@ -926,16 +931,6 @@ fn by_the_pillow(ahead: Int, above: Int, forward: Int, upward: Int) -> Game {
   game.marble.motion.velocity = Vector { x: cm_per_second(forward), y: cm_per_second(-upward) }
   game.notes = errands.after_meeting([:pereira])
   game
-}
-
-// Ticks until the marble hits something, which mustn't give it energy, and returns what happens.
-fn first_hit(edit game: Game) -> List<Event> {
-  loop {
-    before = game.marble.energy()
-    events = game.tick()
-    expect game.marble.energy() <= before
-    if not events.is_empty() { return events }
-  }
 }
 
 const waking_with_note: List<Event> = [
@@ -1020,7 +1015,7 @@ test "from any side, at any time of day, the marble meets a neighbor just when i
       motion = Motion { velocity, spin: any_speed(edit rng) }
       game.marble = Marble { position: holder.prop_position().plus(from), motion }
       game.level = building.level_of(game.marble.position, holder.spot.level())
-      if not building.solids(game.level).all(it => game.marble.is_clear_of(it)) { continue }
+      if not is_clear_of_solids(game) { continue }
       is_hit = (50).any_below(_ => watch_for_a_hit(edit game, holder.person))
       if is_hit { hits += 1 } else { misses += 1 }
     }
@@ -1061,26 +1056,4 @@ pub fn sent_up_the_stairwell(speed: Int) -> Game {
   game.residents[Int(Person.otto)].spot = Spot.beside(7, -90)
   game.marble.motion.velocity.y = cm_per_second(-speed)
   game
-}
-
-// Sees a rescue through to its toss, which has to be smooth, clear, and the way that the arrow
-// points.
-fn watch_the_toss(edit game: Game) {
-  loop {
-    (before, arrow) = (game.marble.position, game.way_to_milo())
-    has_thrown = game.tick().has(:thrown)
-    expect not is_a_jump(before, game.marble.position)
-    if has_thrown {
-      expect game.marble.motion.velocity.x.sign() == arrow == game.way_to_milo()
-      expect building.solids(game.level).all(it => game.marble.is_clear_of(it))
-      return
-    }
-  }
-}
-
-test "a marble that stops on any flight's bottom step is tossed the way that the arrow points" {
-  var game = on_bottom_step(each(0..plan.basement))
-  game.residents[Int(Person.otto)].spot = Person.otto.far
-  watch_the_toss(edit game)
-  expect game.rescuers.size == 1
 }
