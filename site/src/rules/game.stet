@@ -1,4 +1,8 @@
-// One trip from the top floor to the basement.
+// One trip from the top floor to the basement. `Game.tick` moves it on, by the steps that follow it
+// here. Each rule has a part in game/, which spells out what's claimed of it.
+part game/keys, game/meetings, game/chef, game/sleeper, game/stops
+part game/notes, game/rooms, game/milo
+
 import ./bounce { Motion }
 import ./building
 import ./errands { Errand, News, Notes }
@@ -18,7 +22,6 @@ import ./walk { Spot }
 
 // Juno takes her time, so that the player can find the marble first.
 const first_aim = 350
-const catching_distance = cm(62)
 const chef = Int(Person.bruno)
 const lund = Int(Person.lund)
 
@@ -66,24 +69,6 @@ pub type Game {
   // Whichever method a key or a button calls, it can change nothing but the spin.
   claim every pub method except [tick] { differs_only_in_spin(self, old self) }
 
-spec fn differs_only_in_spin(after: Game, before: Game) -> Bool {
-  motion = Motion { ..before.marble.motion, spin: after.marble.motion.spin }
-  identical(after, Game { ..before, marble: Marble { ..before.marble, motion } })
-}
-
-spec fn is_everyone(residents: [Resident]) -> Bool {
-  residents.size == Person.all.size
-    and every index in 0..residents.size { Int(residents[index].person) == index }
-}
-
-spec fn only_lund_sleeps(residents: [Resident]) -> Bool {
-  every index in 0..residents.size { index == lund or not residents[index].is_asleep }
-}
-
-spec fn is_on(level: Level, position: Vector) -> Bool {
-  plan.is_on(level, position.x / units_per_cm, position.y / units_per_cm)
-}
-
 // A trip begins as a rescue ends, with Juno about to throw.
 pub fn Game.new() -> Game {
   claim result.journal.rooms == [result.room()] and result.journal.apartments == [0]
@@ -116,20 +101,6 @@ pub fn Game.room(self) -> Room {
 }
 
 pub fn Game.marble_spot(self) -> Spot { Spot.beside(@level, @marble.position.x / units_per_cm) }
-
-// Which way the page's arrow points: 1 for the right, and -1 for the left.
-pub fn Game.way_to_milo(self) -> Int {
-  // It leads to the side that the next landing is on, and in the basement never away from Milo.
-  claim if @level < plan.basement { result == plan.side(@level + 1) }
-  claim if @level == plan.basement {
-    result.abs() == 1 and every resident in @residents {
-      resident.person != :milo or result * (cm(resident.spot.x()) - @marble.position.x) >= 0
-    }
-  }
-
-  if @level < plan.basement { return plan.way_on(@level) }
-  if @marble.position.x > cm(@residents[Int(Person.milo)].spot.x()) { -1 } else { 1 }
-}
 
 pub fn Game.map(self) -> TripMap {
   TripMap {
@@ -312,82 +283,6 @@ pub fn Game.tick(edit self) -> List<Event> {
   events
 }
 
-// Nothing calls these three. Each takes the same step in two games that differ only in their notes,
-// and is proved to leave all the rest the same.
-pub fn notes_weigh_nothing_when_loose(game: Game, notes: Notes) -> ProofOnly<Bool> {
-  claim result
-
-  if game.status != :loose { return proof_only(true) }
-  var one = copy game, other = Game { ..game, notes }
-  var events = List<Event>(), other_events = List<Event>()
-  one.move_marble(edit events)
-  other.move_marble(edit other_events)
-  proof_only(differs_only_in_notes(one, other))
-}
-
-pub fn notes_weigh_nothing_at_a_stop(game: Game, notes: Notes) -> ProofOnly<Bool> {
-  claim result
-
-  var one = copy game, other = Game { ..game, notes }
-  var events = List<Event>(), other_events = List<Event>()
-  one.call_for_help(edit events)
-  other.call_for_help(edit other_events)
-  proof_only(events == other_events and differs_only_in_notes(one, other))
-}
-
-pub fn notes_weigh_nothing_in_a_rescue(game: Game, notes: Notes) -> ProofOnly<Bool> {
-  claim result
-
-  :helped(help) = game.status else return proof_only(true)
-  var one = copy game, other = Game { ..game, notes }
-  var events = List<Event>(), other_events = List<Event>()
-  one.go_on_helping(help, edit events)
-  other.go_on_helping(help, edit other_events)
-  proof_only(differs_only_in_notes(one, other))
-}
-
-spec fn differs_only_in_notes(one: Game, other: Game) -> Bool {
-  identical(one, Game { ..other, notes: one.notes })
-}
-
-// The rescuer who got to the marble between these two, and so is starting to lift it.
-spec fn lifter(after: Game, before: Game) -> Person? {
-  :helped(Rescue { rescuer, stage: :fetching(_) }) = before.status else return none
-  if after.status is :helped(Rescue { stage: :lifting(_), .. }) {
-    before.residents[rescuer].person
-  } else {
-    none
-  }
-}
-
-spec fn follows_meeting(after: Notes, before: Notes, events: [Event], at: Vector) -> Bool {
-  if events.first() is some(:answered(person)) {
-    errands.follows(after, before, person, at, false)
-  } else {
-    after == before
-  }
-}
-
-spec fn counts_still_ticks(after: Marble, before: Marble) -> Bool {
-  after.still_ticks == if after.position == before.position { before.still_ticks + 1 } else { 0 }
-}
-
-spec fn counts_flip(after: Resident, before: Resident, has_flipped: Bool) -> Bool {
-  if has_flipped { after.flips == before.flips + 1 <= 3 } else { after.flips == before.flips }
-}
-
-spec fn keeps_still(after: Resident, before: Resident) -> Bool {
-  after.spot == before.spot
-    and after.facing == before.facing
-    and after.prop_position() == before.prop_position()
-}
-
-spec fn can_swing_at(residents: [Resident], person: Person, marble: Marble) -> Bool {
-  person.prop.swing > 0 and any resident in residents {
-    resident.person == person and resident.side_touched(marble.position) is not none
-  }
-}
-
 fn move_residents(edit residents: List<Resident>, status: Status, ticks: Int) {
   proved require is_everyone(residents)
   proved require if status is :helped(help) { 0 <= help.rescuer < residents.size }
@@ -523,12 +418,6 @@ fn report(news: [News], edit events: List<Event>) {
   }
 
   if not news.is_empty() { events.push(:passed_notes(news)) }
-}
-
-fn Game.jar(self) -> Vector { @residents[Int(Person.milo)].prop_position() }
-
-fn Game.can_be_caught(self) -> Bool {
-  @marble.position.minus(@jar()).length_squared() <= catching_distance * catching_distance
 }
 
 fn Game.deliver(edit self) -> Event {
