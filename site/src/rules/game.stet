@@ -1,7 +1,7 @@
 // One trip from the top floor to the basement. `Game.tick` moves it on, by the steps that follow it
 // here. Each rule has a part in game/, which spells out what's claimed of it.
 part game/keys, game/meetings, game/chef, game/sleeper, game/stops
-part game/notes, game/rooms, game/milo
+part game/rescues, game/notes, game/rooms, game/milo
 
 import ./bounce { Motion }
 import ./building
@@ -129,134 +129,42 @@ pub fn Game.wind(edit self, turn: Turn) {
 }
 
 pub fn Game.tick(edit self) -> List<Event> {
-  // A loose marble's count is of the ticks since it last moved or was thrown.
-  claim if old @status == :loose and @status != :delivered {
-    counts_still_ticks(@marble, old @marble)
-  }
+  // Meetings, in game/meetings.stet.
+  claim only_a_swing_adds_energy(self, old self, result)
 
-  claim if old @status != :loose and @status == :loose { @marble.still_ticks == 0 }
+  // The chef, in game/chef.stet.
+  claim chef_counts_his_flips(self, old self, result)
+  claim chef_makes_no_fourth_flip(old self, result)
 
-  // Help comes exactly when that count reaches half a second, and nobody has a shorter walk than
-  // the helper.
-  claim if old @status == :loose and @status != :delivered {
-    (@status is :helped(_)) == (2 * @marble.still_ticks >= units.ticks_per_second)
-  }
+  // Mr. Lund, in game/sleeper.stet.
+  claim sleeper_keeps_still(self, old self)
+  claim sleepers_pillow_adds_no_energy(self, old self, result)
+  claim sleeps_until_met_or_called(self, old self, result)
+  claim waking_is_told(self, old self, result)
 
-  claim if old @status == :loose and @status is :helped(help) {
-    help.stage == :fetching(@marble_spot()) and every other in @residents {
-      @residents[help.rescuer].spot.walk_to(@marble_spot()) <= other.spot.walk_to(@marble_spot())
-    }
-  }
+  // Stops, in game/stops.stet.
+  claim loose_marble_counts_still_ticks(self, old self)
+  claim help_comes_at_half_a_second(self, old self)
+  claim shortest_walk_is_called(self, old self)
+  claim call_is_told(self, old self, result)
 
-  // The page is told who that is, and how far they have to go.
-  claim if old @status == :loose and @status is :helped(help) {
-    helper = @residents[help.rescuer]
-    result.last() == :stopped(helper.person, helper.spot.walk_to(@marble_spot()))
-      and @rescuers == old @rescuers + [helper.person]
-  } else {
-    @rescuers == old @rescuers
-  }
+  // Rescues and the toss, in game/rescues.stet.
+  claim marble_lies_until_fetched(self, old self)
+  claim held_marble_never_jumps(self, old self)
+  claim rescuer_sees_it_through(self, old self, result)
+  claim toss_goes_up_and_toward_milo(self, old self)
 
-  // The marble lies as it is while its rescuer walks straight there, and is lifted when they
-  // arrive.
-  claim if old @status is :helped(Rescue { rescuer, stage: :fetching(goal) }) {
-    spot = @residents[rescuer].spot
-    @marble == old @marble
-      and spot == old @residents[rescuer].spot.step_toward(goal)
-      and @status is :helped(help)
-      and if spot == goal { help.stage is :lifting(_) } else { help.stage == :fetching(goal) }
-  }
+  // Notes, in game/notes.stet.
+  claim notes_only_reach_their_addressees(self, old self, result)
+  claim notes_move_at_meetings_and_lifts(self, old self, result)
+  claim catch_delivers_rosas_note(self, old self)
 
-  // Whoever is called sees it through. Each tick takes one off a count that's always above 0, so
-  // the rescue has to end, and it only ends with their throw or with Milo keeping the marble.
-  claim if old @status is :helped(help) {
-    (before, after) = (old @residents[help.rescuer], @residents[help.rescuer])
-    after.person == before.person and match @status {
-      :helped(next) => next.rescuer == help.rescuer
-        and next.stage.ticks_to_go(after.spot) == help.stage.ticks_to_go(before.spot) - 1
-      :loose => rescue.is_thrown(@marble, after) and result == [:thrown]
-      :delivered => after.person == :milo and result == [:caught]
-    }
-  }
+  // Rooms, in game/rooms.stet.
+  claim level_is_kept_over_the_stairs(self, old self)
+  claim journal_follows_the_marble(self, old self)
 
-  // Every toss goes the way that the arrow points as the marble leaves the hand.
-  claim if old @status != :loose and @status == :loose {
-    @marble.motion.velocity.x.sign() == @way_to_milo()
-  }
-
-  // A held marble never jumps.
-  claim if old @status is :helped(_) and @status is :helped(_) {
-    rescue.is_within_5_cm(@marble.position, old @marble.position)
-  }
-
-  // A loose marble only gains energy from something that it touches and that's swung. So no
-  // corner is a perpetual motion machine, and nor is the knitting, the watering can or the parcel.
-  claim if old @status == :loose
-      and @status != :delivered
-      and @marble.energy() > (old @marble).energy() {
-    result.first() is some(:answered(person)) and can_swing_at(@residents, person, old @marble)
-  }
-
-  // While Mr. Lund sleeps, neither he nor his pillow moves, and so it gives the marble no energy.
-  claim if old @residents[lund].is_asleep { keeps_still(@residents[lund], old @residents[lund]) }
-  claim if old @residents[lund].is_asleep
-      and result.has(:answered(:lund))
-      and @status != :delivered {
-    @marble.energy() <= (old @marble).energy()
-  }
-
-  // He sleeps until his pillow is hit or he's called to a rescue, and then he stays awake.
-  claim if result.has(:answered(:lund)) or (@status is :helped(help) and help.rescuer == lund) {
-    not @residents[lund].is_asleep
-  } else {
-    @residents[lund].is_asleep == old @residents[lund].is_asleep
-  }
-
-  // The page is told as he wakes, and only then.
-  claim result.has(:woke(:lund)) == (@residents[lund].is_asleep != old @residents[lund].is_asleep)
-
-  // The chef flips the marble at most three times, until it changes rooms or is tossed.
-  claim if @room() != (old self).room() or result.has(:thrown) {
-    @residents[chef].flips == 0
-  } else {
-    counts_flip(@residents[chef], old @residents[chef], result.has(:answered(:bruno)))
-  }
-
-  claim if result.has(:answered(:bruno)) { old @residents[chef].flips < 3 }
-
-  // Whatever else happens, no note goes to the wrong person, or is taken back from the right one.
-  claim every errand: Errand {
-    (before, after) = ((old @notes).place(errand), @notes.place(errand))
-    has_marble = result.has(:answered(errand.to))
-      or lifter(self, old self) == errand.to
-      or (errand.to == :milo and @status == :delivered)
-    if before is :delivered(_) { after == before } else { after is not :delivered(_) or has_marble }
-  }
-
-  // Notes move at a meeting and as a lift begins. Short of Milo's catch, nothing else moves one.
-  claim if old @status != :loose or @status != :delivered {
-    if lifter(self, old self) is some(person) {
-      errands.follows(@notes, old @notes, person, old @marble.position, true)
-    } else {
-      follows_meeting(@notes, old @notes, result, old @marble.position)
-    }
-  }
-
-  // Milo's catch delivers Rosa's note.
-  claim if old @status == :loose
-      and @status == :delivered
-      and (old @notes).place(:rosa) == :carried {
-    @notes.place(:rosa) is :delivered(_)
-  }
-
-  // The claims above let off a delivery, so there's only one way to make one.
+  // The claims above let off a delivery, so there's only one way to make one. It ends the trip.
   claim if old @status != :delivered and @status == :delivered { Game.deliver called }
-
-  // Over the stairs, the level stays as it was.
-  claim if @status != :delivered and @level != old @level { is_on(@level, @marble.position) }
-
-  // The journal is told of the room that the marble is in, and of no other.
-  claim if old @status != :delivered { journal.follows(@journal, old @journal, @room()) }
   claim if old @status == :delivered { identical(self, old self) }
 
   if @status == :delivered { return [] }

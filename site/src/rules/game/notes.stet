@@ -1,6 +1,36 @@
 // When the neighbors' notes move, and that they make no difference to anything else.
 part of game
 
+// Whatever else happens, no note goes to the wrong person, or is taken back from the right one.
+spec fn notes_only_reach_their_addressees(after: Game, before: Game, events: [Event]) -> Bool {
+  every errand: Errand {
+    (was, now) = (before.notes.place(errand), after.notes.place(errand))
+    has_marble = events.has(:answered(errand.to))
+      or lifter(after, before) == errand.to
+      or (errand.to == :milo and after.status == :delivered)
+    if was is :delivered(_) { now == was } else { now is not :delivered(_) or has_marble }
+  }
+}
+
+// Notes move at a meeting and as a lift begins. Short of Milo's catch, nothing else moves one.
+spec fn notes_move_at_meetings_and_lifts(after: Game, before: Game, events: [Event]) -> Bool {
+  if before.status != :loose or after.status != :delivered {
+    if lifter(after, before) is some(person) {
+      errands.follows(after.notes, before.notes, person, before.marble.position, true)
+    } else {
+      follows_meeting(after.notes, before.notes, events, before.marble.position)
+    }
+  }
+}
+
+spec fn catch_delivers_rosas_note(after: Game, before: Game) -> Bool {
+  if before.status == :loose
+      and after.status == :delivered
+      and before.notes.place(:rosa) == :carried {
+    after.notes.place(:rosa) is :delivered(_)
+  }
+}
+
 // The rescuer who got to the marble between these two, and so is starting to lift it.
 spec fn lifter(after: Game, before: Game) -> Person? {
   :helped(Rescue { rescuer, stage: :fetching(_) }) = before.status else return none
