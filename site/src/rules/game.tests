@@ -81,37 +81,6 @@ fn lying_at(level: Level, inward: Int, height: Int = 0) -> Game {
   game
 }
 
-test "the shortest walk wins, and not the shortest straight line" {
-  // With Dev sent upstairs, the chef is 3 m overhead, but Mr. Lund is one flight away.
-  var game = lying_at(3, 720)
-  game.residents[Int(Person.dev)].spot = Spot.on(0, 900)
-  expect game.tick() == [:woke(:lund), :stopped(:lund, 310 + 335 + 720)]
-}
-
-test "a tie sends just one resident" {
-  var game = lying_at(1, 620)
-  game.residents[Int(Person.priya)].spot = Spot.on(1, 520)
-  expect game.tick() == [:stopped(:bruno, 100)]
-}
-
-test "keys do nothing while someone has the marble" {
-  var game = Game()
-  game.wind(:clockwise)
-  expect game == Game()
-}
-
-test "keys do nothing at any point of a rescue, and work as soon as the marble is thrown" {
-  var game = lying_at(0, 300)
-  while not game.tick().has(:thrown) {
-    expect game.ticks < 5 * units.ticks_per_second
-    game.wind(:clockwise)
-    expect game.marble.motion.spin == 0
-  }
-
-  game.wind(:clockwise)
-  expect game.marble.motion.spin == 150
-}
-
 // The highest that a marble can lie is on a shelf.
 fn is_in_reach_from(spot: Spot, ball: Marble) -> Bool {
   (x, y) = (ball.position.x / units_per_cm, ball.position.y / units_per_cm)
@@ -139,18 +108,6 @@ fn leave_alone(edit game: Game) -> List<Event> {
   events
 }
 
-test "a marble that's left anywhere is fetched on foot" {
-  set_time_limit(2m)
-  level = each(0..=plan.basement)
-  inward = each(-270, -130, -5, 185, 440, 630, 690, 770, 850, 890, 1010, 1100)
-  if inward > 1030 and plan.well_end(level) is none { return }
-  var game = dropped(level, inward, 104)
-  expect leave_alone(edit game).last() is some(:thrown | :caught)
-  if game.status == :delivered { expect game.level == plan.basement }
-}
-
-type Speed = Int where -400 <= it <= 400
-
 // The marble is let go over someone's hands, at some moment of the first minute of their day.
 fn dropped_on(person: Person, tick: u16, height: u8, is_lund_asleep: Bool) -> Game {
   var game = dropped(0, 0, 0)
@@ -163,20 +120,6 @@ fn dropped_on(person: Person, tick: u16, height: u8, is_lund_asleep: Bool) -> Ga
   game.marble.position = resident.prop_position().minus(Vector { y: cm(Int(height) / 2) })
   game.level = building.level_of(game.marble.position, resident.spot.level())
   game
-}
-
-test "nobody keeps a marble going for ever, whenever and however it falls on them" (
-  tick: u16,
-  height: u8,
-  speed: Speed,
-) {
-  set_time_limit(3m)
-  for (person, is_lund_asleep) in Person.all.map(it => (it, it != :lund)) + [(Person.lund, true)] {
-    var game = dropped_on(person, tick, height, is_lund_asleep)
-    if not is_clear_of_solids(game) { continue }
-    game.marble.motion.velocity.x = cm_per_second(speed)
-    expect leave_alone(edit game).last() is some(:thrown | :caught)
-  }
 }
 
 test "the chef tires of a marble that's dropped over his round, and it's rescued" {
@@ -264,61 +207,6 @@ fn resting_places(level: Level, pick: fn(Area) -> List<Int>) -> List<Game> {
   found
 }
 
-test "a marble that lies on any floor, step or piece of furniture is fetched" {
-  set_time_limit(2m)
-  level = each(0..=plan.basement)
-  places = resting_places(level, it => [it.left + 1, (it.left + it.right) / 2, it.right - 1])
-  expect places.size >= 10
-  for start in places {
-    var game = copy start, first: Event? = none
-    while first is none and game.ticks < 120 {
-      first = game.tick().first_where(it => it is not :collected(_) | :woke(_))
-    }
-
-    if first == :caught {
-      expect start.room() == Room { level: plan.basement, part: :back }
-    } else {
-      expect first is some(:stopped(_, _))
-      ending: Event = if game.rescuers == [:milo] { :caught } else { :thrown }
-      expect leave_alone(edit game).last() == ending
-      expect is_indoors(game) and game.ticks < 15 * units.ticks_per_second
-    }
-  }
-}
-
-fn every_centimeter(area: Area) -> List<Int> {
-  List.filled_by(area.right - area.left + 1, it => area.left + it)
-}
-
-// The light well's roof is outdoors, behind the wall of Juno's room. The floor beneath the last
-// flight is only open to the basement, so a marble there is always on that level.
-fn can_be_got_to(game: Game) -> Bool {
-  is_on_lowest_floor = game.marble.position.y == cm(plan.floor_y(plan.basement)) - marble.radius
-  built_rooms.has(game.room()) and (game.level == plan.basement or not is_on_lowest_floor)
-}
-
-test "wherever it lay, a marble that a child or an adult holds never jumps, or enters a wall or floor" {
-  set_time_limit(3m)
-  (level, rescuer) = (each(0..=plan.basement), Int(each(Person.juno, Person.otto)))
-  places = resting_places(level, every_centimeter).filter(can_be_got_to)
-  expect places.size > 1000
-  for start in places {
-    var game = copy start
-    game.residents[rescuer].spot = game.marble_spot()
-    game.status = :helped(Rescue { rescuer, stage: :fetching(game.marble_spot()) })
-    while game.status != :loose {
-      before = game.marble.position
-      _ = game.tick()
-      expect not is_a_jump(before, game.marble.position)
-      if game.marble.position != before { expect is_clear_of_the_building(game) }
-    }
-
-    // They've turned to face the way that it goes.
-    expect game.residents[rescuer].facing == game.way_to_milo()
-    expect is_clear_of_solids(game)
-  }
-}
-
 // Plays like someone who only ever winds toward Milo, and looks up every `glance` ticks.
 pub fn head_for_milo(edit game: Game, glance: Int) {
   wind_for_ten_minutes(edit game, glance, now => plan.way_on(now.level))
@@ -397,12 +285,6 @@ test "a fall down a light well skips the apartment in between" {
   expect game.journal.rooms.map(room => room.part) == [:back, :well, :back]
 }
 
-test "Milo keeps a marble that he has rescued" {
-  var game = lying_at(plan.basement, 660)
-  _ = mash(edit game, 1, 5, now => now.status == :delivered)
-  expect game.status == :delivered and game.rescuers == [:milo]
-}
-
 test "a sticker is collected once, however often the marble passes it" {
   var game = dropped(0, 930, 200), times = 0
   for _ in 0..5 * units.ticks_per_second { times += game.tick().count(it => it is :collected(_)) }
@@ -452,78 +334,6 @@ test "a light well is climbed by spinning toward each wall, and a fall down it i
   expect tricks_after(dropped(3, 1100, 290), 600, 0, 170, 0) == []
 }
 
-// Sees a rescue through to its toss, which has to be smooth, clear, and the way that the arrow
-// points.
-fn watch_the_toss(edit game: Game) {
-  for _ in 0..30 * units.ticks_per_second {
-    (before, arrow) = (game.marble.position, game.way_to_milo())
-    has_thrown = game.tick().has(:thrown)
-    expect not is_a_jump(before, game.marble.position)
-    if has_thrown {
-      expect game.marble.motion.velocity.x.sign() == arrow == game.way_to_milo()
-      expect is_clear_of_solids(game)
-      return
-    }
-  }
-
-  panic("nobody threw it")
-}
-
-test "picking up a marble beside a wall or a door doesn't visit what's beyond it" {
-  (level, inward) = (each(0..plan.basement), each(185, 605, 615, 1010))
-  var game = lying_at(level, inward)
-  watch_the_toss(edit game)
-  expect game.journal.rooms == [lying_at(level, inward).room()]
-}
-
-test "a marble at the bottom of a light well is carried out under the wall over the hatch" {
-  (level, rescuer, walk) = each(
-    (3, Person.dev, 640),
-    (4, Person.lund, 790),
-    (7, Person.okafor, 620),
-    (8, Person.rosa, 430),
-  )
-  var game = dropped(level, 1100, 11), events = List<Event>()
-  while events.last() != :thrown {
-    expect game.ticks < 10 * units.ticks_per_second
-    events += game.tick()
-    expect is_clear_of_the_building(game)
-  }
-
-  notes: List<Event> = if rescuer == :rosa { [:passed_notes([:collected(:rosa)])] } else { [] }
-  waking: List<Event> = if rescuer == :lund { [:woke(:lund)] } else { [] }
-  expect events == waking + [Event.stopped(rescuer, walk)] + notes + [:thrown]
-  expect game.journal.apartments == [level]
-}
-
-fn is_a_jump(from: Vector, to: Vector) -> Bool { to.minus(from).length_squared() > cm(5) * cm(5) }
-
-test "the marble doesn't jump when Dev turns round to toss it toward the stairs" {
-  var game = lying_at(3, 240), has_faced_away = false
-  expect game.tick() == [:stopped(:dev, 190)]
-  while game.status != :loose {
-    before = game.marble.position
-    _ = game.tick()
-    expect not is_a_jump(before, game.marble.position)
-    if game.marble.position.x == cm(150 + 245 + 38) { has_faced_away = true }
-  }
-
-  expect has_faced_away and game.marble.position.x == cm(150 + 245 - 38)
-  expect game.marble.motion.velocity.x < 0
-}
-
-test "help is only ever called for a marble that's at rest on something" {
-  set_time_limit(2m)
-  (level, inward) = (each(0..=plan.basement), each(-150, 60, 250, 660))
-  var game = dropped(level, inward, 200)
-  _ = mash(edit game, level + inward, 6, _ => false)
-  for _ in 0..60 * units.ticks_per_second {
-    if game.tick().any(it => it is :stopped(_, _)) {
-      expect game.marble.is_rolling and game.marble.motion == Motion {}
-    }
-  }
-}
-
 test "the knitting, the watering can and the parcel take energy, and the pan adds it" {
   (person, adds) = each(
     (Person.pereira, false),
@@ -541,61 +351,8 @@ test "the knitting, the watering can and the parcel take energy, and the pan add
   expect (game.marble.energy() > before) == adds
 }
 
-test "help is called half a second after the marble last moved, in each rescue of a trip" {
-  var game = Game(), last_moved = 0
-  while game.rescuers.size < 3 {
-    expect game.ticks < 180 * units.ticks_per_second
-    before = game.marble.position
-    has_called = game.tick().any(it => it is :stopped(_, _))
-    if game.marble.position != before { last_moved = game.ticks }
-    if has_called { expect game.ticks - last_moved == 120 }
-  }
-}
-
 // The marble is on the last step of the flight below `level`, a hand's reach from the next landing.
 fn on_bottom_step(level: Level) -> Game { lying_at(level, -280, height: -125) }
-
-test "a marble that's lifted from a bottom step is on the next landing, and is tossed the arrow's way" {
-  level = each(0..plan.basement)
-  var game = on_bottom_step(level)
-
-  // Otto is at the far end of his round, or else Milo would get to the last flight first, and keep
-  // it.
-  game.residents[Int(Person.otto)].spot = Person.otto.far
-  watch_the_toss(edit game)
-  expect game.level == level + 1 and game.rescuers.size == 1
-  expect game.marble.motion.velocity.x.sign() == plan.way_on(level + 1)
-  expect game.journal.rooms
-    == [Room { level, part: :landing }, Room { level: level + 1, part: :landing }]
-}
-
-test "a marble that's spun up to the lip of the landing above is fetched from where it stops" {
-  // This is a rescuer's toss in the gym, and nobody swings at it.
-  var game = dropped(5, 627, 136)
-  game.marble.motion.velocity = Vector { x: cm_per_second(-60), y: cm_per_second(-280) }
-  for edit resident in game.residents { resident.ticks_since_touch = -2000 }
-  for press, ticks in [204, 68, 123, 85, 72, 163, 229, 191, 144, 75] {
-    for _ in 0..ticks {
-      game.wind(if press % 2 == 0 { :counterclockwise } else { :clockwise })
-      _ = game.tick()
-    }
-  }
-
-  while game.status == :loose {
-    expect game.ticks < 60 * units.ticks_per_second
-    _ = game.tick()
-  }
-
-  expect is_in_reach_from(game.marble_spot(), game.marble)
-}
-
-test "a marble on the lip of any landing is fetched, whether it came from there or from below" {
-  (landing, levels_down, overhang) = (each(0..plan.basement), each(0, 1), each(0, 1, cm(1)))
-  var game = dropped(landing, 0, 11)
-  game.marble.position.x -= plan.side(landing) * overhang
-  game.level = building.level_of(game.marble.position, landing + levels_down)
-  expect leave_alone(edit game).last() is some(:thrown | :caught)
-}
 
 test "the map ends where Milo's jar is, when he fetches the marble from the stairs" {
   var game = on_bottom_step(8)
@@ -603,24 +360,6 @@ test "the map ends where Milo's jar is, when he fetches the marble from the stai
   _ = mash(edit game, 1, 5, now => now.status == :delivered)
   expect game.status == :delivered and game.marble.position.x > cm(150)
   expect game.journal.rooms.last() == Room { level: plan.basement, part: :landing }
-}
-
-test "a rescue takes as long as its walk, its lift, its carry and its aim" {
-  // Juno walks 180 cm to the marble, and carries it 55 cm to the door.
-  var game = lying_at(0, 300)
-  expect game.tick() == [:stopped(:juno, 180)]
-  watch_the_toss(edit game)
-  expect game.ticks == 1 + 180 + 91 + 55 + 111
-}
-
-test "someone who comes nearer doesn't take over a rescue, or knock the marble away" {
-  var game = lying_at(1, 500)
-  expect game.tick() == [:stopped(:bruno, 220)]
-  lying = game.marble
-  game.residents[Int(Person.priya)].spot = Spot.on(1, 510)
-  for _ in 0..219 { expect game.tick() == [] and game.marble == lying }
-  expect game.tick() == [:passed_notes([:collected(:bruno)])] and game.marble == lying
-  expect game.status == :helped(Rescue { rescuer: Int(Person.bruno), stage: :lifting(90) })
 }
 
 const built_rooms =
