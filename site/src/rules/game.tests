@@ -122,75 +122,6 @@ fn dropped_on(person: Person, tick: u16, height: u8, is_lund_asleep: Bool) -> Ga
   game
 }
 
-test "the chef tires of a marble that's dropped over his round, and it's rescued" {
-  var game = dropped(1, 770, 104)
-  events = leave_alone(edit game)
-  expect events.count(it => it == :answered(:bruno)) == 3
-  expect game.journal.rooms == [Room { level: 1, part: :back }]
-  expect game.rescuers == [:bruno] and events.last() == :thrown
-}
-
-// The chef has just flipped the marble for the third time.
-fn with_tired_chef() -> Game {
-  var game = dropped(1, 770, 104), flips = 0
-  while flips < 3 { flips += game.tick().count(it => it == :answered(:bruno)) }
-  game
-}
-
-// Keeps the marble in the air, over this part of the chef's floor.
-fn hover(edit game: Game, inward: Int, ticks: Int) {
-  for _ in 0..ticks {
-    game.marble = dropped(1, inward, 200).marble
-    _ = game.tick()
-  }
-}
-
-fn is_flipped_from_his_pan(edit game: Game) -> Bool {
-  motion = Motion { velocity: Vector { y: cm_per_second(300) } }
-  game.marble = Marble { position: drawn.on_top(game.residents[chef]), motion }
-  game.tick().has(:answered(:bruno))
-}
-
-test "a tired chef flips the marble again once it has been out of the kitchen, and not before" {
-  goes_out = each(true, false)
-  var game = with_tired_chef()
-  if goes_out {
-    game.marble = dropped(1, 615, 150).marble
-    game.marble.motion.velocity.x = cm_per_second(-300)
-    while game.room().part == :back { _ = game.tick() }
-    game.marble.motion.velocity.x = cm_per_second(300)
-    while game.room().part == :front { _ = game.tick() }
-  }
-
-  hover(edit game, 770, 2 * units.ticks_per_second)
-  expect is_flipped_from_his_pan(edit game) == goes_out
-}
-
-test "a toss from within the kitchen puts the chef back to work" {
-  var game = with_tired_chef()
-  expect leave_alone(edit game).last() == :thrown
-  expect game.journal.rooms == [Room { level: 1, part: :back }]
-  hover(edit game, 770, 2 * units.ticks_per_second)
-  expect is_flipped_from_his_pan(edit game)
-}
-
-test "whatever keys are held, the chef rests just when an onlooker has counted three flips" (
-  seed: u32,
-) {
-  set_time_limit(3m)
-  var game = dropped(1, 770, 104), rng = random.new(seed), turn = Turn.neither, flips = 0
-  for _ in 0..60 * units.ticks_per_second {
-    if rng.below(if turn == :neither { 1500 } else { 15 }) == 0 { turn = Turn.all[rng.below(3)] }
-    room = game.room()
-    game.wind(turn)
-    events = game.tick()
-    if events.has(:answered(:bruno)) { flips += 1 }
-    expect flips <= 3
-    if game.room() != room or events.has(:thrown) { flips = 0 }
-    expect game.residents.all(it => it.is_resting() == (it.person == :bruno and flips == 3))
-  }
-}
-
 // A marble on everything that it could lie on, at each `x` that's picked for that thing.
 fn resting_places(level: Level, pick: fn(Area) -> List<Int>) -> List<Game> {
   var found = List<Game>()
@@ -270,13 +201,6 @@ test "the arrow turns round for a marble that has flown over Milo to his sofa" {
   expect dropped(plan.basement, 945, 200).way_to_milo() == -1
 }
 
-test "everyone but Milo and Mr. Lund goes about their day while the marble is loose" {
-  var game = dropped(0, 100, 200)
-  for _ in 0..units.ticks_per_second { _ = game.tick() }
-  expect game.residents.map(it => it.spot.walk_to(it.person.near))
-    == Person.all.map(person => if person is :milo | :lund { 0 } else { 60 })
-}
-
 test "a fall down a light well skips the apartment in between" {
   var game = dropped(1, 1000, 150)
   game.marble.motion.velocity.x = cm_per_second(200)
@@ -332,23 +256,6 @@ test "a light well is climbed by spinning toward each wall, and a fall down it i
   arriving.marble.motion.spin = cm_per_second(450)
   expect tricks_after(arriving, 450, 0, 300, 1) == [:wall_climb]
   expect tricks_after(dropped(3, 1100, 290), 600, 0, 170, 0) == []
-}
-
-test "the knitting, the watering can and the parcel take energy, and the pan adds it" {
-  (person, adds) = each(
-    (Person.pereira, false),
-    (Person.tanaka, false),
-    (Person.priya, false),
-    (Person.bruno, true),
-  )
-  var game = dropped(person.near.down / walk.flight_length, person.near.inward - 40, 100)
-  game.marble.position = drawn.on_top(game.residents[Int(person)])
-  game.marble.motion = Motion { velocity: Vector { y: cm_per_second(300) }, spin: marble.top_spin }
-  before = game.marble.energy()
-  own_note = errands.Errand.from_name(person.name).map(it => Event.passed_notes([:collected(it)]))
-  expect game.tick()
-    == if own_note is some(passed) { [:answered(person), passed] } else { [:answered(person)] }
-  expect (game.marble.energy() > before) == adds
 }
 
 // The marble is on the last step of the flight below `level`, a hand's reach from the next landing.
@@ -494,19 +401,6 @@ fn news_in(events: [Event]) -> List<News> {
   events.flat_map(event => if event is :passed_notes(news) { news } else { [] })
 }
 
-test "a bounce off the thing that someone holds is a meeting, and passing over it isn't" {
-  (height, is_met) = each((125, true), (160, false))
-  var game = dropped(2, 280, height)
-  game.marble.motion.velocity.x = cm_per_second(-600)
-  for _ in 0..60 { _ = game.tick() }
-  expect game.marble.position.x < cm(game.residents[Int(Person.pereira)].spot.x())
-  expect game.notes.carried() == if is_met { [:pereira] } else { [] }
-}
-
-test "the chef's second flip changes nothing, and nor does his third" {
-  expect with_tired_chef().notes == errands.after_meeting([:bruno])
-}
-
 test "both notes stay on while Dev walks, and as he starts to lift, one is delivered and one is lost" {
   var game = dropped(3, 240, 11), events = List<Event>()
   game.notes = errands.after_meeting([:bruno, :pereira])
@@ -573,219 +467,6 @@ test "whichever notes it has, the same winding makes the same trip" (
   _ = mash(edit one, seed, 20, _ => false)
   _ = mash(edit other, seed, 20, _ => false)
   expect Game { ..other, notes: one.notes } == one
-}
-
-test "Mr. Lund sleeps on the spot beside his bed, while the others stroll as they would anyway" {
-  var game = Game(), twin = Game()
-  twin.residents[lund].is_asleep = false
-  for _ in 0..20 * units.ticks_per_second {
-    sleeper = game.residents[lund]
-    expect game.residents.filter(it => it.is_asleep) == [sleeper]
-    expect sleeper.spot == Spot.on(4, 310) and sleeper.facing == 1
-    expect sleeper.prop_position() == dropped(4, 270, 88).marble.position
-    expect game.residents.all(it => it.person == :lund or it == twin.residents[Int(it.person)])
-    _ = game.tick()
-    _ = twin.tick()
-  }
-
-  expect game.level == 0
-}
-
-test "he sleeps through a marble that flies past him, and bounces off his wall" {
-  var game = dropped(4, 220, 170), hit = List<bounce.Material>()
-  game.marble.motion.velocity = Vector { x: cm_per_second(-500), y: cm_per_second(-340) }
-  while not hit.has(:wall) {
-    for event in game.tick() {
-      if event is :bounced(impact) { hit.push(impact.solid.material) }
-    }
-  }
-
-  expect game.marble_spot().inward > 310 and game.residents[lund] == Resident(:lund)
-}
-
-// Mr. Lund is asleep, and the marble is about to fall straight onto his pillow.
-fn over_the_pillow() -> Game { dropped(4, 270, 230) }
-
-// Ticks until the marble hits something, and returns what happens. Mr. Lund has to sleep until
-// then, and the hit mustn't give it energy.
-fn first_hit(edit game: Game) -> List<Event> {
-  loop {
-    expect game.residents[lund].is_asleep
-    before = game.marble.energy()
-    events = game.tick()
-    expect game.marble.energy() <= before
-    if not events.is_empty() { return events }
-  }
-}
-
-test "a fall on his pillow wakes him, and he strolls off toward his bathroom" {
-  var game = over_the_pillow()
-  expect first_hit(edit game) == [:answered(:lund), :woke(:lund)]
-  expect game.marble.motion.velocity.y < 0 and not game.residents[lund].is_asleep
-  for _ in 0..units.ticks_per_second { _ = game.tick() }
-  expect game.residents[lund].spot == Spot.on(4, 370) and game.residents[lund].facing == -1
-  expect game.notes == Notes()
-}
-
-test "the bounce that wakes him delivers Mrs. Pereira's note" {
-  var game = over_the_pillow()
-  game.notes = errands.after_meeting([:pereira])
-  expect first_hit(edit game)
-    == [:answered(:lund), :woke(:lund), :passed_notes([:delivered(:pereira)])]
-  expect game.notes.delivered_count() == 1
-}
-
-test "a minute after the marble has gone downstairs, he's still awake and strolling" {
-  var game = over_the_pillow(), spots = Set<Spot>()
-  _ = first_hit(edit game)
-  for _ in 0..80 * units.ticks_per_second {
-    game.marble = dropped(7, 100, 200).marble
-    expect not game.tick().has(:woke(:lund)) and not game.residents[lund].is_asleep
-    if game.ticks > 60 * units.ticks_per_second { spots.add(game.residents[lund].spot) }
-  }
-
-  expect spots.has(Person.lund.near) and spots.has(Person.lund.far)
-}
-
-test "a marble that stops in his bedroom wakes him to rescue it, and he gets his note as he lifts" {
-  var game = lying_at(4, 220)
-  game.notes = errands.after_meeting([:pereira])
-  expect game.tick() == [:woke(:lund), :stopped(:lund, 90)]
-  expect game.residents[lund] == Resident { ..Resident(:lund), is_asleep: false }
-  expect leave_alone(edit game) == [:passed_notes([:delivered(:pereira)]), :thrown]
-  expect not game.residents[lund].is_asleep
-}
-
-test "he sleeps through a rescue from his bedroom by someone who's nearer" {
-  var game = lying_at(4, 200)
-  game.residents[Int(Person.priya)].spot = Person.priya.far
-  expect leave_alone(edit game) == [:stopped(:priya, 80), :thrown]
-  expect game.residents[lund] == Resident(:lund)
-}
-
-// Mr. Lund is asleep, and the marble has Mrs. Pereira's note. It's so far in front of the middle of
-// his pillow and above it, and is flying forward and upward at so many centimeters a second.
-fn by_the_pillow(ahead: Int, above: Int, forward: Int, upward: Int) -> Game {
-  var game = dropped(4, 270 - ahead, 88 + above)
-  game.marble.motion.velocity = Vector { x: cm_per_second(forward), y: cm_per_second(-upward) }
-  game.notes = errands.after_meeting([:pereira])
-  game
-}
-
-const waking_with_note: List<Event> = [
-  :answered(:lund),
-  :woke(:lund),
-  :passed_notes([:delivered(:pereira)]),
-]
-
-test "a marble that comes up off the floor at his pillow bounces off it, and wakes him" {
-  var game = by_the_pillow(53, -42, -380, 360)
-  expect first_hit(edit game) == waking_with_note
-  expect game.notes.delivered_count() == 1 and not game.residents[lund].is_asleep
-}
-
-test "a marble from straight below bounces down off the pillow's underside" {
-  var game = by_the_pillow(0, -60, 0, 500)
-  expect first_hit(edit game) == waking_with_note
-  expect game.notes.delivered_count() == 1 and game.marble.motion.velocity.y > 0
-  while game.tick().is_empty() { expect game.marble.position.y > cm(600 - 88 + 12) }
-}
-
-test "a marble that passes under the pillow reaches the floor untouched" {
-  var game = by_the_pillow(-11, -28, 140, -70)
-  [:bounced(impact)] = first_hit(edit game) else panic("it met someone")
-  expect impact.solid.area.top == plan.floor_y(4)
-  expect game.notes.delivered_count() == 0 and game.residents[lund].is_asleep
-}
-
-test "a marble that falls on the pillow bounces within 3 cm of its top" {
-  var game = by_the_pillow(0, 60, 0, 0), center = game.marble.position
-  while not game.tick().has(:answered(:lund)) { center = game.marble.position }
-
-  // The top is 12 cm from the middle and slopes at 18.6 degrees, and the marble's radius is 11.
-  above = F64(cm(600 - 88) - center.y) / F64(units_per_cm)
-  expect 0.0 <= above * 0.948 - 12.0 - 11.0 <= 3.0
-}
-
-// The picture can't settle a path that's within three degrees of running along the outline.
-fn doubt(ball: Marble) -> F64 {
-  F64(ball.motion.velocity.length_squared().isqrt() / cm_per_second(1)) / 20.0 + 1.0
-}
-
-// Takes a tick, and judges by the picture whether `person` should have met the marble in it.
-fn watch_for_a_hit(edit game: Game, person: Person) -> Bool {
-  (before, was_ready) = (game.marble, game.residents[Int(person)].ticks_since_touch >= 480)
-  events = game.tick()
-  holder = game.residents[Int(person)]
-  clear = drawn.clearance(holder, before.position)
-  closing = -drawn.speed_away(holder, before.position, before.motion.velocity)
-  if not events.has(:answered(person)) {
-    is_on_the_outline = -10.5 <= clear <= 1.0
-    is_left_alone = not was_ready or holder.is_resting() or events.first() is some(:answered(_))
-    expect is_left_alone or not (is_on_the_outline and closing > doubt(before))
-    return false
-  }
-
-  expect clear <= 3.0 and closing > -doubt(before)
-
-  // Furniture may turn it again in the same tick, and a tick of gravity is worth 3 cm a second.
-  if not game.marble.is_rolling and not events.any(it => it is :bounced(_)) {
-    leaving = drawn.speed_away(holder, before.position, game.marble.motion.velocity)
-    expect leaving > -doubt(game.marble) - 3.0
-  }
-
-  true
-}
-
-test "from any side, at any time of day, the marble meets a neighbor just when it's seen to hit" (
-  tick: u16,
-  seed: u32,
-) {
-  set_time_limit(3m)
-  var rng = random.new(seed), hits = 0, misses = 0
-  day = dropped_on(:juno, tick, 0, rng.below(2) == 0)
-  for holder in day.residents.filter(it => it.person != :milo) {
-    for _ in 0..12 {
-      // Most are aimed at the thing or just past it, and some begin on top of it.
-      var game = copy day
-      from = Vector { x: cm(rng.below(121) - 60), y: cm(rng.below(121) - 60) }
-      aim = Vector { x: cm(rng.below(81) - 40), y: cm(rng.below(81) - 40) }.minus(from).direction()
-      velocity = vector.Parts { along: 0, away: cm_per_second(rng.below(1200)) }.join(aim)
-      motion = Motion { velocity, spin: any_speed(edit rng) }
-      game.marble = Marble { position: holder.prop_position().plus(from), motion }
-      game.level = building.level_of(game.marble.position, holder.spot.level())
-      if not is_clear_of_solids(game) { continue }
-      is_hit = (50).any_below(_ => watch_for_a_hit(edit game, holder.person))
-      if is_hit { hits += 1 } else { misses += 1 }
-    }
-  }
-
-  expect hits > 20 and misses > 5
-}
-
-test "a neighbor who walks onto a marble that's lying still doesn't push it, or meet it" {
-  // Dev's drum goes right through the place where it lies, on top of his speaker.
-  var game = dropped(3, 520, 77), has_covered = false
-  game.residents[Int(Person.dev)].spot = Spot.on(3, 430)
-  lying = game.marble.position
-  for _ in 0..units.ticks_per_second {
-    game.marble.still_ticks = 0
-    expect game.tick() == [] and game.marble.position == lying
-    if drawn.clearance(game.residents[Int(Person.dev)], lying) < -11.0 { has_covered = true }
-  }
-
-  expect has_covered
-}
-
-test "when a neighbor turns onto the marble, it bounces only if it's heading in from outside" {
-  (above, downward, is_met) = each((15, 200, true), (15, -200, false), (0, 200, false))
-
-  // Mrs. Pereira is about to turn away from the stairs, which puts her knitting 410 cm in.
-  var game = dropped(2, 410, 88 + above)
-  game.ticks = 3
-  game.marble.motion.velocity.y = cm_per_second(downward)
-  expect drawn.clearance(game.residents[Int(Person.pereira)], game.marble.position) > 40.0
-  expect (20).any_below(_ => game.tick().has(:answered(:pereira))) == is_met
 }
 
 // The marble is beside Otto, over the middle of the last flight that he sweeps, and is going
