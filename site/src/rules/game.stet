@@ -1,5 +1,5 @@
 // One trip from the top floor to the basement. `Game.tick` moves it on, by the steps that follow it
-// here. Each rule has a part in game/, which spells out what's claimed of it.
+// here. Each rule has a part in game/, with what's claimed of it and its tests.
 part game/keys, game/meetings, game/chef, game/sleeper, game/stops
 part game/rescues, game/notes, game/rooms, game/milo
 
