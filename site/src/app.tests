@@ -2,6 +2,7 @@ import random
 import test_tabs { BrowserTab, becomes_true, css, open_blank_tab, open_tab, role, wait }
 import ./rules/homes
 import ./rules/marble { Turn }
+import ./rules/routes
 import ./run { Run }
 
 with test_tabs
@@ -21,6 +22,17 @@ test "each key winds the marble its own way" {
   tab.key_down(key)
   wait(700ms)
   expect spin(tab) == expected
+}
+
+test "an arrow key doesn't wind with Alt, Ctrl or Meta down, but does with Shift" {
+  set_time_limit(2m)
+  (modifier, winds) = each(("alt", false), ("control", false), ("meta", false), ("shift", true))
+  tab = started()
+  tab.key_down(modifier)
+  tab.key_down("left")
+  wait(700ms)
+  expect spin(tab) == if winds { -100 } else { 0 }
+  expect held(tab) == if winds { ["← or A"] } else { [] }
 }
 
 test "the latest key wins, and letting it go hands back to the first" {
@@ -181,6 +193,21 @@ test "Milo gets the marble with a map of just the places that it went, in order"
   tab.click("Send another")
   tab.click("Pause")
   expect tab.texts(css(".itinerary li")) == ["5A Juno"]
+}
+
+test "the catch can't be paused, and shows for a moment before Milo's sheet covers it" {
+  set_time_limit(5m)
+  var run = Run()
+  tab = run.tab
+  run.follow(routes.one_for_milo, game => game.status == :delivered)
+  expect tab.texts(css(".notice")) == ["Milo has the marble."]
+  tab.press("p")
+  expect tab.count(css("dialog")) == 0
+  tab.click("Pause")
+  wait(1500ms)
+  expect tab.count(css("dialog")) == 0
+  wait(500ms)
+  expect tab.texts(css("dialog h2")) == ["For Milo, with love from Juno"]
 }
 
 // Every word on the open sheet but its header, and where the line, rooms and each mark are.

@@ -9,11 +9,17 @@ with test_tabs
 // This is only what a screen reader announces.
 fn hint(tab: BrowserTab) -> Text { tab.texts(css(".hint[role=status]")).join("") }
 
+// From here, winding clockwise keeps the marble loose on the chef's level.
+fn about_to_circle() -> Run {
+  var run = Run()
+  run.follow(routes.to_a_circle, game => game.ticks == routes.last_tick(routes.to_a_circle))
+  run
+}
+
 test "the hint comes 20 seconds into a held key, not counting a pause, and goes as it's let go" {
   set_time_limit(10m)
-  var run = Run()
+  var run = about_to_circle()
   tab = run.tab
-  run.follow(routes.to_a_circle, game => game.ticks == routes.last_tick(routes.to_a_circle))
   run.play(:clockwise, frames: 190)
   expect hint(tab) == ""
   run.play(:clockwise, frames: 20)
@@ -34,4 +40,15 @@ test "the hint comes 20 seconds into a held key, not counting a pause, and goes 
 
   layout.check_panels(tab, layout.phones[..] + layout.desktops, ".hint span")
   expect hint(tab) != ""
+}
+
+test "the hint goes by game time, so in slow motion it takes 33 seconds" {
+  set_time_limit(5m)
+  tab = about_to_circle().tab
+  tab.click("Slow motion")
+  tab.key_down("right")
+  wait(32s)
+  expect hint(tab) == ""
+  wait(3s)
+  expect hint(tab) == "Going round in circles? Let go for a moment."
 }

@@ -13,7 +13,7 @@ pub fn dropped(level: Level, inward: Int, height: Int) -> Game {
 
 // The marble is lying on something so high above the floor, and is a tick away from counting as
 // stopped.
-fn lying_at(level: Level, inward: Int, height: Int = 0) -> Game {
+pub fn lying_at(level: Level, inward: Int, height: Int = 0) -> Game {
   var game = dropped(level, inward, height + 11)
   game.marble.still_ticks = 119
   game

@@ -1,9 +1,22 @@
-import ./game { dropped, mash }
+import ./game { dropped, lying_at, mash }
+import ./units
 
 test "a sticker is collected once, however often the marble passes it" {
   var game = dropped(0, 930, 200), times = 0
   for _ in 0..5 * units.ticks_per_second { times += game.tick().count(it => it is :collected(_)) }
   expect game.stickers == [:over_the_bed] and times == 1
+}
+
+test "a marble that's carried right past a sticker doesn't collect it" {
+  var game = lying_at(2, 980), has_come_near = false
+  while not game.tick().has(:thrown) {
+    expect game.ticks < 15 * units.ticks_per_second
+    gap = game.marble.position.minus(Sticker.over_the_teapot.position())
+    if gap.length_squared() <= cm(15) * cm(15) { has_come_near = true }
+  }
+
+  expect game.rescuers == [:pereira] and has_come_near
+  expect game.stickers == []
 }
 
 fn is_found_by_mashing(sticker: Sticker, seed: Int) -> Bool {

@@ -31,6 +31,15 @@ fn is_flipped_from_his_pan(edit game: Game) -> Bool {
   game.tick().has(:answered(:bruno))
 }
 
+test "after a flip, the chef leaves the marble alone for just two seconds" {
+  (ticks, is_flipped) = each((479, false), (480, true))
+  var game = dropped(1, 770, 200)
+  expect is_flipped_from_his_pan(edit game)
+  hover(edit game, 770, ticks - 1)
+  expect not game.residents[chef].is_resting()
+  expect is_flipped_from_his_pan(edit game) == is_flipped
+}
+
 test "a tired chef flips the marble again once it has been out of the kitchen, and not before" {
   goes_out = each(true, false)
   var game = with_tired_chef()

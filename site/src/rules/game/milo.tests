@@ -1,5 +1,14 @@
 import random
 
+test "Milo catches a marble from 62 cm above the middle of his jar, and not from 63" {
+  (above, is_caught) = each((62, true), (63, false))
+
+  // His jar is 790 cm in from the stairs, and 62 above the floor.
+  var game = dropped(plan.basement, 790, 62 + above)
+  expect game.marble.position == game.jar().minus(Vector { y: cm(above) })
+  expect game.tick().has(:caught) == is_caught
+}
+
 test "the arrow turns round for a marble that has flown over Milo to his sofa" {
   expect dropped(plan.basement, 660, 200).way_to_milo() == 1
   expect dropped(plan.basement, 945, 200).way_to_milo() == -1
