@@ -184,9 +184,13 @@ pub fn Game.tick(edit self) -> List<Event> {
     }
   }
 
-  prove counts_flip(@residents[chef], old @residents[chef], events.has(:answered(:bruno)))
-  if @room() != last_room or events.has(:thrown) { @residents[chef].flips = 0 }
-  @journal.enter(@room())
+  room = @room()
+  @residents[chef].count_flips(
+    has_flipped: events.has(:answered(:bruno)),
+    has_changed_rooms: room != last_room,
+    is_toss: events.has(:thrown),
+  )
+  @journal.enter(room)
   @trail.extend(@marble.position)
   events
 }
@@ -216,7 +220,7 @@ fn Game.move_marble(edit self, edit events: List<Event>) {
   }
 
   claim counts_still_ticks(@marble, old @marble)
-  claim counts_flip(@residents[chef], old @residents[chef], events.has(:answered(:bruno)))
+  claim flips_only_if_fresh(@residents[chef], old @residents[chef], events.has(:answered(:bruno)))
   claim not events.has(:thrown)
   claim keeps_still(@residents[lund], old @residents[lund])
   claim if old @residents[lund].is_asleep and events.has(:answered(:lund)) {
@@ -258,7 +262,7 @@ fn meet_residents(edit ball: Marble, edit residents: List<Resident>) -> Person? 
     result is some(person) and can_swing_at(residents, person, ball)
   }
 
-  claim counts_flip(residents[chef], old residents[chef], result == :bruno)
+  claim flips_only_if_fresh(residents[chef], old residents[chef], result == :bruno)
   claim every index in 0..residents.size {
     residents[index].is_asleep == old residents[index].is_asleep
   }
@@ -271,7 +275,6 @@ fn meet_residents(edit ball: Marble, edit residents: List<Resident>) -> Person? 
   for edit resident in residents {
     ball.motion = resident.answer(ball) else continue
     resident.ticks_since_touch = 0
-    if resident.person == :bruno { resident.flips += 1 }
     return resident.person
   }
 

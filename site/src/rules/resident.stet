@@ -19,7 +19,6 @@ const reach = cm(40)
 const ticks_per_stroll = 4
 const ticks_to_linger = 3 * ticks_per_second
 const ticks_to_recover = 2 * ticks_per_second
-const flips_to_tire = 3
 
 // These are distances from a hatch. A head and a hand both get there well before the feet do.
 const ducked_within = 80
@@ -78,6 +77,15 @@ pub fn Resident.go_about_day(edit self, tick: Int) {
   if @spot == @goal and @ticks_standing >= ticks_to_linger {
     @goal = if @goal == @person.far { @person.near } else { @person.far }
   }
+}
+
+// The chef would keep the marble going for ever, so he tires. He rests after so many flips, until
+// the marble changes rooms or is tossed.
+const flips_to_tire = 3
+
+// The chef is told this at the end of each tick.
+pub fn Resident.count_flips(edit self, has_flipped: Bool, has_changed_rooms: Bool, is_toss: Bool) {
+  if has_changed_rooms or is_toss { @flips = 0 } else if has_flipped { @flips += 1 }
 }
 
 pub fn Resident.is_resting(self) -> Bool { @flips >= flips_to_tire }

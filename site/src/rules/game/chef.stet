@@ -1,4 +1,5 @@
-// The chef tires of flipping the marble, so that he can't keep it going for ever.
+// The chef tires of flipping the marble, so that he can't keep it going for ever. The code for
+// that is `Resident.count_flips`.
 part of game
 
 // He counts his flips until the marble changes rooms or is tossed, and then begins afresh.
@@ -16,4 +17,9 @@ spec fn chef_makes_no_fourth_flip(before: Game, events: [Event]) -> Bool {
 
 spec fn counts_flip(after: Resident, before: Resident, has_flipped: Bool) -> Bool {
   if has_flipped { after.flips == before.flips + 1 <= 3 } else { after.flips == before.flips }
+}
+
+// A step of the tick leaves his count alone, and only has him flip if it's below three.
+spec fn flips_only_if_fresh(after: Resident, before: Resident, has_flipped: Bool) -> Bool {
+  after.flips == before.flips and if has_flipped { before.flips < 3 }
 }
