@@ -16,7 +16,7 @@ import ./stickers { Sticker }
 import ./trail { Trail }
 import ./tricks { Judge, Trick }
 import ./trip_map { TripMap }
-import ./units { cm, units_per_cm }
+import ./units { cm, cm_per_second, units_per_cm }
 import ./vector { Vector }
 import ./walk { Spot }
 
@@ -128,6 +128,7 @@ pub fn Game.wind(edit self, turn: Turn) {
   if @is_in_midair() { @marble.wind(turn) }
 }
 
+// Moves the trip on by a 240th of a second, and returns what happened.
 pub fn Game.tick(edit self) -> List<Event> {
   // Meetings, in game/meetings.stet.
   claim only_a_swing_adds_energy(self, old self, result)
@@ -290,13 +291,11 @@ fn Game.call_for_help(edit self, edit events: List<Event>) {
   events.push(:stopped(@residents[rescuer].person, @residents[rescuer].spot.walk_to(goal)))
 }
 
-fn wake(edit resident: Resident, edit events: List<Event>) {
-  if resident.is_asleep { events.push(:woke(resident.person)) }
-  resident.is_asleep = false
-}
-
 fn Game.go_on_helping(edit self, help: Rescue, edit events: List<Event>) {
   proved require @status == :helped(help) and events.is_empty()
+
+  // A rescue has no meetings. That's no rule of the game, but the proof of a tick is slow and
+  // unsteady if it has to find this out for itself.
   claim every person: Person { not events.has(:answered(person)) }
   claim if @status is :helped(_) {
     rescue.is_within_5_cm(@marble.position, old @marble.position)
@@ -308,27 +307,31 @@ fn Game.go_on_helping(edit self, help: Rescue, edit events: List<Event>) {
     return
   }
 
+  if help.stage.is_time_to_toss() {
+    events.push(@toss(help.rescuer))
+    return
+  }
+
+  // This is the way that the rescuer turns to face while they aim.
   arrow = @way_to_milo()
-  next = help.stage.advance(edit @residents[help.rescuer], edit @marble, arrow)
+  stage = help.stage.advance(edit @residents[help.rescuer], edit @marble, arrow)
   @level = building.level_of(@marble.position, @level)
-  if next is some(stage) {
-    @status = :helped(Rescue { ..help, stage })
-    if help.stage is :fetching(_) and stage is :lifting(_) {
-      report(@notes.lift(@residents[help.rescuer].person, @marble.position), edit events)
-    }
-  } else {
-    @marble.motion = rescue.toss(@way_to_milo())
-    @status = :loose
-    events.push(:thrown)
+  @status = :helped(Rescue { ..help, stage })
+  if help.stage is :fetching(_) and stage is :lifting(_) {
+    report(@notes.lift(@residents[help.rescuer].person, @marble.position), edit events)
   }
 }
 
-fn report(news: [News], edit events: List<Event>) {
-  claim every event: Event {
-    event is :passed_notes(_) or events.has(event) == (old events).has(event)
-  }
+fn Game.toss(edit self, rescuer: Int) -> Event {
+  @status = :loose
+  @residents[rescuer].ticks_since_touch = 0
+  @marble = Marble { position: rescue.hand(@residents[rescuer]) }
+  @level = building.level_of(@marble.position, @level)
 
-  if not news.is_empty() { events.push(:passed_notes(news)) }
+  // The arrow goes by the marble and its level, so it's read once the marble is where it sets off.
+  velocity = Vector { x: cm_per_second(60 * @way_to_milo()), y: cm_per_second(-280) }
+  @marble.motion = Motion { velocity }
+  :thrown
 }
 
 fn Game.deliver(edit self) -> Event {
@@ -343,4 +346,17 @@ fn Game.deliver(edit self) -> Event {
   @marble = Marble { position: @jar() }
   @level = building.level_of(@marble.position, @level)
   :caught
+}
+
+fn wake(edit resident: Resident, edit events: List<Event>) {
+  if resident.is_asleep { events.push(:woke(resident.person)) }
+  resident.is_asleep = false
+}
+
+fn report(news: [News], edit events: List<Event>) {
+  claim every event: Event {
+    event is :passed_notes(_) or events.has(event) == (old events).has(event)
+  }
+
+  if not news.is_empty() { events.push(:passed_notes(news)) }
 }

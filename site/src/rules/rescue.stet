@@ -1,10 +1,9 @@
 // A resident fetches a marble that has stopped, and sends it on its way again.
-import ./bounce { Motion }
 import ./marble { Marble }
 import ./plan { Part }
 import ./resident { Resident }
 import ./rounding { square }
-import ./units { cm, cm_per_second }
+import ./units { cm }
 import ./vector { Vector }
 import ./walk { Spot }
 
@@ -61,18 +60,17 @@ spec fn ticks_once_lifted(spot: Spot) -> Int {
 
 spec fn ticks_to_walk(from: Spot, to: Spot) -> Int { max(walk.steps_between(from, to), 1) }
 
-// One tick of a rescue. It returns the stage that comes next, or none when it's time to toss.
-// `arrow` is the way to Milo from the marble, which may be a level below the rescuer.
-pub fn Stage.advance(self, edit rescuer: Resident, edit marble: Marble, arrow: Int) -> Stage? {
+// The rescuer has finished aiming, so all that's left is `Game.toss`.
+pub fn Stage.is_time_to_toss(self) -> Bool { self == :aiming(0) }
+
+// One tick of a rescue before its toss. It returns the stage that comes next. `arrow` is the way to
+// Milo from the marble, which may be a level below the rescuer.
+pub fn Stage.advance(self, edit rescuer: Resident, edit marble: Marble, arrow: Int) -> Stage {
+  proved require not @is_time_to_toss()
   claim rescuer.person == old rescuer.person and rescuer.flips == old rescuer.flips
   claim rescuer.is_asleep == old rescuer.is_asleep
-  claim if result is some(next) {
-    next.ticks_to_go(rescuer.spot) == @ticks_to_go(old rescuer.spot) - 1
-  }
-
-  claim (result is none) == (self == :aiming(0))
-  claim if result is none { marble == Marble { position: hand(rescuer) } }
-  claim if result is not none { is_within_5_cm(marble.position, old marble.position) }
+  claim result.ticks_to_go(rescuer.spot) == @ticks_to_go(old rescuer.spot) - 1
+  claim is_within_5_cm(marble.position, old marble.position)
 
   match self {
     :fetching(goal) => {
@@ -91,11 +89,6 @@ pub fn Stage.advance(self, edit rescuer: Resident, edit marble: Marble, arrow: I
       rescuer.step_toward(goal)
       carry(edit marble, hand(rescuer).minus(marble.position))
       if rescuer.spot == goal { :aiming(ticks_to_aim) } else { self }
-    }
-    :aiming(0) => {
-      marble = Marble { position: hand(rescuer) }
-      rescuer.ticks_since_touch = 0
-      none
     }
     :aiming(ticks_left) => {
       rescuer.ticks_standing += 1
@@ -137,9 +130,4 @@ fn open_floor_near(spot: Spot) -> Spot {
 fn face_open_floor(edit rescuer: Resident) {
   way = (open_floor_near(rescuer.spot).x() - rescuer.spot.x()).sign()
   rescuer.facing = if way == 0 { plan.way_on(rescuer.spot.level()) } else { way }
-}
-
-// `way` is 1 for the right, and -1 for the left.
-pub fn toss(way: Int) -> Motion {
-  Motion { velocity: Vector { x: cm_per_second(60 * way), y: cm_per_second(-280) } }
 }
