@@ -6,6 +6,7 @@ import ./play
 import ./rules/game { Game }
 import ./saved
 import ./sheets
+import ./words
 
 // Only the passing frames move the game on, or wind the marble, so no key or button can hurry them.
 claim never uses Game.tick except [play.animate]
@@ -39,7 +40,7 @@ view Page() {
           if not play.notice.is_empty() { <span>{play.notice}</span> }
         </p>
         <p class="hint" role="status">
-          if play.is_circling { <span>"Going round in circles? Let go for a moment."</span> }
+          if play.is_circling { <span>{words.hint}</span> }
         </p>
       </div>
       <hud.Progress/>

@@ -25,8 +25,8 @@ var last_news = ""
 var last_news_tick = 0
 pub live news = if @trip.ticks < @last_news_tick + ticks_to_read_news { @last_news } else { "" }
 
-var winding = Streak()
-pub live is_circling = @winding.calls_for_hint(controls.turn)
+var streak = Streak()
+pub live is_circling = @streak.calls_for_hint(controls.turn)
 
 // The part of a tick that the last frame left over.
 var ticks_owed = 0.0
@@ -35,7 +35,7 @@ pub fn start() {
   @trip = Game()
   @notice = ""
   @last_news = ""
-  @winding = Streak()
+  @streak = Streak()
   @picture.reset()
   sound.wake()
   resume()
@@ -99,7 +99,7 @@ fn advance(seconds: F64) {
     @ticks_owed -= 1.0
     @trip.wind(controls.turn)
     for event in @trip.tick() { react_to(event) }
-    @winding.watch(controls.turn, @trip)
+    @streak.watch(controls.turn, @trip)
   }
 
   @picture.advance(@trip, seconds)
@@ -116,7 +116,7 @@ fn react_to(event: Event) {
       @last_news_tick = @trip.ticks
     }
     :caught => {
-      @notice = "Milo has the marble."
+      @notice = words.catch_notice
       saved.record_delivery(@trip.map())
     }
     else => return

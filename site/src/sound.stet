@@ -1,23 +1,23 @@
-// Every sound is a short synthesized note, and each material has its own.
+// Every sound is a short synthesized tone, and each material has its own.
 import browser
 import ./rules/bounce { Material }
 import ./rules/errands { News }
 import ./rules/game { Event }
 import ./rules/units { cm_per_second }
 
-// The pitch slides to `slide` times itself as the note dies away.
-data Note { pitch: F64, seconds: F64, slide: F64 = 1.0 }
+// The pitch slides to `slide` times itself as the tone dies away.
+data Tone { pitch: F64, seconds: F64, slide: F64 = 1.0 }
 
-table note_of(material: Material) -> Note {
-  :wood    => Note { pitch: 330, seconds: 0.1, slide: 0.6 }
-  :stone   => Note { pitch: 480, seconds: 0.07, slide: 0.7 }
-  :tile    => Note { pitch: 1250, seconds: 0.14 }
-  :rug     => Note { pitch: 130, seconds: 0.1, slide: 0.6 }
-  :wall    => Note { pitch: 240, seconds: 0.08, slide: 0.7 }
-  :veneer  => Note { pitch: 410, seconds: 0.11, slide: 0.8 }
-  :metal   => Note { pitch: 880, seconds: 0.45 }
-  :springs => Note { pitch: 150, seconds: 0.3, slide: 3.0 }
-  :cushion => Note { pitch: 100, seconds: 0.16, slide: 0.6 }
+table tone_of(material: Material) -> Tone {
+  :wood    => Tone { pitch: 330, seconds: 0.1, slide: 0.6 }
+  :stone   => Tone { pitch: 480, seconds: 0.07, slide: 0.7 }
+  :tile    => Tone { pitch: 1250, seconds: 0.14 }
+  :rug     => Tone { pitch: 130, seconds: 0.1, slide: 0.6 }
+  :wall    => Tone { pitch: 240, seconds: 0.08, slide: 0.7 }
+  :veneer  => Tone { pitch: 410, seconds: 0.11, slide: 0.8 }
+  :metal   => Tone { pitch: 880, seconds: 0.45 }
+  :springs => Tone { pitch: 150, seconds: 0.3, slide: 3.0 }
+  :cushion => Tone { pitch: 100, seconds: 0.16, slide: 0.6 }
 }
 
 table tune_of(news: News) -> List<F64> {
@@ -38,12 +38,12 @@ pub fn react_to(event: Event) {
   match event {
     :bounced(impact) => {
       loudness = min(F64(impact.speed) / F64(cm_per_second(600)), 1.0)
-      if loudness > 0.05 { ring(note_of(impact.solid.material), loudness) }
+      if loudness > 0.05 { ring(tone_of(impact.solid.material), loudness) }
     }
-    :answered(person) => ring(note_of(person.prop.material), 1.0)
+    :met(person) => ring(tone_of(person.prop.material), 1.0)
     :woke(_) => return
     :stopped(_, _) => tune([392, 330])
-    :thrown => ring(Note { pitch: 300, seconds: 0.2, slide: 2.0 }, 0.4)
+    :thrown => ring(Tone { pitch: 300, seconds: 0.2, slide: 2.0 }, 0.4)
     :collected(_) => tune([784, 988, 1319])
     :performed(_) => tune([659, 880])
     :passed_notes(items) => for index, item in items {
@@ -55,24 +55,24 @@ pub fn react_to(event: Event) {
 
 fn tune(pitches: [F64], delay: F64 = 0.0) {
   for index, pitch in pitches {
-    ring(Note { pitch, seconds: 0.35 }, 0.5, delay: delay + F64(index) * 0.1)
+    ring(Tone { pitch, seconds: 0.35 }, 0.5, delay: delay + F64(index) * 0.1)
   }
 }
 
-fn ring(note: Note, loudness: F64, delay: F64 = 0.0) {
+fn ring(tone: Tone, loudness: F64, delay: F64 = 0.0) {
   context = @audio else return
   start = context.current_time + delay
-  end = start + note.seconds
-  tone = OscillatorNode(context, type: :triangle)
-  tone.frequency.set_value_at_time(note.pitch, start)
-  tone.frequency.exponential_ramp_to_value_at_time(note.pitch * note.slide, end)
+  end = start + tone.seconds
+  oscillator = OscillatorNode(context, type: :triangle)
+  oscillator.frequency.set_value_at_time(tone.pitch, start)
+  oscillator.frequency.exponential_ramp_to_value_at_time(tone.pitch * tone.slide, end)
   volume = GainNode(context)
   volume.gain.set_value_at_time(0.3 * loudness, start)
   volume.gain.exponential_ramp_to_value_at_time(0.001, end)
-  tone.connect(volume)
+  oscillator.connect(volume)
   volume.connect(context.destination)
-  tone.start(start)
-  tone.stop(end)
+  oscillator.start(start)
+  oscillator.stop(end)
 }
 
 test "collecting, delivering and losing a note each have a tune of their own" {

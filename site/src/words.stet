@@ -1,6 +1,8 @@
-// The page's wording.
+// What the page and the neighbors say as things happen in a trip. The welcome, headings and labels
+// are in the views that show them.
 import ./rules/errands { Errand, News, Place }
 import ./rules/people { Person }
+import ./rules/tricks { Trick }
 import ./rules/units { ticks_per_second }
 
 pub fn rescue_notice(rescuer: Person, walk: Int) -> Text {
@@ -8,6 +10,12 @@ pub fn rescue_notice(rescuer: Person, walk: Int) -> Text {
 }
 
 expect rescue_notice(:otto, 1234) == "The marble has stopped. Otto has the shortest walk: 12.3 m."
+
+pub const catch_notice = "Milo has the marble."
+
+pub const hint = "Going round in circles? Let go for a moment."
+
+pub fn cheer(trick: Trick) -> Text { "{trick.title}!" }
 
 pub fn clock(ticks: Int) -> Text {
   seconds = ticks / ticks_per_second

@@ -43,7 +43,7 @@ pub fn Effects.new() -> Effects { Effects {} }
 
 pub fn Effects.react_to(edit self, event: Event, game: Game) {
   // The chef's last flip leaves him with something else to say.
-  if event is :answered(person) and game.residents[Int(person)].is_resting() { return }
+  if event is :met(person) and game.residents[Int(person)].is_resting() { return }
 
   at = point(game.marble.position)
   for kind in kinds_for(event) {
@@ -69,12 +69,12 @@ pub fn Effects.react_to(edit self, event: Event, game: Game) {
 fn kinds_for(event: Event) -> List<Kind> {
   match event {
     :bounced(impact) => [:ripple(F64(impact.speed) / F64(cm_per_second(20)))]
-    :answered(person) => [:speech(person, words.remarks(person).on_touch)]
+    :met(person) => [:speech(person, words.remarks(person).on_touch)]
     :woke(person) => [:waking(person)]
     :stopped(rescuer, _) => [:speech(rescuer, words.remarks(rescuer).on_rescue)]
     :caught => [:burst, :speech(:milo, words.remarks(:milo).on_touch)]
     :collected(_) => [:burst]
-    :performed(trick) => [:cheer("{trick.title}!")]
+    :performed(trick) => [:cheer(words.cheer(trick))]
     :passed_notes(items) => items.filter_map(remark_on)
     :thrown => []
   }
@@ -156,14 +156,14 @@ fn said_after(events: [Event]) -> List<Kind> {
 test "a note is read out in place of its addressee's usual remarks, but gives way to someone else" {
   read_out = Event.passed_notes([:delivered(:rosa), :lost(:amara)])
   expect said_after([:stopped(:milo, 10), read_out, :caught]) == [:reading(:rosa)]
-  expect said_after([read_out, :answered(:amara), :passed_notes([:kept(:amara)])])
+  expect said_after([read_out, :met(:amara), :passed_notes([:kept(:amara)])])
     == [:speech(:amara, "The marble is full!")]
 }
 
 test "Mr. Lund says that he was only resting, whatever wakes him, unless he has a note to read" {
   read_out = Event.passed_notes([:delivered(:pereira)])
-  expect said_after([:answered(:lund), :woke(:lund)]) == [:waking(:lund)]
+  expect said_after([:met(:lund), :woke(:lund)]) == [:waking(:lund)]
   expect said_after([:woke(:lund), :stopped(:lund, 90)]) == [:waking(:lund)]
-  expect said_after([:answered(:lund), :woke(:lund), read_out]) == [:reading(:pereira)]
-  expect said_after([:answered(:lund)]) == [:speech(:lund, "Five more minutes…")]
+  expect said_after([:met(:lund), :woke(:lund), read_out]) == [:reading(:pereira)]
+  expect said_after([:met(:lund)]) == [:speech(:lund, "Five more minutes…")]
 }

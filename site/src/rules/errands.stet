@@ -15,7 +15,7 @@ pub table Errand | from: Person | to: Person {
   rosa           | :rosa        | :milo
 }
 
-// Dev answers the chef.
+// Dev replies to the chef.
 pub const reply = Errand.dev
 
 // `at` is where the marble was.
@@ -73,14 +73,19 @@ pub fn Notes.marks(self, person: Person) -> List<Mark> {
   marks
 }
 
-// Where each note is once `person` has met the marble at `at`, or has started to lift it.
+// The two times that someone can take a note or add one: as the marble meets them, and as they
+// start to lift it.
+pub type Occasion = meeting | lift
+
+// Where each note is once `person` has had the marble, at `at`.
 pub spec fn follows(
   after: Notes,
   before: Notes,
+  occasion: Occasion,
   person: Person,
   at: Vector,
-  is_lift: Bool,
 ) -> Bool {
+  is_lift = occasion == :lift
   staying_on = Errand.all.count(it => before.place(it) == :carried and it.to != person)
   every errand: Errand {
     after.place(errand) == match before.place(errand) {
@@ -95,7 +100,7 @@ pub spec fn follows(
 
 // The marble has bounced off the thing that `person` holds, or Milo has caught it.
 pub fn Notes.meet(edit self, person: Person, at: Vector) -> List<News> {
-  claim follows(self, old self, person, at, false)
+  claim follows(self, old self, :meeting, person, at)
 
   var news = List<News>()
   @deliver_to(person, at, edit news)
@@ -105,7 +110,7 @@ pub fn Notes.meet(edit self, person: Person, at: Vector) -> List<News> {
 
 // `rescuer` is starting to lift the marble.
 pub fn Notes.lift(edit self, rescuer: Person, at: Vector) -> List<News> {
-  claim follows(self, old self, rescuer, at, true)
+  claim follows(self, old self, :lift, rescuer, at)
 
   // The notes that are said to be lost are just those that go from the marble back to their
   // senders.

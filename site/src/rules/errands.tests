@@ -43,7 +43,8 @@ test "a reply that's lost waits with Dev, and the chef's note stays delivered" {
   expect notes.meet(:dev, here) == [:collected(:dev)]
 }
 
-// The ticket's rules again, with each note as a slip of paper that's moved between three piles.
+// README.md's rules for the notes, written apart from the code that they check. Each note is a slip
+// of paper that's moved between three piles.
 type Piles {
   waiting: Set<Person> = Set.of([Person.bruno, :pereira, :amara, :tanaka, :rosa]),
   carried: Set<Person> = Set(),

@@ -33,7 +33,7 @@ test "the dots go through the sleeper's pillow to the floor, though the marble b
   expect promised.any(dot => drawn.clearance(sleeper, dot) < -11.0)
   expect lowest.y > cm(plan.floor_y(4) - 30) and promised[promised.size - 1].y < lowest.y - cm(30)
 
-  while not game.tick().has(:answered(:lund)) {
+  while not game.tick().has(:met(:lund)) {
     expect game.marble.position.y < sleeper.prop_position().y
   }
 

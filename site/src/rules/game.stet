@@ -29,7 +29,8 @@ pub type Status = loose | helped(Rescue) | delivered
 
 pub type Event =
   | bounced(Impact)
-  | answered(Person)
+  // The marble has bounced off the thing that a neighbor holds.
+  | met(Person)
   | woke(Person)
   | stopped(rescuer: Person, walk: Int)
   | thrown
@@ -187,7 +188,7 @@ pub fn Game.tick(edit self) -> List<Event> {
 
   room = @room()
   @residents[chef].count_flips(
-    has_flipped: events.has(:answered(:bruno)),
+    has_flipped: events.has(:met(:bruno)),
     has_changed_rooms: room != last_room,
     is_toss: events.has(:thrown),
   )
@@ -217,24 +218,24 @@ fn move_residents(edit residents: List<Resident>, status: Status, ticks: Int) {
 fn Game.move_marble(edit self, edit events: List<Event>) {
   proved require @status == :loose and events.is_empty()
   claim if @marble.energy() > (old @marble).energy() {
-    events.first() is some(:answered(person)) and can_swing_at(@residents, person, old @marble)
+    events.first() is some(:met(person)) and can_swing_at(@residents, person, old @marble)
   }
 
   claim counts_still_ticks(@marble, old @marble)
-  claim flips_only_if_fresh(@residents[chef], old @residents[chef], events.has(:answered(:bruno)))
+  claim flips_only_if_fresh(@residents[chef], old @residents[chef], events.has(:met(:bruno)))
   claim not events.has(:thrown)
   claim keeps_still(@residents[lund], old @residents[lund])
-  claim if old @residents[lund].is_asleep and events.has(:answered(:lund)) {
+  claim if old @residents[lund].is_asleep and events.has(:met(:lund)) {
     @marble.energy() <= (old @marble).energy()
   }
 
   claim @residents[lund].is_asleep
-    == (old @residents[lund].is_asleep and not events.has(:answered(:lund)))
+    == (old @residents[lund].is_asleep and not events.has(:met(:lund)))
   claim events.has(:woke(:lund)) == (@residents[lund].is_asleep != old @residents[lund].is_asleep)
   claim follows_meeting(@notes, old @notes, events, old @marble.position)
 
   if meet_residents(edit @marble, edit @residents) is some(person) {
-    events.push(:answered(person))
+    events.push(:met(person))
     wake(edit @residents[Int(person)], edit events)
     report(@notes.meet(person, @marble.position), edit events)
   }
@@ -274,7 +275,7 @@ fn meet_residents(edit ball: Marble, edit residents: List<Resident>) -> Person? 
   }
 
   for edit resident in residents {
-    ball.motion = resident.answer(ball) else continue
+    ball.motion = resident.meet(ball) else continue
     resident.ticks_since_touch = 0
     return resident.person
   }
@@ -296,7 +297,7 @@ fn Game.go_on_helping(edit self, help: Rescue, edit events: List<Event>) {
 
   // A rescue has no meetings. That's no rule of the game, but the proof of a tick is slow and
   // unsteady if it has to find this out for itself.
-  claim every person: Person { not events.has(:answered(person)) }
+  claim every person: Person { not events.has(:met(person)) }
   claim if @status is :helped(_) {
     rescue.is_within_5_cm(@marble.position, old @marble.position)
   }

@@ -10,7 +10,7 @@ pub const top_spin = cm_per_second(700)
 // These two are added to a speed on each tick. Gravity is two thirds of the real thing, which
 // leaves time to think.
 const gravity = 55
-const winding = 150
+const spin_per_tick = 150
 
 // A landing that's softer than this doesn't bounce.
 const softest_bounce = cm_per_second(50)
@@ -54,8 +54,8 @@ pub fn Marble.is_clear_of(self, solid: Solid) -> Bool {
 // spin beyond the limit, and holding the key doesn't then take any away.
 pub spec fn is_wound(after: Int, before: Int, turn: Turn) -> Bool {
   match turn {
-    :clockwise => after == max(before, min(before + winding, top_spin))
-    :counterclockwise => after == min(before, max(before - winding, -top_spin))
+    :clockwise => after == max(before, min(before + spin_per_tick, top_spin))
+    :counterclockwise => after == min(before, max(before - spin_per_tick, -top_spin))
     :neither => after == before
   }
 }
@@ -71,7 +71,7 @@ pub fn Marble.wind(edit self, turn: Turn) {
 
   if @is_rolling { return }
   room_left = top_spin - @motion.spin * turn.sign
-  @motion.spin += turn.sign * room_left.clamp(0, winding)
+  @motion.spin += turn.sign * room_left.clamp(0, spin_per_tick)
 }
 
 // One tick of motion. A bounce takes a whole tick, in which the marble stays where it is, so it

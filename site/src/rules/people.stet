@@ -1,4 +1,4 @@
-// Who lives in the block, where they spend their day, and how each one answers the marble.
+// Who lives in the block, where they spend their day, and what each one meets the marble with.
 import ./bounce { Material }
 import ./outline { Shape }
 import ./walk { Spot }

@@ -25,14 +25,14 @@ fn Recording.watch(edit self, game: Game, events: [Event]) {
 
   for event in events {
     @add(numbers_for(event))
-    if event is :answered(person) { @met.push(person) }
+    if event is :met(person) { @met.push(person) }
   }
 }
 
 fn numbers_for(event: Event) -> List<Int> {
   match event {
     :bounced(impact) => [1, Int(impact.solid.material), impact.speed]
-    :answered(person) => [2, Int(person)]
+    :met(person) => [2, Int(person)]
     :woke(person) => [3, Int(person)]
     :stopped(rescuer, walk) => [4, Int(rescuer), walk]
     :thrown => [5]

@@ -100,7 +100,7 @@ pub fn Resident.side_touched(self, center: Vector) -> Direction? {
 }
 
 // How the marble leaves whatever this resident is holding, or none if it doesn't meet it.
-pub fn Resident.answer(self, ball: Marble) -> Motion? {
+pub fn Resident.meet(self, ball: Marble) -> Motion? {
   claim if result is some(motion) and (@is_asleep or @person.prop.swing == 0) {
     motion.energy() <= ball.motion.energy()
   }

@@ -5,46 +5,46 @@ fn falling_on(resident: Resident) -> Marble {
   Marble { position: drawn.on_top(resident), motion }
 }
 
-fn answer_of(person: Person) -> Motion {
+fn bounce_from(person: Person) -> Motion {
   resident = Resident { ..Resident(person), facing: 1, is_asleep: false }
-  resident.answer(falling_on(resident)) else panic("the marble was ignored")
+  resident.meet(falling_on(resident)) else panic("the marble was ignored")
 }
 
-test "no two residents answer alike" {
-  expect Set.of(Person.all.map(answer_of)).size == Person.all.size
+test "no two residents send the marble back alike" {
+  expect Set.of(Person.all.map(bounce_from)).size == Person.all.size
 }
 
 test "the chef flips the marble, and the knitting swallows it" {
   // The pan rises at 190, so they meet at 490, and 95% of that is kept.
-  expect answer_of(:bruno).velocity.y == -(cm_per_second(490) * 95 / 100 + cm_per_second(190))
-  expect answer_of(:pereira).velocity.y == cm_per_second(-165)
+  expect bounce_from(:bruno).velocity.y == -(cm_per_second(490) * 95 / 100 + cm_per_second(190))
+  expect bounce_from(:pereira).velocity.y == cm_per_second(-165)
 }
 
 test "Mr. Lund's pillow is a still cushion while he sleeps, and is swung once he's awake" {
   sleeper = Resident(:lund)
   ball = falling_on(sleeper)
   normal = sleeper.side_touched(ball.position) else panic("it isn't on his pillow")
-  expect sleeper.answer(ball) == ball.motion.off_still(normal, :cushion)
-  expect answer_of(:lund).velocity.y < ball.motion.off_still(normal, :cushion).velocity.y
+  expect sleeper.meet(ball) == ball.motion.off_still(normal, :cushion)
+  expect bounce_from(:lund).velocity.y < ball.motion.off_still(normal, :cushion).velocity.y
 
   // Not even a swing catches up with a marble that's drifting away from it.
   leaving = Marble { ..ball, motion: Motion { velocity: Vector { y: cm_per_second(-20) } } }
-  expect sleeper.answer(leaving) is none
-  expect Resident { ..sleeper, is_asleep: false }.answer(leaving) is none
+  expect sleeper.meet(leaving) is none
+  expect Resident { ..sleeper, is_asleep: false }.meet(leaving) is none
 }
 
 test "the back of a thing gets none of its swing" {
   chef = Resident(:bruno)
   motion = Motion { velocity: Vector { y: cm_per_second(-300) } }
   rising = Marble { position: chef.prop_position().plus(Vector { y: cm(16) }), motion }
-  expect chef.answer(rising) == Motion { velocity: Vector { y: cm_per_second(285) } }
+  expect chef.meet(rising) == Motion { velocity: Vector { y: cm_per_second(285) } }
 }
 
 test "a marble that's out of reach, or has just been touched, is left alone" {
   chef = Resident(:bruno)
   overhead = chef.prop_position().minus(Vector { y: cm(19) })
-  expect chef.answer(Marble { ..falling_on(chef), position: overhead }) is none
-  expect Resident { ..chef, ticks_since_touch: 0 }.answer(falling_on(chef)) is none
+  expect chef.meet(Marble { ..falling_on(chef), position: overhead }) is none
+  expect Resident { ..chef, ticks_since_touch: 0 }.meet(falling_on(chef)) is none
 }
 
 test "people duck at a hatch, and not at a window or anywhere on their rounds" (person: Person) {

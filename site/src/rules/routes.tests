@@ -98,7 +98,7 @@ test "all six errands can be run in one trip, by winding alone and with no rescu
   var game = thrown(), met = List<Person>()
   while game.status == :loose {
     events = follow(edit game, all_six)
-    if events.first() is some(:answered(person)) { met.push(person) }
+    if events.first() is some(:met(person)) { met.push(person) }
     expect events.has(:woke(:lund)) == events.has(:passed_notes([:delivered(:pereira)]))
 
     // The reply goes up the light well, and not by the stairs.

@@ -7,12 +7,12 @@ spec fn chef_counts_his_flips(after: Game, before: Game, events: [Event]) -> Boo
   if after.room() != before.room() or events.has(:thrown) {
     after.residents[chef].flips == 0
   } else {
-    counts_flip(after.residents[chef], before.residents[chef], events.has(:answered(:bruno)))
+    counts_flip(after.residents[chef], before.residents[chef], events.has(:met(:bruno)))
   }
 }
 
 spec fn chef_makes_no_fourth_flip(before: Game, events: [Event]) -> Bool {
-  if events.has(:answered(:bruno)) { before.residents[chef].flips < 3 }
+  if events.has(:met(:bruno)) { before.residents[chef].flips < 3 }
 }
 
 spec fn counts_flip(after: Resident, before: Resident, has_flipped: Bool) -> Bool {

@@ -5,7 +5,7 @@ import ../units { cm_per_second }
 test "the chef tires of a marble that's dropped over his round, and it's rescued" {
   var game = dropped(1, 770, 104)
   events = leave_alone(edit game)
-  expect events.count(it => it == :answered(:bruno)) == 3
+  expect events.count(it => it == :met(:bruno)) == 3
   expect game.journal.rooms == [Room { level: 1, part: :back }]
   expect game.rescuers == [:bruno] and events.last() == :thrown
 }
@@ -13,7 +13,7 @@ test "the chef tires of a marble that's dropped over his round, and it's rescued
 // The chef has just flipped the marble for the third time.
 fn with_tired_chef() -> Game {
   var game = dropped(1, 770, 104), flips = 0
-  while flips < 3 { flips += game.tick().count(it => it == :answered(:bruno)) }
+  while flips < 3 { flips += game.tick().count(it => it == :met(:bruno)) }
   game
 }
 
@@ -28,7 +28,7 @@ fn hover(edit game: Game, inward: Int, ticks: Int) {
 fn is_flipped_from_his_pan(edit game: Game) -> Bool {
   motion = Motion { velocity: Vector { y: cm_per_second(300) } }
   game.marble = Marble { position: drawn.on_top(game.residents[chef]), motion }
-  game.tick().has(:answered(:bruno))
+  game.tick().has(:met(:bruno))
 }
 
 test "after a flip, the chef leaves the marble alone for just two seconds" {
@@ -73,7 +73,7 @@ test "whatever keys are held, the chef rests just when an onlooker has counted t
     room = game.room()
     game.wind(turn)
     events = game.tick()
-    if events.has(:answered(:bruno)) { flips += 1 }
+    if events.has(:met(:bruno)) { flips += 1 }
     expect flips <= 3
     if game.room() != room or events.has(:thrown) { flips = 0 }
     expect game.residents.all(it => it.is_resting() == (it.person == :bruno and flips == 3))

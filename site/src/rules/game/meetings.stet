@@ -7,8 +7,7 @@ spec fn only_a_swing_adds_energy(after: Game, before: Game, events: [Event]) -> 
   if before.status == :loose
       and after.status != :delivered
       and after.marble.energy() > before.marble.energy() {
-    events.first() is some(:answered(person))
-      and can_swing_at(after.residents, person, before.marble)
+    events.first() is some(:met(person)) and can_swing_at(after.residents, person, before.marble)
   }
 }
 

@@ -31,7 +31,7 @@ test "the knitting, the watering can and the parcel take energy, and the pan add
   before = game.marble.energy()
   own_note = errands.Errand.from_name(person.name).map(it => Event.passed_notes([:collected(it)]))
   expect game.tick()
-    == if own_note is some(passed) { [:answered(person), passed] } else { [:answered(person)] }
+    == if own_note is some(passed) { [:met(person), passed] } else { [:met(person)] }
   expect (game.marble.energy() > before) == adds
 }
 
@@ -47,9 +47,9 @@ fn watch_for_a_hit(edit game: Game, person: Person) -> Bool {
   holder = game.residents[Int(person)]
   clear = drawn.clearance(holder, before.position)
   closing = -drawn.speed_away(holder, before.position, before.motion.velocity)
-  if not events.has(:answered(person)) {
+  if not events.has(:met(person)) {
     is_on_the_outline = -10.5 <= clear <= 1.0
-    is_left_alone = not was_ready or holder.is_resting() or events.first() is some(:answered(_))
+    is_left_alone = not was_ready or holder.is_resting() or events.first() is some(:met(_))
     expect is_left_alone or not (is_on_the_outline and closing > doubt(before))
     return false
   }
@@ -113,5 +113,5 @@ test "when a neighbor turns onto the marble, it bounces only if it's heading in 
   game.ticks = 3
   game.marble.motion.velocity.y = cm_per_second(downward)
   expect drawn.clearance(game.residents[Int(Person.pereira)], game.marble.position) > 40.0
-  expect (20).any_below(_ => game.tick().has(:answered(:pereira))) == is_met
+  expect (20).any_below(_ => game.tick().has(:met(:pereira))) == is_met
 }

@@ -5,7 +5,7 @@ part of game
 spec fn notes_only_reach_their_addressees(after: Game, before: Game, events: [Event]) -> Bool {
   every errand: Errand {
     (was, now) = (before.notes.place(errand), after.notes.place(errand))
-    has_marble = events.has(:answered(errand.to))
+    has_marble = events.has(:met(errand.to))
       or lifter(after, before) == errand.to
       or (errand.to == :milo and after.status == :delivered)
     if was is :delivered(_) { now == was } else { now is not :delivered(_) or has_marble }
@@ -16,7 +16,7 @@ spec fn notes_only_reach_their_addressees(after: Game, before: Game, events: [Ev
 spec fn notes_move_at_meetings_and_lifts(after: Game, before: Game, events: [Event]) -> Bool {
   if before.status != :loose or after.status != :delivered {
     if lifter(after, before) is some(person) {
-      errands.follows(after.notes, before.notes, person, before.marble.position, true)
+      errands.follows(after.notes, before.notes, :lift, person, before.marble.position)
     } else {
       follows_meeting(after.notes, before.notes, events, before.marble.position)
     }
@@ -42,8 +42,8 @@ spec fn lifter(after: Game, before: Game) -> Person? {
 }
 
 spec fn follows_meeting(after: Notes, before: Notes, events: [Event], at: Vector) -> Bool {
-  if events.first() is some(:answered(person)) {
-    errands.follows(after, before, person, at, false)
+  if events.first() is some(:met(person)) {
+    errands.follows(after, before, :meeting, person, at)
   } else {
     after == before
   }

@@ -7,16 +7,14 @@ spec fn sleeper_keeps_still(after: Game, before: Game) -> Bool {
 }
 
 spec fn sleepers_pillow_adds_no_energy(after: Game, before: Game, events: [Event]) -> Bool {
-  if before.residents[lund].is_asleep
-      and events.has(:answered(:lund))
-      and after.status != :delivered {
+  if before.residents[lund].is_asleep and events.has(:met(:lund)) and after.status != :delivered {
     after.marble.energy() <= before.marble.energy()
   }
 }
 
 // He sleeps until his pillow is hit or he's called to a rescue, and then he stays awake.
 spec fn sleeps_until_met_or_called(after: Game, before: Game, events: [Event]) -> Bool {
-  if events.has(:answered(:lund)) or (after.status is :helped(help) and help.rescuer == lund) {
+  if events.has(:met(:lund)) or (after.status is :helped(help) and help.rescuer == lund) {
     not after.residents[lund].is_asleep
   } else {
     after.residents[lund].is_asleep == before.residents[lund].is_asleep

@@ -46,7 +46,7 @@ fn first_hit(edit game: Game) -> List<Event> {
 
 test "a fall on his pillow wakes him, and he strolls off toward his bathroom" {
   var game = over_the_pillow()
-  expect first_hit(edit game) == [:answered(:lund), :woke(:lund)]
+  expect first_hit(edit game) == [:met(:lund), :woke(:lund)]
   expect game.marble.motion.velocity.y < 0 and not game.residents[lund].is_asleep
   for _ in 0..units.ticks_per_second { _ = game.tick() }
   expect game.residents[lund].spot == Spot.on(4, 370) and game.residents[lund].facing == -1
@@ -56,8 +56,7 @@ test "a fall on his pillow wakes him, and he strolls off toward his bathroom" {
 test "the bounce that wakes him delivers Mrs. Pereira's note" {
   var game = over_the_pillow()
   game.notes = errands.after_meeting([:pereira])
-  expect first_hit(edit game)
-    == [:answered(:lund), :woke(:lund), :passed_notes([:delivered(:pereira)])]
+  expect first_hit(edit game) == [:met(:lund), :woke(:lund), :passed_notes([:delivered(:pereira)])]
   expect game.notes.delivered_count() == 1
 }
 
@@ -83,7 +82,7 @@ fn by_the_pillow(ahead: Int, above: Int, forward: Int, upward: Int) -> Game {
 }
 
 const waking_with_note: List<Event> = [
-  :answered(:lund),
+  :met(:lund),
   :woke(:lund),
   :passed_notes([:delivered(:pereira)]),
 ]
@@ -110,7 +109,7 @@ test "a marble that passes under the pillow reaches the floor untouched" {
 
 test "a marble that falls on the pillow bounces within 3 cm of its top" {
   var game = by_the_pillow(0, 60, 0, 0), center = game.marble.position
-  while not game.tick().has(:answered(:lund)) { center = game.marble.position }
+  while not game.tick().has(:met(:lund)) { center = game.marble.position }
 
   // The top is 12 cm from the middle and slopes at 18.6 degrees, and the marble's radius is 11.
   above = F64(cm(600 - 88) - center.y) / F64(units_per_cm)
