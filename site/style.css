@@ -47,7 +47,7 @@ canvas { display: block; width: 100%; height: 100% }
 .welcome .choices { display: flex; flex-wrap: wrap; gap: .5rem }
 .welcome button { flex: auto; min-height: 3rem; font-size: 1.1rem }
 
-/* During a trip, the panels keep out of the space that draw/camera.stet keeps the marble in. */
+/* During a trip, the panels keep to the `Margins` in draw/camera.stet, and the marble keeps out of them. */
 
 .top-left { position: absolute; top: 12px; left: 12px; display: grid; gap: 8px; justify-items: start }
 .whereabouts { display: flex; align-items: center; gap: .5rem; padding: .4rem .8rem; font-size: 1.15rem; font-weight: 700 }
@@ -170,7 +170,7 @@ canvas { display: block; width: 100%; height: 100% }
   .wind small { display: none }
 }
 
-/* That space is another shape on a phone. */
+/* A phone has other margins. These sizes are `phone_width` and `phone_height` in draw/camera.stet. */
 @media (max-width: 640px), (max-height: 560px) {
   .welcome { padding: 1rem; gap: .6rem; font-size: .9rem }
   .welcome h1 { font-size: 2rem }

@@ -22,6 +22,14 @@ const star = stars.corners.map(((x, y)) => "{x.to_fixed(1)},{y.to_fixed(1)}").jo
 
 const arrow = mail.arrow.map(((x, y)) => "{x},{y}").join(" ")
 
+const envelope = envelope_path()
+
+fn envelope_path() -> Text {
+  (left, top) = (mail.envelope_corner.x, mail.envelope_corner.y)
+  (width, height) = (mail.envelope_width, mail.envelope_height)
+  "M{left} {top}h{width}v{height}h{-width}z M{left} {top}L0 {mail.flap_tip}L{-left} {top}"
+}
+
 // The rooms alone, with whatever else is to be drawn over them. Its units are centimeters.
 pub view Outline(journal: Journal, label: Str, children: view()) {
   <svg class="map" viewBox="-1380 -320 2760 1710" role="img" aria-label={label}>
@@ -61,7 +69,7 @@ pub view Marks(notes: Notes, residents: [Resident]) {
 }
 
 view Envelope() {
-  <path d="M-19 -13h38v26h-38z M-19 -13L0 2L19 -13" fill={mail.manila}/>
+  <path d={envelope} fill={mail.manila}/>
 }
 
 pub view RouteMap(journal: Journal, line: [Vector], stickers: [Sticker], notes: Notes?) {

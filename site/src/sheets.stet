@@ -28,24 +28,25 @@ pub view Paused() {
   </dialog.Dialog>
 }
 
+// A stray click beside this one doesn't put it away, as it does the last map.
 pub view Delivered() {
   <dialog.AlertDialog class="letter light" aria-label="Delivered" on.close={play.put_away()}>
-    <header>
-      <h2>"For Milo, with love from Juno"</h2>
-      <button class="primary" autofocus on.click={play.start()}>"Send another"</button>
-    </header>
-    <Report map={play.trip.map()} is_trip_over={true}/>
+    <ForMilo map={play.trip.map()} button="Send another" on.press={play.start()}/>
   </dialog.AlertDialog>
 }
 
 pub view LastMap(map: TripMap, on.close) {
   <dialog.Dialog class="letter light" aria-label="Milo's last map" on.close={on.close()}>
-    <header>
-      <h2>"For Milo, with love from Juno"</h2>
-      <button class="primary" autofocus on.click={on.close()}>"Close"</button>
-    </header>
-    <Report map={map} is_trip_over={true}/>
+    <ForMilo map={map} button="Close" on.press={on.close()}/>
   </dialog.Dialog>
+}
+
+view ForMilo(map: TripMap, button: Str, on.press) {
+  <header>
+    <h2>"For Milo, with love from Juno"</h2>
+    <button class="primary" autofocus on.click={on.press()}>{button}</button>
+  </header>
+  <Report map={map} is_trip_over={true}/>
 }
 
 view Report(map: TripMap, is_trip_over: Bool) {

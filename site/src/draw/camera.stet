@@ -1,6 +1,29 @@
 import ../rules/solid { Area }
 import ./pen { Point }
 
+// style.css lays the page out for a phone in a window that's this narrow, or this short.
+const phone_width = 640.0
+const phone_height = 560.0
+
+// The pixels that style.css's panels may take at each edge of the window. `check_panels`, in
+// layout.tests, fails if one of them takes more.
+data Margins {
+  // For .top-left and .progress, where they leave room for the marble between them.
+  sides: F64 = 0.0,
+  // For the same two, where they don't.
+  top: F64 = 0.0,
+  // For .spin-controls, and the .notices above them.
+  bottom: F64,
+}
+
+const on_a_sideways_phone = Margins { sides: 190, bottom: 165 }
+const on_an_upright_phone = Margins { top: 190, bottom: 245 }
+
+// .progress grows with the window. No panel is over the middle, so `top` is only headroom.
+fn on_a_desktop(width: F64) -> Margins {
+  Margins { sides: max(240.0, 0.2 * width), top: 40, bottom: 170 }
+}
+
 // The window's size is in CSS pixels. `closeness` runs from 0, for the whole block, to 1 for play.
 pub data Camera {
   center: Point = Point {},
@@ -17,7 +40,11 @@ pub fn Camera.zoom(self) -> F64 {
 
 // The welcome card is beside the block in a wide window, and below it in a narrow one.
 fn Camera.card(self) -> Point {
-  if @width > 640.0 { Point { x: min(400.0, @width * 0.44) } } else { Point { y: @height * 0.5 } }
+  if @width > phone_width {
+    Point { x: min(400.0, @width * 0.44) }
+  } else {
+    Point { y: @height * 0.5 }
+  }
 }
 
 fn Camera.far_zoom(self) -> F64 {
@@ -41,16 +68,14 @@ pub fn Camera.follow(edit self, marble: Point, ground: F64, seconds: F64) {
 
 // The corners of the part of the window that style.css keeps free of panels, in pixels.
 pub fn Camera.open_space(self) -> (Point, Point) {
-  if @height <= 560.0 and @width > @height {
-    return (Point { x: 190 }, Point { x: @width - 190.0, y: @height - 165.0 })
-  }
+  margins = @margins()
+  from = Point { x: margins.sides, y: margins.top }
+  (from, Point { x: @width - margins.sides, y: @height - margins.bottom })
+}
 
-  if @width <= 640.0 {
-    return (Point { y: 190 }, Point { x: @width, y: @height - 245.0 })
-  }
-
-  side = max(240.0, 0.2 * @width)
-  (Point { x: side, y: 40 }, Point { x: @width - side, y: @height - 170.0 })
+fn Camera.margins(self) -> Margins {
+  if @height <= phone_height and @width > @height { return on_a_sideways_phone }
+  if @width <= phone_width { on_an_upright_phone } else { on_a_desktop(@width) }
 }
 
 // The nearest center to `wanted` from which all of a marble at `place` can be seen. A tiny window

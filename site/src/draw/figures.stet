@@ -182,7 +182,7 @@ fn arm(pen: Pen, resident: Resident, look: Look) {
   prop = resident.person.prop
   progress = min(F64(resident.ticks_since_touch) / ticks_to_swing, 1.0)
   swung = (progress * pi).sin() * F64(prop.swing) / 8.0
-  lean = (F64(prop.lean) / 100.0).atan()
+  lean = prop.lean_angle()
   lowered = lowering(resident)
   x = F64(arm_length) + swung * lean.sin()
   height = F64(resident.prop_height()) * (1.0 - F64(resident.duck()) / 160.0)

@@ -5,6 +5,12 @@ import ./pen { Pen, Point, ink }
 pub const manila = "#ffe9b0"
 pub const green = "#1fa85a"
 
+// An envelope is drawn around its middle, and the tip of its flap is just below that.
+pub const envelope_width = 38.0
+pub const envelope_height = 26.0
+pub const envelope_corner = Point { x: -envelope_width / 2.0, y: -envelope_height / 2.0 }
+pub const flap_tip = 2.0
+
 // It points down at an addressee.
 pub const arrow: List<(F64, F64)> = [
   (0, 16), (-18, -2), (-8, -2), (-8, -15), (8, -15), (8, -2), (18, -2), (0, 16),
@@ -40,7 +46,10 @@ pub fn draw_carried(pen: Pen, count: Int, marble: Point) {
 }
 
 fn envelope(pen: Pen) {
-  pen.box(manila, -19, -13, 38, 26, round: 3)
+  (left, top) = (envelope_corner.x, envelope_corner.y)
+  pen.box(manila, left, top, envelope_width, envelope_height, round: 3)
   pen.outline()
-  pen.line(ink, 2.5, [(-18, -12), (0, 2), (18, -12)])
+
+  // The flap begins just inside the rounded corners.
+  pen.line(ink, 2.5, [(left + 1.0, top + 1.0), (0, flap_tip), (-left - 1.0, top + 1.0)])
 }

@@ -39,6 +39,11 @@ fn in_units(length: F64) -> Int {
   (length * F64(units_per_cm)).round().to_int() else panic("a shape has no size")
 }
 
+// How far its farthest point is from its middle, rounded down.
+pub fn Outline.radius(self) -> Int {
+  @points.map(it => it.length_squared().isqrt()).max() else panic("an outline has no points")
+}
+
 // The way to `point` from the nearest point of the outline, or none if it isn't outside.
 pub fn Outline.offset_to(self, point: Vector) -> Vector? {
   var nearest: Vector? = none

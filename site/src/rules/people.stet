@@ -20,8 +20,11 @@ pub table Prop | material: Material | swing: Int | lean: Int | shape: Shape {
   jar          | :tile              | 0          | 0         | :box(36, 42, 9)
 }
 
+// How far forward of straight up it's swung, in radians.
+pub fn Prop.lean_angle(self) -> F64 { (F64(@lean) / 100.0).atan() }
+
 // How far it's tipped forward, in radians. That's most of the way toward its swing.
-pub fn Prop.tilt(self) -> F64 { (F64(@lean) / 100.0).atan() * 0.6 }
+pub fn Prop.tilt(self) -> F64 { @lean_angle() * 0.6 }
 
 // These are held still, so the rule about energy covers them as it does a floor.
 claim every prop: Prop {

@@ -14,8 +14,11 @@ const outlines = Prop.all.map(prop => Outline(prop.shape, prop.tilt()))
 // The ink on the marble and on an outline each stand out by a centimeter, so this is a touch.
 const touching = marble.radius + cm(2)
 
-// A marble that's farther than this from the middle of a thing can't be touching it.
-const reach = cm(40)
+// A marble that's farther than this from the middle of a thing can't be touching it, so its outline
+// isn't searched. The extra centimeter covers rounding.
+const widest = outlines.map(it => it.radius()).max() else panic("nobody holds anything")
+const reach = widest + touching + cm(1)
+
 const ticks_per_stroll = 4
 const ticks_to_linger = 3 * ticks_per_second
 const ticks_to_recover = 2 * ticks_per_second

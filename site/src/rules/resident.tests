@@ -47,6 +47,19 @@ test "a marble that's out of reach, or has just been touched, is left alone" {
   expect Resident { ..chef, ticks_since_touch: 0 }.meet(falling_on(chef)) is none
 }
 
+test "the shortcut for a marble that's far away never hides a touch" {
+  person = Person.all[each(0..Person.all.size)]
+  holder = Resident { ..Resident(person), facing: 1 }
+  for x in -60..=60 {
+    for y in -60..=60 {
+      way = Vector { x: cm(x), y: cm(y) }
+      gap = outlines[Int(person.prop)].offset_to(way)
+      is_touching = gap is some(it) and it.length_squared() <= touching * touching
+      expect (holder.side_touched(holder.prop_position().plus(way)) is not none) == is_touching
+    }
+  }
+}
+
 test "people duck at a hatch, and not at a window or anywhere on their rounds" (person: Person) {
   for level in 0..=plan.basement {
     resident = Resident { ..Resident(person), spot: Spot.on(level, 1030) }
