@@ -295,9 +295,12 @@ fn Game.call_for_help(edit self, edit events: List<Event>) {
 fn Game.go_on_helping(edit self, help: Rescue, edit events: List<Event>) {
   proved require @status == :helped(help) and events.is_empty()
 
-  // A rescue has no meetings. That's no rule of the game, but the proof of a tick is slow and
-  // unsteady if it has to find this out for itself.
-  claim every person: Person { not events.has(:met(person)) }
+  // Nobody meets the marble or wakes during a rescue. That's said here only to steady the proof of
+  // a tick, which is slow if it has to find it out for itself.
+  claim every person: Person {
+    not events.has(:met(person)) and not events.has(:woke(person))
+  }
+
   claim if @status is :helped(_) {
     rescue.is_within_5_cm(@marble.position, old @marble.position)
   }

@@ -32,11 +32,12 @@ spec fn rescuer_sees_it_through(after: Game, before: Game, events: [Event]) -> B
   }
 }
 
-// Only a toss sets the marble loose. It goes up from the rescuer's hand, the way that the arrow
-// then points, and hasn't yet lain still for a tick.
+// Only a toss sets the marble loose, once the rescuer has finished aiming. It goes up from their
+// hand, the way that the arrow then points, and hasn't yet lain still for a tick.
 spec fn toss_goes_up_and_toward_milo(after: Game, before: Game) -> Bool {
   if before.status != :loose and after.status == :loose {
     before.status is :helped(help)
+      and help.stage == :aiming(0)
       and rescue.is_thrown(after.marble, after.residents[help.rescuer])
       and after.marble.motion.velocity.x.sign() == after.way_to_milo()
       and after.marble.still_ticks == 0
