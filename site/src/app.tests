@@ -16,6 +16,21 @@ fn spin(tab: BrowserTab) -> Int {
 
 fn held(tab: BrowserTab) -> List<Text> { tab.texts(css(".wind.held")) }
 
+test "the first keys of README.md's example do what it says" {
+  set_time_limit(2m)
+  tab = open_tab("/")
+  tab.set_frame_rate(10)
+  wait(300ms)
+  tab.click("Send the marble")
+  wait(500ms)
+  tab.key_down("right")
+  wait(4400ms)
+  expect tab.texts(css(".way-on")) == ["To Milo →"]
+  wait(100ms)
+  expect tab.texts(css(".way-on")) == ["← To Milo"] and tab.texts(role(:timer)) == ["0:05"]
+  expect tab.texts(css(".whereabouts")) == ["Stairs"]
+}
+
 test "each key winds the marble its own way" {
   (key, expected) = each(("left", -100), ("a", -100), ("right", 100), ("d", 100))
   tab = started()
